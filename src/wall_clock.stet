@@ -1,0 +1,104 @@
+// Times as a family writes them, and their conversion to real time.
+import time
+import tzdata
+import zone
+import ./spans { Minute, Span }
+
+pub const minutes_per_day = 1440
+
+// Leaves a year at each end of the calendar, so that the days around a month can be named too.
+pub type Date = time.Date where 1 <= it.year <= 9998, "must be in the years 0001 to 9998"
+
+pub fn days_after(date: time.Date, days: Int) -> time.Date {
+  date.plus_days(days) else panic("a plan stays within a year of the dates that it was given")
+}
+
+// A reading of the clock, in minutes from the midnight that begins some date. From 24:00 on, it's
+// in the early hours of the next date.
+pub data ClockTime { minutes: Int } where 0 <= minutes < 2 * minutes_per_day
+
+ClockTime is Shown {
+  fn text(self) -> Text {
+    "{(@minutes / 60).zero_pad(2)}:{(@minutes % 60).zero_pad(2)}"
+  }
+}
+
+pub ClockTime is FromText {
+  misfit = "must be a time such as 05:40 or 17:05"
+
+  fn read(text: Str) -> ClockTime? {
+    (hour_digits, some(minute_digits)) = text.cut(':') else return none
+    if hour_digits.size > 2 or minute_digits.size != 2 { return none }
+    hour = try hour_digits.parse_digits(10)
+    minute = try minute_digits.parse_digits(10)
+    if hour >= 48 or minute >= 60 { return none }
+    ClockTime { minutes: Int(hour) * 60 + Int(minute) }
+  }
+}
+
+// A daily period, such as 09:00-17:30 or 22:00-06:00, in minutes from the midnight that begins its
+// date.
+pub data Hours { start: Int, end: Int } where start < end
+
+Hours is Shown {
+  fn text(self) -> Text {
+    start = ClockTime { minutes: @start.floor_mod(minutes_per_day) }
+    end = ClockTime { minutes: @end.floor_mod(minutes_per_day) }
+    "{start}-{end}"
+  }
+}
+
+pub Hours is FromText {
+  misfit = "must be a start and an end, such as 09:00-17:30 or 22:00-06:00"
+
+  fn read(text: Str) -> Hours? {
+    (start_text, some(end_text)) = text.cut('-') else return none
+    start = (try ClockTime.read(start_text.trim())).minutes
+    end = (try ClockTime.read(end_text.trim())).minutes
+    if start >= minutes_per_day or end > minutes_per_day { return none }
+    Hours { start, end: if end > start { end } else { end + minutes_per_day } }
+  }
+}
+
+pub fn Hours.minutes(self) -> Int { @end - @start }
+
+pub fn Hours.days_later(self, days: Int) -> Hours {
+  Hours { start: @start + days * minutes_per_day, end: @end + days * minutes_per_day }
+}
+
+// The clock on the family's wall.
+pub type WallClock { zone: zone.Zone }
+
+// Takes a name from the tz database, such as Europe/London.
+pub fn WallClock.in_zone(name: Str) -> WallClock? { WallClock { zone: try tzdata.load(name) } }
+
+fn WallClock.look_up(self, date: time.Date, minutes: Int) -> zone.LocalResult {
+  midnight = zone.LocalTime { date, time: time.TimeOfDay { hour: 0, minute: 0, second: 0, ms: 0 } }
+  wall = midnight.plus(1m * minutes) else panic("a plan stays within the calendar")
+  @zone.to_moment(wall)
+}
+
+// Returns when the clock first reaches this many minutes past the date's midnight. If the clock
+// jumps over that time, that's the moment of the jump, so a later reading is never earlier.
+pub fn WallClock.minute(self, date: time.Date, minutes: Int) -> Minute {
+  moment = match @look_up(date, minutes) {
+    :unique(first) | :ambiguous(first, _) => first
+    :skipped(before, _) => @zone.next_change(before) else panic("a change skipped this time")
+  }
+
+  // Some zones were once offset by odd seconds. Rounding up keeps the minute that the clock shows.
+  moment.seconds().ceil_div(60)
+}
+
+pub fn WallClock.skips(self, date: time.Date, reading: ClockTime) -> Bool {
+  @look_up(date, reading.minutes) is :skipped(_, _)
+}
+
+pub fn WallClock.span(self, date: time.Date, hours: Hours) -> Span {
+  Span { start: @minute(date, hours.start), end: @minute(date, hours.end) }
+}
+
+// Returns what the clock shows, as in 05:40.
+pub fn WallClock.show(self, minute: Minute) -> Text {
+  @zone.format("%H:%M", Moment.from_seconds(minute * 60))
+}
