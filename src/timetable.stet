@@ -1,0 +1,79 @@
+// The mosque's timetable, which is the only source of dawn and sunset.
+import csv
+import time
+import ./spans { Minute, Span }
+import ./wall_clock { ClockTime, Date, WallClock, days_after, minutes_per_day }
+
+const noon = 12 * 60
+
+pub data Row { date: Date, dawn: ClockTime, sunset: ClockTime }
+
+Row is csv.Csv
+
+pub table Fault | message: Str {
+  repeated      | "it has two rows"
+  late_dawn     | "dawn has to be before noon"
+  early_sunset  | "sunset has to be after noon: write 17:05 for 5:05 pm, or 24:05 for 00:05"
+  skipped       | "the clocks go forward over its dawn or sunset"
+  no_night      | "sunset has to be before the next day's dawn"
+}
+
+pub data BadRow { date: time.Date, fault: Fault }
+
+BadRow is Shown {
+  fn text(self) -> Text { "{@date}: {@fault.message}" }
+}
+
+// One day's fast. The times on either side are none if the timetable lacks those dates.
+pub data Fast { previous_sunset: Minute?, dawn: Minute, sunset: Minute, next_dawn: Minute? }
+  where dawn < sunset
+    and (if previous_sunset is some(evening) { evening < dawn } else { true })
+    and (if next_dawn is some(morning) { sunset < morning } else { true })
+
+pub type Timetable { pub readonly clock: WallClock, daylight: Map<time.Date, Span> }
+
+// Reads CSV with the columns date, dawn and sunset, and ignores any others.
+pub fn Timetable.read(text: Str, clock: WallClock) -> Timetable {
+  Timetable.new(csv.decode<Row>(text, ',', csv.RecordOptions { trim_cells: true }), clock)
+}
+
+// The rows may be in any order, and may leave dates out.
+pub fn Timetable.new(rows: [Row], clock: WallClock) -> Timetable {
+  var daylight = Map<time.Date, Span>()
+  for row in rows {
+    if daylight.has(row.date) { fail BadRow { date: row.date, fault: :repeated } }
+    if row.fault(clock) is some(fault) { fail BadRow { date: row.date, fault } }
+    daylight[row.date] = Span {
+      start: clock.minute(row.date, row.dawn.minutes),
+      end: clock.minute(row.date, row.sunset.minutes),
+    }
+  }
+
+  for date, today in daylight {
+    if daylight.get(days_after(date, 1)) is some(tomorrow) and tomorrow.start <= today.end {
+      fail BadRow { date, fault: :no_night }
+    }
+  }
+
+  Timetable { clock, daylight }
+}
+
+// Many mosques print a 12-hour clock, whose sunset of 5:45 would make a fast of a few minutes.
+fn Row.fault(self, clock: WallClock) -> Fault? {
+  if @dawn.minutes >= noon { return :late_dawn }
+  if @sunset.minutes < noon { return :early_sunset }
+  if @sunset.minutes - @dawn.minutes >= minutes_per_day { return :no_night }
+  if clock.skips(@date, @dawn) or clock.skips(@date, @sunset) { return :skipped }
+  none
+}
+
+// Returns none if the timetable has no row for this date.
+pub fn Timetable.fast_on(self, date: time.Date) -> Fast? {
+  today = try @daylight.get(date)
+  Fast {
+    previous_sunset: @daylight.get(days_after(date, -1))?.end,
+    dawn: today.start,
+    sunset: today.end,
+    next_dawn: @daylight.get(days_after(date, 1))?.start,
+  }
+}

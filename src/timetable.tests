@@ -1,0 +1,48 @@
+import ./samples { date, london }
+
+fn read(rows: Str) -> Timetable { Timetable.read("date,dawn,sunset\n{rows}", london()) }
+
+fn shown(timetable: Timetable, day: Str) -> Text? {
+  fast = try timetable.fast_on(date(day))
+  "{timetable.clock.show(fast.dawn)} {timetable.clock.show(fast.sunset)}"
+}
+
+test "times come back as they were given, and a missing date isn't guessed" {
+  timetable = read("2027-02-10, 5:34, 17:06\n2027-02-08,05:38,17:02\n")
+  expect shown(timetable, "2027-02-08") == "05:38 17:02"
+  expect shown(timetable, "2027-02-10") == "05:34 17:06"
+  expect shown(timetable, "2027-02-09") is none
+}
+
+test "a spreadsheet's export may have other columns" {
+  text = "\u{feff}day,date,dawn,dhuhr,sunset\r\nMon,2027-02-08,05:38,12:20,17:02\r\n"
+  expect shown(Timetable.read(text, london()), "2027-02-08") == "05:38 17:02"
+}
+
+test "a fast knows the nights on either side, even if the sun sets after midnight" {
+  timetable = read("2016-06-20,01:50,24:03\n2016-06-21,01:51,24:04\n")
+  first = timetable.fast_on(date("2016-06-20")) else panic("it has a row")
+  second = timetable.fast_on(date("2016-06-21")) else panic("it has a row")
+  expect first.previous_sunset is none and first.next_dawn == second.dawn
+  expect second.previous_sunset == first.sunset and second.next_dawn is none
+  expect second.dawn - first.sunset == 108
+}
+
+test "a row that can't be right is refused" {
+  expect read("2027-02-08,05:38,05:45") fails BadRow { fault: :early_sunset, .. }
+  expect read("2027-02-08,17:02,17:38") fails BadRow { fault: :late_dawn, .. }
+  expect read("2027-02-08,05:38,29:38") fails BadRow { fault: :no_night, .. }
+  expect read("2027-02-09,01:00,23:00\n2027-02-08,05:38,25:00") fails BadRow {
+    fault: :no_night,
+    ..,
+  }
+
+  expect read("2025-03-30,01:30,19:30") fails BadRow { fault: :skipped, .. }
+  expect read("2027-02-08,05:38,17:02\n2027-02-08,05:38,17:03") fails BadRow {
+    fault: :repeated,
+    ..,
+  }
+
+  expect read("2027-02-08,05:38,") fails csv.RecordError { line: 2, .. }
+  expect read("9999-12-31,05:38,24:02") fails csv.RecordError { line: 2, .. }
+}
