@@ -6,6 +6,4 @@ pub fn date(text: Str) -> time.Date { time.Date.read(text) else panic("not a dat
 
 pub fn hours(text: Str) -> Hours { Hours.read(text) else panic("not hours") }
 
-pub fn london() -> WallClock {
-  WallClock.in_zone("Europe/London") else panic("no such zone")
-}
+pub fn london() -> WallClock { WallClock.read("Europe/London") else panic("no such zone") }

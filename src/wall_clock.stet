@@ -69,8 +69,15 @@ pub fn Hours.days_later(self, days: Int) -> Hours {
 // The clock on the family's wall.
 pub type WallClock { zone: zone.Zone }
 
-// Takes a name from the tz database, such as Europe/London.
-pub fn WallClock.in_zone(name: Str) -> WallClock? { WallClock { zone: try tzdata.load(name) } }
+WallClock is Shown {
+  fn text(self) -> Text { @zone.name() else panic("tzdata names its zones") }
+}
+
+pub WallClock is FromText {
+  misfit = "must be the name of a time zone, such as Europe/London"
+
+  fn read(name: Str) -> WallClock? { WallClock { zone: try tzdata.load(name) } }
+}
 
 fn WallClock.look_up(self, date: time.Date, minutes: Int) -> zone.LocalResult {
   midnight = zone.LocalTime { date, time: time.TimeOfDay { hour: 0, minute: 0, second: 0, ms: 0 } }

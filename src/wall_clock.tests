@@ -42,4 +42,4 @@ test "the clock shows the time that it was given" (reading: ClockTime) {
     == "{ClockTime { minutes: reading.minutes % 1440 }}"
 }
 
-expect WallClock.in_zone("Europe/Bradford") is none
+expect WallClock.read("Europe/Bradford") is none

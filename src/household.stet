@@ -1,0 +1,70 @@
+// What the family enters, apart from its timetable. README.md describes each field.
+import json { Json }
+import time
+import ./days { Days, selects }
+import ./wall_clock { Date, Hours, WallClock, minutes_per_day }
+
+pub type Minutes = Int where 0 <= it <= minutes_per_day
+pub type Name = Text where not it.is_blank(), "can't be blank"
+pub type SomeDays = List<Days> where not it.is_empty(), "can't be empty"
+pub type MonthLength = Int where 29 <= it <= 30
+
+pub data Household {
+  time_zone: WallClock,
+  first_days: List<Date>,
+  month_lengths: List<MonthLength> = [29, 30],
+  people: List<Person>,
+}
+  where not first_days.is_empty(), "first_days needs at least one date",
+    not month_lengths.is_empty(), "month_lengths needs 29, 30 or both",
+    not people.is_empty(), "people needs at least one person",
+    has_distinct_names(people), "two people have the same name"
+
+pub Household is Json
+
+pub data Person {
+  name: Name,
+  fasting: Bool,
+  not_fasting_on: List<Days> = [],
+  shifts: List<Shift> = [],
+  school_runs: List<Routine> = [],
+}
+
+pub data Shift {
+  days: SomeDays,
+  except: List<Days> = [],
+  hours: Hours,
+  shorter_hours: Hours? = none,
+  commute_minutes: Minutes = 0,
+  commute_home_minutes: Minutes? = none,
+}
+  where (shorter_hours else hours).minutes() <= hours.minutes(),
+    "shorter_hours is longer than hours"
+
+// Something that happens at fixed hours.
+pub data Routine { days: SomeDays, except: List<Days> = [], hours: Hours }
+
+// Reads JSON. A misspelled field is refused, since skipping it could hide a whole shift.
+pub fn Household.read(text: Str) -> Household { json.decode_strict<Household>(text) }
+
+fn has_distinct_names(people: [Person]) -> Bool {
+  Set.of(people.map(person => person.name)).size == people.size
+}
+
+// Says whether they fast on this date, if it turns out to be in Ramadan.
+pub fn Person.fasts_on(self, date: time.Date) -> Bool {
+  @fasting and not @not_fasting_on.any(days => days.has(date))
+}
+
+pub fn Routine.falls_on(self, date: time.Date) -> Bool { selects(@days, @except, date) }
+
+pub fn Shift.starts_on(self, date: time.Date) -> Bool { selects(@days, @except, date) }
+
+// Shorter hours begin within half a day of the usual start, so 00:00-06:00 shortens the same night
+// as 22:00-06:00.
+pub fn Shift.ramadan_hours(self) -> Hours {
+  shorter = @shorter_hours else return @hours
+  shorter.days_later(
+    (@hours.start - shorter.start + minutes_per_day / 2).floor_div(minutes_per_day)
+  )
+}

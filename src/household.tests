@@ -1,0 +1,49 @@
+import ./samples { date, hours }
+
+const family = `
+  {
+    "time_zone": "Europe/London",
+    "first_days": ["2027-02-08"],
+    "people": [
+      {
+        "name": "Amina", "fasting": true, "not_fasting_on": ["2027-02-10..2027-02-12"],
+        "shifts": [{"days": ["mon-fri"], "hours": "22:00-06:00", "shorter_hours": "00:00-06:00"}]
+      },
+      {"name": "Idris", "fasting": false}
+    ]
+  }
+  `
+
+// Returns why the family is refused after this change.
+fn refusal(from: Str, to: Str) -> Text {
+  _ = Household.read(family.replace(from, to)) catch e { return "{e}" }
+  "accepted"
+}
+
+test "someone can be excused from some days of the fast" {
+  people = Household.read(family).people
+  expect people[0].fasts_on(date("2027-02-09"))
+  expect not people[0].fasts_on(date("2027-02-10"))
+  expect not people[1].fasts_on(date("2027-02-09"))
+}
+
+test "shorter hours stay in the same night as the usual ones" {
+  shift = Household.read(family).people[0].shifts[0]
+  expect shift.ramadan_hours() == Hours { start: 1440, end: 1800 }
+
+  early = Shift { ..shift, hours: hours("00:30-08:30"), shorter_hours: hours("23:00-05:00") }
+  expect early.ramadan_hours() == Hours { start: -60, end: 300 }
+}
+
+test "a mistake is refused, with where and why" {
+  expect refusal("London", "Leeds").contains("must be the name of a time zone")
+  expect refusal(`"2027-02-08"`, "").contains("at least one date")
+  expect refusal("Idris", "Amina").contains("the same name")
+  expect refusal("Idris", " ").contains("can't be blank")
+  expect refusal(`"shifts"`, `"shift"`).contains("shift isn't allowed here")
+  expect refusal(`, "fasting": false`, "").contains("people[1].fasting")
+  expect refusal("00:00-06:00", "21:00-06:00").contains("longer than hours")
+  expect refusal(`"mon-fri"`, "").contains("can't be empty")
+  expect refusal(`"days"`, `"commute_minutes": -5, "days"`).contains("0 to 1440")
+  expect refusal(`"people"`, `"month_lengths": [31], "people"`).contains("29 to 30")
+}
