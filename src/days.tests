@@ -1,6 +1,4 @@
-import ./samples { date }
-
-fn days(text: Str) -> Days { Days.read(text) else panic("not days") }
+import ./samples { date, days }
 
 // The 8th is a Monday.
 fn in_week(text: Str) -> List<Int> {

@@ -1,5 +1,10 @@
 // Short ways for tests to write their values.
 import time
+import ./days { Days }
+import ./household { Person, Routine, Shift }
+import ./months { Month }
+import ./schedules { Schedule }
+import ./spans { Span }
 import ./wall_clock { Hours, WallClock }
 
 pub fn date(text: Str) -> time.Date { time.Date.read(text) else panic("not a date") }
@@ -7,3 +12,28 @@ pub fn date(text: Str) -> time.Date { time.Date.read(text) else panic("not a dat
 pub fn hours(text: Str) -> Hours { Hours.read(text) else panic("not hours") }
 
 pub fn london() -> WallClock { WallClock.read("Europe/London") else panic("no such zone") }
+
+pub fn days(text: Str) -> Days { Days.read(text) else panic("not days") }
+
+// The first day of `ramadan`.
+pub fn monday() -> time.Date { date("2027-02-08") }
+
+pub fn ramadan() -> Month { Month { first_day: monday(), length: 30 } }
+
+pub fn on_monday(text: Str) -> Span { london().span(monday(), hours(text)) }
+
+pub fn shown(span: Span) -> Text { "{london().show(span.start)}-{london().show(span.end)}" }
+
+pub fn daily_shift(text: Str, commute: Int = 0) -> Shift {
+  Shift { days: [days("mon-sun")], hours: hours(text), commute_minutes: commute }
+}
+
+pub fn daily(text: Str) -> Routine { Routine { days: [days("mon-sun")], hours: hours(text) } }
+
+pub fn adult(shifts: [Shift] = [], school_runs: [Routine] = []) -> Person {
+  Person { name: "Amina", fasting: true, shifts: copy shifts, school_runs: copy school_runs }
+}
+
+pub fn schedule_of(person: Person) -> Schedule {
+  Schedule.around(person, monday(), ramadan(), london())
+}
