@@ -5,6 +5,7 @@ import ./days { Days, selects }
 import ./wall_clock { Date, Hours, WallClock, minutes_per_day }
 
 pub type Minutes = Int where 0 <= it <= minutes_per_day
+pub type PositiveMinutes = Int where 1 <= it <= minutes_per_day
 pub type Name = Text where not it.is_blank(), "can't be blank"
 pub type SomeDays = List<Days> where not it.is_empty(), "can't be empty"
 pub type MonthLength = Int where 29 <= it <= 30
@@ -13,6 +14,7 @@ pub data Household {
   time_zone: WallClock,
   first_days: List<Date>,
   month_lengths: List<MonthLength> = [29, 30],
+  meals: MealLengths = MealLengths {},
   people: List<Person>,
 }
   where not first_days.is_empty(), "first_days needs at least one date",
@@ -21,6 +23,14 @@ pub data Household {
     has_distinct_names(people), "two people have the same name"
 
 pub Household is Json
+
+pub data MealLengths {
+  suhoor_minutes: PositiveMinutes = 30,
+  suhoor_window_minutes: PositiveMinutes = 120,  // How long before dawn suhoor may begin.
+  iftar_minutes: PositiveMinutes = 45,
+}
+  where suhoor_minutes <= suhoor_window_minutes,
+    "suhoor_minutes is longer than suhoor_window_minutes"
 
 pub data Person {
   name: Name,

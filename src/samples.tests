@@ -5,6 +5,7 @@ import ./household { Person, Routine, Shift }
 import ./months { Month }
 import ./schedules { Schedule }
 import ./spans { Span }
+import ./timetable { Fast }
 import ./wall_clock { Hours, WallClock }
 
 pub fn date(text: Str) -> time.Date { time.Date.read(text) else panic("not a date") }
@@ -36,4 +37,10 @@ pub fn adult(shifts: [Shift] = [], school_runs: [Routine] = []) -> Person {
 
 pub fn schedule_of(person: Person) -> Schedule {
   Schedule.around(person, monday(), ramadan(), london())
+}
+
+// Takes dawn and sunset, as in 05:30-17:00.
+pub fn fast_of(text: Str) -> Fast {
+  daylight = on_monday(text)
+  Fast { previous_sunset: none, dawn: daylight.start, sunset: daylight.end, next_dawn: none }
 }

@@ -30,6 +30,13 @@ pub data Fast { previous_sunset: Minute?, dawn: Minute, sunset: Minute, next_daw
     and (if previous_sunset is some(evening) { evening < dawn } else { true })
     and (if next_dawn is some(morning) { sunset < morning } else { true })
 
+// Says whether `span` lies in the night before this fast or in the night after it.
+pub spec fn Fast.allows_eating(self, span: Span) -> Bool {
+  is_before = (@previous_sunset else span.start) <= span.start and span.end <= @dawn
+  is_after = @sunset <= span.start and span.end <= (@next_dawn else span.end)
+  is_before or is_after
+}
+
 pub type Timetable { pub readonly clock: WallClock, daylight: Map<time.Date, Span> }
 
 // Reads CSV with the columns date, dawn and sunset, and ignores any others.
