@@ -1,12 +1,12 @@
 // Short ways for tests to write their values.
 import time
 import ./days { Days }
-import ./household { Person, Routine, Shift }
+import ./household { Household, Person, Routine, Shift }
 import ./months { Month }
 import ./schedules { Schedule }
 import ./spans { Span }
-import ./timetable { Fast }
-import ./wall_clock { Hours, WallClock }
+import ./timetable { Fast, Timetable }
+import ./wall_clock { Hours, WallClock, days_after }
 
 pub fn date(text: Str) -> time.Date { time.Date.read(text) else panic("not a date") }
 
@@ -43,4 +43,15 @@ pub fn schedule_of(person: Person) -> Schedule {
 pub fn fast_of(text: Str) -> Fast {
   daylight = on_monday(text)
   Fast { previous_sunset: none, dawn: daylight.start, sunset: daylight.end, next_dawn: none }
+}
+
+pub fn family_of(people: [Person]) -> Household {
+  Household { time_zone: london(), first_days: [monday()], people: copy people }
+}
+
+// Gives dawn as 05:30 and sunset as 17:00, for this many days from `monday`.
+pub fn steady_timetable(day_count: Int) -> Timetable {
+  var text = "date,dawn,sunset\n"
+  for day in 0..day_count { text.add("{days_after(monday(), day)},05:30,17:00\n") }
+  Timetable.read(text, london()) catch _ { panic("the rows are valid") }
 }

@@ -1,0 +1,33 @@
+import ./household { Person }
+import ./samples {
+  adult, daily_shift, date, family_of, monday, on_monday, ramadan, steady_timetable,
+}
+
+fn monday_advice(people: [Person]) -> List<Advice> {
+  advise(family_of(people), steady_timetable(30), ramadan(), monday())
+}
+
+test "each meal lists who is home and who is away" {
+  yusuf = Person { ..adult([daily_shift("09:00-17:00", 20)]), name: "Yusuf" }
+  expect monday_advice([adult(), yusuf]) == [
+    :sitting(Sitting {
+      meal: :suhoor,
+      span: on_monday("05:00-05:30"),
+      home: ["Amina", "Yusuf"],
+      away: [],
+    }),
+    :sitting(Sitting {
+      meal: :iftar,
+      span: on_monday("17:00-17:45"),
+      home: ["Amina"],
+      away: ["Yusuf"],
+    }),
+    :part_of_iftar("Yusuf", on_monday("17:20-17:45")),
+  ]
+}
+
+test "there's no advice outside the month, or without the day's times" {
+  family = family_of([adult()])
+  expect advise(family, steady_timetable(31), ramadan(), date("2027-03-10")).is_empty()
+  expect advise(family, steady_timetable(29), ramadan(), date("2027-03-09")) == [:no_times]
+}
