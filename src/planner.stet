@@ -1,0 +1,65 @@
+// The library's main call, which plans each date for every way that Ramadan could fall.
+import time
+import ./advice { Advice, advise }
+import ./household { Household }
+import ./months { Month, possible_months }
+import ./timetable { Fast, Timetable }
+
+pub data Note {
+  advice: Advice,
+  holds_for: List<Month>,  // The possible months that give this advice.
+  is_certain: Bool,
+}
+
+pub data DayPlan {
+  date: time.Date,
+  fast: Fast?,  // None if the timetable has no row for this date.
+  notes: List<Note>,
+}
+
+// Plans every date that could be in Ramadan, in order.
+pub fn plan(household: Household, timetable: Timetable) -> List<DayPlan> {
+  possible_dates(household).map(date => plan_day(household, timetable, date))
+}
+
+fn possible_dates(household: Household) -> List<time.Date> {
+  Set.of(possible_months(household).flat_map(month => month.dates())).keys().sorted()
+}
+
+pub fn plan_day(household: Household, timetable: Timetable, date: time.Date) -> DayPlan {
+  // Whichever way the moon is sighted, certain advice is what the family would have been told.
+  claim every note in result.notes {
+    every first_day in household.first_days {
+      every length in household.month_lengths {
+        if note.is_certain {
+          advise(household, timetable, Month { first_day, length }, date).has(note.advice)
+        }
+      }
+    }
+  }
+
+  outcomes = possible_months(household).map(month => {
+    Outcome { month, advice: advise(household, timetable, month, date) }
+  })
+
+  DayPlan { date, fast: timetable.fast_on(date), notes: compare(outcomes) }
+}
+
+data Outcome { month: Month, advice: List<Advice> }
+
+fn compare(outcomes: [Outcome]) -> List<Note> {
+  claim every note in result {
+    note.is_certain == outcomes.all(outcome => outcome.advice.has(note.advice))
+  }
+
+  // No month's advice is dropped.
+  claim every outcome in outcomes {
+    every advice in outcome.advice { result.any(note => note.advice == advice) }
+  }
+
+  Set.of(outcomes.flat_map(outcome => outcome.advice)).keys().map(advice => Note {
+    advice,
+    holds_for: outcomes.filter(outcome => outcome.advice.has(advice)).map(outcome => outcome.month),
+    is_certain: outcomes.all(outcome => outcome.advice.has(advice)),
+  })
+}

@@ -1,0 +1,36 @@
+import ./household { Person, Shift }
+import ./samples { adult, daily_shift, date, family_of, hours, monday, steady_timetable }
+
+fn monday_or_tuesday(person: Person) -> Household {
+  Household { ..family_of([person]), first_days: [date("2027-02-09"), monday()] }
+}
+
+fn uncertain_dates(household: Household) -> List<Text> {
+  plan(household, steady_timetable(31))
+    .filter(day => day.notes.any(note => not note.is_certain))
+    .map(day => "{day.date}")
+}
+
+test "the plan has each date that could be in Ramadan, once and in order" {
+  expect plan(monday_or_tuesday(adult()), steady_timetable(31)).map(day => day.date)
+    == monday().through(date("2027-03-10"))
+}
+
+test "the days at each end aren't certain until the month is known" {
+  family = monday_or_tuesday(adult())
+  expect uncertain_dates(family) == ["2027-02-08", "2027-03-09", "2027-03-10"]
+  expect uncertain_dates(Household { ..family, month_lengths: [30] })
+    == ["2027-02-08", "2027-03-10"]
+  expect uncertain_dates(Household { ..family_of([adult()]), month_lengths: [29] }).is_empty()
+}
+
+test "a day that's surely in Ramadan can still depend on when shorter hours began" {
+  nights = Shift { ..daily_shift("22:00-06:00"), shorter_hours: hours("22:00-04:00") }
+  family = Household { ..monday_or_tuesday(adult([nights])), month_lengths: [30] }
+  notes = plan_day(family, steady_timetable(31), date("2027-02-09")).notes
+
+  suhoors = notes.filter(note => note.advice is :sitting(sitting) and sitting.meal == :suhoor)
+  expect suhoors.map(note => (note.is_certain, note.holds_for.map(month => "{month.first_day}")))
+    == [(false, ["2027-02-09"]), (false, ["2027-02-08"])]
+  expect notes.count(note => note.is_certain) == 1
+}
