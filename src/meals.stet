@@ -5,7 +5,10 @@ import ./schedules { Schedule }
 import ./spans { Minute, Span }
 import ./timetable { Fast }
 
-pub type Meal = suhoor | iftar
+pub table Meal | title: Str {
+  suhoor       | "Suhoor"
+  iftar        | "Iftar"
+}
 
 // The time in which suhoor can be eaten. A short summer night can begin later than the family's
 // usual window does.

@@ -1,0 +1,73 @@
+// A plan as text for the family to read.
+import printf
+import time
+import zone
+import ./advice { Advice, Sitting }
+import ./household { Household, Name }
+import ./months { Month, possible_months }
+import ./planner { DayPlan }
+import ./spans { Span }
+import ./wall_clock { WallClock }
+
+pub fn show(days: [DayPlan], household: Household) -> Text {
+  months = possible_months(household)
+  days.map(day => show_day(day, months, household.time_zone)).join("\n")
+}
+
+fn show_day(day: DayPlan, months: [Month], clock: WallClock) -> Text {
+  var text = "{heading(day, months, clock)}\n"
+  groups = day.notes.sorted_by(note => not note.is_certain).group_by(note => note.holds_for)
+  for holds_for, notes in groups {
+    label = if notes[0].is_certain { "Certain" } else { condition(holds_for, months) }
+    text.add("  {label}:\n")
+    for note in notes {
+      text.add("    {printf.replace_control_chars(sentence(note.advice, clock))}\n")
+    }
+  }
+
+  text
+}
+
+fn heading(day: DayPlan, months: [Month], clock: WallClock) -> Text {
+  numbers = Set.of(months.filter_map(month => month.day_number(day.date))).keys().sorted()
+  title = "{show_date("%a %-d %b %Y", day.date)}, day {numbers.map(n => "{n}").join(" or ")}"
+  fast = day.fast else return title
+  "{title}: dawn {clock.show(fast.dawn)}, sunset {clock.show(fast.sunset)}"
+}
+
+// Mentions the month's length only where it matters.
+fn condition(holds_for: [Month], months: [Month]) -> Text {
+  var cases = List<Text>()
+  for first_day, holding in holds_for.group_by(month => month.first_day) {
+    start = "starts on {show_date("%-d %b", first_day)}"
+    is_any_length = months.all(month => month.first_day != first_day or holding.has(month))
+    cases.push(if is_any_length { start } else { "{start} and has {holding[0].length} days" })
+  }
+
+  "If Ramadan {cases.join(", or ")}"
+}
+
+fn sentence(advice: Advice, clock: WallClock) -> Text {
+  match advice {
+    :no_times => "The timetable has no row for this date. Add one to plan it."
+    :sitting(sitting) => "{sitting.meal.title} {show_span(sitting.span, clock)}: {guests(sitting)}."
+    :part_of_iftar(name, home) => "{name} is home for part of iftar, {show_span(home, clock)}."
+  }
+}
+
+fn guests(sitting: Sitting) -> Text {
+  if sitting.away.is_empty() { return "everyone can be home" }
+  if sitting.home.is_empty() { return "nobody can be home for all of it" }
+  "{show_names(sitting.home)} can be home, but not {show_names(sitting.away)}"
+}
+
+fn show_names(names: [Name]) -> Text {
+  last = names.size - 1
+  if last == 0 { names[0] } else { "{names[..last].join(", ")} and {names[last]}" }
+}
+
+fn show_span(span: Span, clock: WallClock) -> Text {
+  "{clock.show(span.start)}-{clock.show(span.end)}"
+}
+
+fn show_date(pattern: Str, date: time.Date) -> Text { zone.format(pattern, date.start_of_day()) }
