@@ -1,11 +1,12 @@
 // What to tell the family about one date, supposing that Ramadan falls in one particular way.
 import time
-import ./household { Household, Name }
+import ./breaks
+import ./household { Household, MealLengths, Name }
 import ./meals { Meal }
 import ./months { Month }
 import ./schedules { Schedule }
 import ./spans { Span }
-import ./timetable { Timetable }
+import ./timetable { Fast, Timetable }
 
 // A meal at home, with who can be there for all of it and who can't.
 pub data Sitting { meal: Meal, span: Span, home: List<Name>, away: List<Name> }
@@ -14,6 +15,18 @@ pub type Advice =
   | no_times  // The timetable has no row for this date.
   | sitting(Sitting)
   | part_of_iftar(name: Name, home: Span)
+  | own_suhoor(name: Name, span: Span)  // At home, at another time than the shared one.
+  | work_break(name: Name, meal: Meal, span: Span)
+  | take_food(name: Name, meal: Meal)
+
+spec fn keeps_the_fast(advice: Advice, fast: Fast) -> Bool {
+  match advice {
+    :sitting(sitting) => fast.allows_eating(sitting.span)
+    :part_of_iftar(_, span) | :own_suhoor(_, span) | :work_break(_, _, span) =>
+      fast.allows_eating(span)
+    :no_times | :take_food(_, _) => true
+  }
+}
 
 // Returns nothing for a date outside the month.
 pub fn advise(
@@ -22,19 +35,62 @@ pub fn advise(
   month: Month,
   date: time.Date,
 ) -> List<Advice> {
+  claim if timetable.fast_on(date) is some(fast) {
+    every advice in result { keeps_the_fast(advice, fast) }
+  }
+
   if not month.has(date) { return [] }
   fast = timetable.fast_on(date) else return [:no_times]
   schedules = household.people.map(person => Schedule.around(person, date, month, timetable.clock))
-  suhoor = meals.shared_suhoor(date, fast, household.meals, schedules)
-  iftar = meals.iftar(fast, household.meals)
+  suhoor_advice(date, fast, household.meals, schedules)
+    + iftar_advice(date, fast, household.meals, schedules)
+}
 
-  var advice: List<Advice> = [:sitting(seat(:suhoor, suhoor, schedules))]
-  advice.push(:sitting(seat(:iftar, iftar, schedules)))
+fn suhoor_advice(
+  date: time.Date,
+  fast: Fast,
+  lengths: MealLengths,
+  schedules: [Schedule],
+) -> List<Advice> {
+  claim every advice in result { keeps_the_fast(advice, fast) }
+
+  shared = meals.shared_suhoor(date, fast, lengths, schedules)
+  var advice: List<Advice> = [:sitting(seat(:suhoor, shared, schedules))]
   for schedule in schedules {
-    if schedule.is_home_for(iftar) { continue }
-    for stay in schedule.home_during(iftar) {
-      advice.push(:part_of_iftar(schedule.person.name, stay))
+    if not schedule.person.fasts_on(date) { continue }
+    name = schedule.person.name
+    match breaks.for_suhoor(schedule, fast, lengths, shared) {
+      :at_home(span) => if span != shared { advice.push(:own_suhoor(name, span)) }
+      :work_break(span) => advice.push(:work_break(name, :suhoor, span))
+      :take_food => advice.push(:take_food(name, :suhoor))
     }
+  }
+
+  advice
+}
+
+fn iftar_advice(
+  date: time.Date,
+  fast: Fast,
+  lengths: MealLengths,
+  schedules: [Schedule],
+) -> List<Advice> {
+  claim every advice in result { keeps_the_fast(advice, fast) }
+
+  iftar = meals.iftar(fast, lengths)
+  var advice: List<Advice> = [:sitting(seat(:iftar, iftar, schedules))]
+  for schedule in schedules {
+    name = schedule.person.name
+    if schedule.person.fasts_on(date) {
+      match breaks.for_iftar(schedule, fast, lengths) {
+        :at_home(_) => {}
+        :work_break(span) => advice.push(:work_break(name, :iftar, span))
+        :take_food => advice.push(:take_food(name, :iftar))
+      }
+    }
+
+    if schedule.is_home_for(iftar) { continue }
+    for stay in schedule.home_during(iftar) { advice.push(:part_of_iftar(name, stay)) }
   }
 
   advice
@@ -44,7 +100,7 @@ fn seat(meal: Meal, span: Span, schedules: [Schedule]) -> Sitting {
   // Everyone is listed, and whoever is listed as home has no outing during the meal.
   claim result.span == span and result.home.size + result.away.size == schedules.size
   claim every name in result.home {
-    schedules.any(schedule => schedule.person.name == name and schedule.is_home_for(span))
+    schedules.any(schedule => schedule.person.name == name and schedule.has_no_outing_in(span))
   }
 
   var home = List<Name>(), away = List<Name>()

@@ -22,6 +22,7 @@ test "each meal lists who is home and who is away" {
       home: ["Amina"],
       away: ["Yusuf"],
     }),
+    :take_food("Yusuf", :iftar),
     :part_of_iftar("Yusuf", on_monday("17:20-17:45")),
   ]
 }
@@ -30,4 +31,16 @@ test "there's no advice outside the month, or without the day's times" {
   family = family_of([adult()])
   expect advise(family, steady_timetable(31), ramadan(), date("2027-03-10")).is_empty()
   expect advise(family, steady_timetable(29), ramadan(), date("2027-03-09")) == [:no_times]
+}
+
+test "only someone who is fasting needs a break" {
+  worker = adult([daily_shift("12:00-20:00")])
+  expect monday_advice([worker]).has(:work_break("Amina", :iftar, on_monday("17:00-17:15")))
+  expect monday_advice([Person { ..worker, fasting: false }]).all(advice => advice is :sitting(_))
+}
+
+test "someone who misses the shared suhoor may still eat at home" {
+  back_late = Person { ..adult([daily_shift("20:00-04:45")]), name: "Yusuf" }
+  expect monday_advice([adult([daily_shift("04:30-13:00")]), back_late])
+    .has(:own_suhoor("Amina", on_monday("04:00-04:30")))
 }

@@ -28,6 +28,7 @@ pub data MealLengths {
   suhoor_minutes: PositiveMinutes = 30,
   suhoor_window_minutes: PositiveMinutes = 120,  // How long before dawn suhoor may begin.
   iftar_minutes: PositiveMinutes = 45,
+  break_minutes: PositiveMinutes = 15,  // A break to eat at work.
 }
   where suhoor_minutes <= suhoor_window_minutes,
     "suhoor_minutes is longer than suhoor_window_minutes"

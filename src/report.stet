@@ -52,6 +52,11 @@ fn sentence(advice: Advice, clock: WallClock) -> Text {
     :no_times => "The timetable has no row for this date. Add one to plan it."
     :sitting(sitting) => "{sitting.meal.title} {show_span(sitting.span, clock)}: {guests(sitting)}."
     :part_of_iftar(name, home) => "{name} is home for part of iftar, {show_span(home, clock)}."
+    :own_suhoor(name, span) =>
+      "{name} can have suhoor at home separately, {show_span(span, clock)}."
+    :work_break(name, meal, span) =>
+      "{name} needs a break at work for {meal.name}, {show_span(span, clock)}."
+    :take_food(name, meal) => "{name} should take food along for {meal.name}."
   }
 }
 

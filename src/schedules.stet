@@ -64,13 +64,29 @@ pub fn Schedule.duties(self) -> List<Duty> {
   @outings.filter_map(outing => if outing is :shift(duty) { duty } else { none })
 }
 
+// No minute from `start` up to `end` is spent on this outing, or on getting there and back.
+pub spec fn Outing.misses(self, start: Int, end: Int) -> Bool {
+  (leaves, back) = match self {
+    :shift(duty) => (duty.work.start - duty.commute_out, duty.work.end + duty.commute_home)
+    :school_run(run) => (run.start, run.end)
+  }
+
+  min(back, end) <= max(leaves, start)
+}
+
+pub spec fn Schedule.has_no_outing_in(self, span: Span) -> Bool {
+  every outing in @outings { outing.misses(span.start, span.end) }
+}
+
 pub fn Schedule.is_home_for(self, span: Span) -> Bool {
+  claim result == @has_no_outing_in(span)
+
   @outings.all(outing => not outing.away().overlaps(span))
 }
 
 // Returns the stretches of `span` that they spend at home, in order.
 pub fn Schedule.home_during(self, span: Span) -> List<Span> {
-  claim every stretch in result { span.contains(stretch) and @is_home_for(stretch) }
+  claim every stretch in result { span.contains(stretch) and @has_no_outing_in(stretch) }
 
   span.without(@outings.map(outing => outing.away()))
 }

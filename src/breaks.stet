@@ -1,0 +1,66 @@
+// Where someone who is fasting gets to eat, when they can't count on the shared meal.
+import ./household { MealLengths }
+import ./meals
+import ./schedules { Schedule }
+import ./spans { Span }
+import ./timetable { Fast }
+
+pub type Provision = at_home(Span) | work_break(Span) | take_food
+
+// It's outside the fast, a meal at home is while they're at home, and a break is within a shift.
+spec fn is_sound(provision: Provision, schedule: Schedule, fast: Fast) -> Bool {
+  match provision {
+    :at_home(span) => fast.allows_eating(span) and schedule.has_no_outing_in(span)
+    :work_break(span) =>
+      fast.allows_eating(span) and schedule.duties().any(duty => duty.work.contains(span))
+    :take_food => true
+  }
+}
+
+// Prefers the shared suhoor, then the latest time at home, and then the latest break at work.
+pub fn for_suhoor(schedule: Schedule, fast: Fast, lengths: MealLengths, shared: Span) -> Provision {
+  claim if fast.allows_eating(shared) { is_sound(result, schedule, fast) }
+
+  if schedule.is_home_for(shared) { return :at_home(shared) }
+  window = meals.suhoor_window(fast, lengths)
+  if latest_slot(schedule.home_during(window), window, shared.minutes()) is some(slot) {
+    return :at_home(slot)
+  }
+
+  shifts = schedule.duties().map(duty => duty.work)
+  slot =
+    latest_slot(shifts, window, min(lengths.break_minutes, window.minutes())) else return :take_food
+  :work_break(slot)
+}
+
+// Returns the latest span of this length that's inside both the window and one of the stretches.
+fn latest_slot(stretches: [Span], window: Span, minutes: Int) -> Span? {
+  claim if result is some(slot) {
+    window.contains(slot) and stretches.any(stretch => stretch.contains(slot))
+  }
+
+  stretches
+    .filter_map(stretch => {
+      end = min(stretch.end, window.end)
+      if end - minutes < max(stretch.start, window.start) { return none }
+      Span { start: end - minutes, end }
+    })
+    .max_by(slot => slot.end)
+}
+
+// Says where they break the fast, which can't wait for the rest of the family.
+pub fn for_iftar(schedule: Schedule, fast: Fast, lengths: MealLengths) -> Provision {
+  claim is_sound(result, schedule, fast)
+
+  // Whoever is working at sunset gets a break from that minute.
+  claim (result is :work_break(span) and span.has(fast.sunset) and span.start == fast.sunset)
+    == schedule.duties().any(duty => duty.work.has(fast.sunset))
+
+  if schedule.duties().first_where(duty => duty.work.has(fast.sunset)) is some(duty) {
+    minutes = min(lengths.break_minutes, duty.work.end - fast.sunset)
+    return :work_break(meals.from_sunset(fast, minutes))
+  }
+
+  first_bite = meals.from_sunset(fast, min(lengths.break_minutes, lengths.iftar_minutes))
+  if schedule.is_home_for(first_bite) { :at_home(first_bite) } else { :take_food }
+}
