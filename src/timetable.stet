@@ -37,7 +37,7 @@ pub spec fn Fast.allows_eating(self, span: Span) -> Bool {
   is_before or is_after
 }
 
-pub type Timetable { pub readonly clock: WallClock, daylight: Map<time.Date, Span> }
+pub type Timetable { pub readonly clock: WallClock, fasts: Map<time.Date, Fast> }
 
 // Reads CSV with the columns date, dawn and sunset, and ignores any others.
 pub fn Timetable.read(text: Str, clock: WallClock) -> Timetable {
@@ -62,7 +62,17 @@ pub fn Timetable.new(rows: [Row], clock: WallClock) -> Timetable {
     }
   }
 
-  Timetable { clock, daylight }
+  var fasts = Map<time.Date, Fast>()
+  for date, today in daylight {
+    fasts[date] = Fast {
+      previous_sunset: daylight.get(days_after(date, -1))?.end,
+      dawn: today.start,
+      sunset: today.end,
+      next_dawn: daylight.get(days_after(date, 1))?.start,
+    }
+  }
+
+  Timetable { clock, fasts }
 }
 
 // Many mosques print a 12-hour clock, whose sunset of 5:45 would make a fast of a few minutes.
@@ -75,12 +85,4 @@ fn Row.fault(self, clock: WallClock) -> Fault? {
 }
 
 // Returns none if the timetable has no row for this date.
-pub fn Timetable.fast_on(self, date: time.Date) -> Fast? {
-  today = try @daylight.get(date)
-  Fast {
-    previous_sunset: @daylight.get(days_after(date, -1))?.end,
-    dawn: today.start,
-    sunset: today.end,
-    next_dawn: @daylight.get(days_after(date, 1))?.start,
-  }
-}
+pub fn Timetable.fast_on(self, date: time.Date) -> Fast? { @fasts.get(date) }
