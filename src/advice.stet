@@ -4,6 +4,7 @@ import ./breaks
 import ./household { Household, MealLengths, Name }
 import ./meals { Meal }
 import ./months { Month }
+import ./moves { Move }
 import ./schedules { Schedule }
 import ./spans { Span }
 import ./timetable { Fast, Timetable }
@@ -18,13 +19,15 @@ pub type Advice =
   | own_suhoor(name: Name, span: Span)  // At home, at another time than the shared one.
   | work_break(name: Name, meal: Meal, span: Span)
   | take_food(name: Name, meal: Meal)
+  | move(name: Name, move: Move)
+  | no_move(name: Name)  // The shift may move, but no permitted move would help.
 
 spec fn keeps_the_fast(advice: Advice, fast: Fast) -> Bool {
   match advice {
     :sitting(sitting) => fast.allows_eating(sitting.span)
     :part_of_iftar(_, span) | :own_suhoor(_, span) | :work_break(_, _, span) =>
       fast.allows_eating(span)
-    :no_times | :take_food(_, _) => true
+    :no_times | :take_food(_, _) | :move(_, _) | :no_move(_) => true
   }
 }
 
@@ -91,6 +94,11 @@ fn iftar_advice(
 
     if schedule.is_home_for(iftar) { continue }
     for stay in schedule.home_during(iftar) { advice.push(:part_of_iftar(name, stay)) }
+    match moves.suggest(schedule, iftar) {
+      :nothing_to_move => {}
+      :none_helps => advice.push(:no_move(name))
+      :found(move) => advice.push(:move(name, move))
+    }
   }
 
   advice

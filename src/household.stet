@@ -48,9 +48,13 @@ pub data Shift {
   shorter_hours: Hours? = none,
   commute_minutes: Minutes = 0,
   commute_home_minutes: Minutes? = none,
+  may_move_within: Hours? = none,     // The employer's earliest start and latest end.
+  step_minutes: PositiveMinutes = 1,  // A move has to be a multiple of this.
 }
   where (shorter_hours else hours).minutes() <= hours.minutes(),
-    "shorter_hours is longer than hours"
+    "shorter_hours is longer than hours",
+    fits_within(shorter_hours else hours, may_move_within),
+    "the shift doesn't fit in may_move_within"
 
 // Something that happens at fixed hours.
 pub data Routine { days: SomeDays, except: List<Days> = [], hours: Hours }
@@ -78,4 +82,15 @@ pub fn Shift.ramadan_hours(self) -> Hours {
   shorter.days_later(
     (@hours.start - shorter.start + minutes_per_day / 2).floor_div(minutes_per_day)
   )
+}
+
+// Returns the employer's limits, on the day that puts them around the shift.
+pub fn Shift.move_limits(self) -> Hours? { opening_before(try @may_move_within, @ramadan_hours()) }
+
+fn opening_before(limits: Hours, worked: Hours) -> Hours {
+  limits.days_later((worked.start - limits.start).floor_div(minutes_per_day))
+}
+
+fn fits_within(worked: Hours, limits: Hours?) -> Bool {
+  worked.end <= opening_before(limits else return true, worked).end
 }

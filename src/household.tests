@@ -1,4 +1,4 @@
-import ./samples { date, hours }
+import ./samples { daily_shift, date, hours }
 
 const family = `
   {
@@ -35,6 +35,11 @@ test "shorter hours stay in the same night as the usual ones" {
   expect early.ramadan_hours() == Hours { start: -60, end: 300 }
 }
 
+test "the employer's limits may open on the evening before the shift" {
+  shift = Shift { ..daily_shift("00:30-08:30"), may_move_within: hours("23:00-10:00") }
+  expect shift.move_limits() == Hours { start: -60, end: 600 }
+}
+
 test "a mistake is refused, with where and why" {
   expect refusal("London", "Leeds").contains("must be the name of a time zone")
   expect refusal(`"2027-02-08"`, "").contains("at least one date")
@@ -43,6 +48,9 @@ test "a mistake is refused, with where and why" {
   expect refusal(`"shifts"`, `"shift"`).contains("shift isn't allowed here")
   expect refusal(`, "fasting": false`, "").contains("people[1].fasting")
   expect refusal("00:00-06:00", "21:00-06:00").contains("longer than hours")
+  expect refusal(`"days"`, `"may_move_within": "01:00-09:00", "days"`).contains("doesn't fit")
+  expect refusal(`"days"`, `"may_move_within": "20:00-05:59", "days"`).contains("doesn't fit")
+  expect refusal(`"days"`, `"may_move_within": "23:00-06:00", "days"`) == "accepted"
   expect refusal(`"mon-fri"`, "").contains("can't be empty")
   expect refusal(`"days"`, `"commute_minutes": -5, "days"`).contains("0 to 1440")
   expect refusal(`"people"`, `"month_lengths": [31], "people"`).contains("29 to 30")

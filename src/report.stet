@@ -5,6 +5,7 @@ import zone
 import ./advice { Advice, Sitting }
 import ./household { Household, Name }
 import ./months { Month, possible_months }
+import ./moves { Move }
 import ./planner { DayPlan }
 import ./spans { Span }
 import ./wall_clock { WallClock }
@@ -57,6 +58,8 @@ fn sentence(advice: Advice, clock: WallClock) -> Text {
     :work_break(name, meal, span) =>
       "{name} needs a break at work for {meal.name}, {show_span(span, clock)}."
     :take_food(name, meal) => "{name} should take food along for {meal.name}."
+    :move(name, move) => "{name} could be home at sunset by {show_move(move, clock)}."
+    :no_move(name) => "No permitted shift move would have {name} home for iftar."
   }
 }
 
@@ -65,6 +68,19 @@ fn guests(sitting: Sitting) -> Text {
   if sitting.home.is_empty() { return "nobody can be home for all of it" }
   "{show_names(sitting.home)} can be home, but not {show_names(sitting.away)}"
 }
+
+fn show_move(move: Move, clock: WallClock) -> Text {
+  direction = if move.offset < 0 { "earlier" } else { "later" }
+  "working {show_span(move.work, clock)}, {show_minutes(move.offset.abs())} {direction}"
+}
+
+fn show_minutes(minutes: Int) -> Text {
+  if minutes < 60 { return "{minutes} min" }
+  if minutes % 60 == 0 { "{minutes / 60} h" } else { "{minutes / 60} h {minutes % 60} min" }
+}
+
+expect [0, 59, 60, 135].map(minutes => show_minutes(minutes))
+  == ["0 min", "59 min", "1 h", "2 h 15 min"]
 
 fn show_names(names: [Name]) -> Text {
   last = names.size - 1

@@ -1,6 +1,6 @@
 // When each person is away from home, in real time.
 import time
-import ./household { Minutes, Person, Shift }
+import ./household { Minutes, Person, PositiveMinutes, Shift }
 import ./months { Month }
 import ./spans { Span }
 import ./wall_clock { WallClock, days_after }
@@ -9,8 +9,11 @@ import ./wall_clock { WallClock, days_after }
 // each last up to a day. So nothing further off than this can affect it.
 const reach_days = 8
 
-// A shift on one date.
-pub data Duty { work: Span, commute_out: Minutes, commute_home: Minutes }
+// The employer lets a shift move by whole steps, as long as it stays inside the window.
+pub data Limits { window: Span, step: PositiveMinutes }
+
+// A shift on one date. One that has no limits can't be moved.
+pub data Duty { work: Span, commute_out: Minutes, commute_home: Minutes, limits: Limits? }
 
 pub type Outing = shift(Duty) | school_run(Span)
 
@@ -57,6 +60,8 @@ fn duty_on(date: time.Date, shift: Shift, month: Month, clock: WallClock) -> Dut
     work: clock.span(date, hours),
     commute_out: shift.commute_minutes,
     commute_home: shift.commute_home_minutes else shift.commute_minutes,
+    limits: shift.move_limits()
+      .map(limits => Limits { window: clock.span(date, limits), step: shift.step_minutes }),
   }
 }
 
