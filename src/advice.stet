@@ -6,8 +6,10 @@ import ./meals { Meal }
 import ./months { Month }
 import ./moves { Move }
 import ./schedules { Schedule }
+import ./sleep
 import ./spans { Span }
 import ./timetable { Fast, Timetable }
+import ./wall_clock { days_after }
 
 // A meal at home, with who can be there for all of it and who can't.
 pub data Sitting { meal: Meal, span: Span, home: List<Name>, away: List<Name> }
@@ -21,13 +23,14 @@ pub type Advice =
   | take_food(name: Name, meal: Meal)
   | move(name: Name, move: Move)
   | no_move(name: Name)  // The shift may move, but no permitted move would help.
+  | short_sleep(name: Name, minutes: Int, needs_minutes: Int)
 
 spec fn keeps_the_fast(advice: Advice, fast: Fast) -> Bool {
   match advice {
     :sitting(sitting) => fast.allows_eating(sitting.span)
     :part_of_iftar(_, span) | :own_suhoor(_, span) | :work_break(_, _, span) =>
       fast.allows_eating(span)
-    :no_times | :take_food(_, _) | :move(_, _) | :no_move(_) => true
+    :no_times | :take_food(_, _) | :move(_, _) | :no_move(_) | :short_sleep(_, _, _) => true
   }
 }
 
@@ -47,6 +50,7 @@ pub fn advise(
   schedules = household.people.map(person => Schedule.around(person, date, month, timetable.clock))
   suhoor_advice(date, fast, household.meals, schedules)
     + iftar_advice(date, fast, household.meals, schedules)
+    + sleep_advice(date, month, timetable, household.meals, schedules)
 }
 
 fn suhoor_advice(
@@ -98,6 +102,46 @@ fn iftar_advice(
       :nothing_to_move => {}
       :none_helps => advice.push(:no_move(name))
       :found(move) => advice.push(:move(name, move))
+    }
+  }
+
+  advice
+}
+
+fn sleep_advice(
+  date: time.Date,
+  month: Month,
+  timetable: Timetable,
+  lengths: MealLengths,
+  schedules: [Schedule],
+) -> List<Advice> {
+  claim every advice in result {
+    advice is :short_sleep(_, minutes, needs_minutes) and minutes < needs_minutes
+  }
+
+  // A date's sleep can be broken by the meals of the dates on either side, too.
+  var meal_times = List.filled(schedules.size, List<Span>())
+  for day in days_after(date, -1).through(days_after(date, 1)) {
+    if not month.has(day) { continue }
+    fast = timetable.fast_on(day) else continue
+    shared = meals.shared_suhoor(day, fast, lengths, schedules)
+    for at, schedule in schedules {
+      if not schedule.person.fasts_on(day) { continue }
+      if breaks.for_suhoor(schedule, fast, lengths, shared) is :at_home(span) {
+        meal_times[at].push(span)
+      }
+
+      meal_times[at].push(meals.iftar(fast, lengths))
+    }
+  }
+
+  var advice = List<Advice>()
+  for at, schedule in schedules {
+    minutes =
+      sleep.stretches(schedule, date, meal_times[at], timetable.clock).sum(span => span.minutes())
+    needs_minutes = schedule.person.sleep.needs_minutes
+    if minutes < needs_minutes {
+      advice.push(:short_sleep(schedule.person.name, minutes, needs_minutes))
     }
   }
 

@@ -1,4 +1,4 @@
-import ./household { Person }
+import ./household { Person, Sleep }
 import ./samples {
   adult, daily_shift, date, family_of, monday, on_monday, ramadan, steady_timetable,
 }
@@ -43,4 +43,17 @@ test "someone who misses the shared suhoor may still eat at home" {
   back_late = Person { ..adult([daily_shift("20:00-04:45")]), name: "Yusuf" }
   expect monday_advice([adult([daily_shift("04:30-13:00")]), back_late])
     .has(:own_suhoor("Amina", on_monday("04:00-04:30")))
+}
+
+test "sleep falls short only below what the person needs" {
+  // They sleep from 22:00 until a suhoor that ends as they leave.
+  expect not monday_advice([adult([daily_shift("05:30-13:00")])])
+    .any(advice => advice is :short_sleep(_, _, _))
+  expect monday_advice([adult([daily_shift("05:29-13:00")])]).has(:short_sleep("Amina", 419, 420))
+}
+
+test "suhoor doesn't wake someone who isn't fasting" {
+  child = Person { ..adult(), sleep: Sleep { needs_minutes: 600 } }
+  expect monday_advice([child]).has(:short_sleep("Amina", 570, 600))
+  expect monday_advice([Person { ..child, fasting: false }]).all(advice => advice is :sitting(_))
 }

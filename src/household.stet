@@ -39,6 +39,14 @@ pub data Person {
   not_fasting_on: List<Days> = [],
   shifts: List<Shift> = [],
   school_runs: List<Routine> = [],
+  sleep: Sleep = Sleep {},
+}
+
+pub data Sleep {
+  needs_minutes: Minutes = 7 * 60,
+  night: Hours = Hours { start: 22 * 60, end: (24 + 8) * 60 },  // When they could be in bed.
+  naps: List<Routine> = [],
+  shortest_minutes: Minutes = 30,  // A shorter stretch doesn't count as sleep.
 }
 
 pub data Shift {

@@ -60,6 +60,7 @@ fn sentence(advice: Advice, clock: WallClock) -> Text {
     :take_food(name, meal) => "{name} should take food along for {meal.name}."
     :move(name, move) => "{name} could be home at sunset by {show_move(move, clock)}."
     :no_move(name) => "No permitted shift move would have {name} home for iftar."
+    :short_sleep(name, minutes, needs_minutes) => "{name} can sleep at most {show_minutes(minutes)}, which is {show_minutes(needs_minutes - minutes)} short."
   }
 }
 
