@@ -67,7 +67,7 @@ fn sentence(advice: Advice, clock: WallClock) -> Text {
 fn guests(sitting: Sitting) -> Text {
   if sitting.away.is_empty() { return "everyone can be home" }
   if sitting.home.is_empty() { return "nobody can be home for all of it" }
-  "{show_names(sitting.home)} can be home, but not {show_names(sitting.away)}"
+  "{show_names(sitting.home, "and")} can be home, but not {show_names(sitting.away, "or")}"
 }
 
 fn show_move(move: Move, clock: WallClock) -> Text {
@@ -83,9 +83,9 @@ fn show_minutes(minutes: Int) -> Text {
 expect [0, 59, 60, 135].map(minutes => show_minutes(minutes))
   == ["0 min", "59 min", "1 h", "2 h 15 min"]
 
-fn show_names(names: [Name]) -> Text {
+fn show_names(names: [Name], conjunction: Str) -> Text {
   last = names.size - 1
-  if last == 0 { names[0] } else { "{names[..last].join(", ")} and {names[last]}" }
+  if last == 0 { names[0] } else { "{names[..last].join(", ")} {conjunction} {names[last]}" }
 }
 
 fn show_span(span: Span, clock: WallClock) -> Text {

@@ -1,0 +1,38 @@
+#!/bin/sh
+# Runs the built program, $PROGRAM, on the example and on a very large household.
+set -eu
+example=$(dirname "$0")/../example
+
+"$PROGRAM" "$example/family.json" "$example/timetable.csv" --date 2027-02-09 > day
+diff - day <<'END'
+Tue 9 Feb 2027, day 1 or 2: dawn 05:46, sunset 17:05
+  Certain:
+    Suhoor 05:05-05:35: everyone can be home.
+    Iftar 17:05-17:50: Idris can be home, but not Amina or Yusuf.
+    Amina should take food along for iftar.
+    Amina is home for part of iftar, 17:20-17:50.
+    Amina could be home at sunset by working 09:30-16:30, 15 min earlier.
+    Yusuf needs a break at work for iftar, 17:05-17:20.
+    Yusuf can sleep at most 7 h 5 min, which is 25 min short.
+END
+
+# Every row of the timetable comes back exactly as it was given.
+"$PROGRAM" "$example/family.json" "$example/timetable.csv" > month
+sed -n 's/.*: dawn \(.*\), sunset /\1,/p' month > times
+tail -n +2 "$example/timetable.csv" | cut -d, -f2,3 | diff - times
+
+# The widest windows, with 200 people and three possible first days.
+{
+  echo '{"time_zone": "Europe/London", "first_days": ["2027-02-07", "2027-02-08", "2027-02-09"],'
+  echo ' "meals": {"suhoor_window_minutes": 1440, "iftar_minutes": 1440}, "people": ['
+  for n in $(seq 200); do
+    echo "{\"name\": \"Person $n\", \"fasting\": true,"
+    echo " \"shifts\": [{\"days\": [\"mon-sun\"], \"hours\": \"$((n % 16)):00-$((n % 16 + 8)):00\","
+    echo "   \"commute_minutes\": $n, \"may_move_within\": \"00:00-24:00\"}],"
+    echo ' "school_runs": [{"days": ["mon-fri"], "hours": "15:00-15:30"}]},'
+  done
+  echo '{"name": "Idris", "fasting": false}]}'
+} > large.json
+"$PROGRAM" large.json "$example/timetable.csv" > large
+[ "$(grep -c ' 2027, day ' large)" = 32 ]
+[ "$(grep -c 'The timetable has no row' large)" = 1 ]
