@@ -38,6 +38,15 @@ pub fn plan_day(household: Household, timetable: Timetable, date: time.Date) -> 
     }
   }
 
+  // Nor does the family miss anything that it would have been told.
+  claim every first_day in household.first_days {
+    every length in household.month_lengths {
+      every advice in advise(household, timetable, Month { first_day, length }, date) {
+        result.notes.any(note => note.advice == advice)
+      }
+    }
+  }
+
   outcomes = possible_months(household).map(month => {
     Outcome { month, advice: advise(household, timetable, month, date) }
   })
