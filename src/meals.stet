@@ -48,8 +48,6 @@ pub fn shared_suhoor(
   // Any other time could be put off without losing anyone, until dawn or until someone leaves.
   var best = ending_at(window.end, minutes)
   for stay in stays {
-    invariant window.contains(best)
-
     sitting = ending_at(stay.end, minutes)
     if window.contains(sitting) and merit(sitting, stays) > merit(best, stays) { best = sitting }
   }

@@ -57,6 +57,7 @@ fn smallest_move(duty: Duty, limits: Limits, others: [Span], iftar: Span) -> Mov
 
   furthest = max(duty.work.start - limits.window.start, limits.window.end - duty.work.end)
   for size in 0..furthest + 1 {
+    // Every smaller move has been ruled out, so the first one that works is the smallest.
     invariant every offset: Int {
       if -size < offset < size { not is_good_move(offset, duty, limits, others, iftar) }
     }

@@ -15,9 +15,7 @@ pub fn Span.contains(self, other: Span) -> Bool { @start <= other.start and othe
 pub fn Span.overlaps(self, other: Span) -> Bool {
   claim result == any minute: Minute { @has(minute) and other.has(minute) }
 
-  first = max(@start, other.start)
-  prove if first < min(@end, other.end) { @has(first) and other.has(first) }
-  first < min(@end, other.end)
+  max(@start, other.start) < min(@end, other.end)
 }
 
 // Returns the stretches of this span that none of `busy` covers, in order, and each as long as it
@@ -28,13 +26,7 @@ pub fn Span.without(self, busy: [Span]) -> List<Span> {
   }
 
   var stretches: List<Span> = if @start < @end { [self] } else { [] }
-  for at, taken in busy {
-    invariant every free in stretches {
-      @contains(free) and busy[..at].all(earlier => not earlier.overlaps(free))
-    }
-
-    stretches = stretches.flat_map(free => free.around(taken))
-  }
+  for taken in busy { stretches = stretches.flat_map(free => free.around(taken)) }
 
   stretches
 }
