@@ -13,3 +13,19 @@
 4. A suggested move keeps the shift's required minutes, stays within the employer's limits, and doesn't run into another shift or a school run.
 5. A suggested move gets me home for sunset, and no smaller one would. If there is such a move, I'm told.
 6. Advice is marked certain only if it holds for every possible starting date, and advice that holds for just one of them is still shown.
+
+## Other rules
+- Iftar begins at sunset. The shared suhoor is at the latest time in its window at which the most people who are fasting are home.
+- Being home for a meal means being home for all of it. Someone who arrives on the minute that it begins, or leaves on the minute that it ends, is home for it. People who aren't fasting are listed too.
+- Someone who misses the shared suhoor eats at the latest time that they can at home, or else in the latest full break at work, or else takes food along.
+- A break for iftar ends with the shift at the latest. Someone who isn't at work at sunset takes food along unless they're home for a break's length from sunset.
+- A night that's shorter than a meal or its window cuts it short.
+- Shorter hours apply to each shift that starts on a date in Ramadan, whether or not the person fasts. They set the minutes that a move has to keep, and `may_move_within` has to hold them.
+- A move is tried for the first shift that overlaps a person's iftar, commutes included, whether or not they fast. Of two moves of the same size, the earlier wins.
+- A move is only a suggestion. The other advice, including other days' moves, is for the shifts as they were entered. To see what a move does to suhoor and sleep, enter it as that day's shift.
+- Shifts and school runs may overlap as they're entered, as with a drop-off on the way to work, but a moved shift and its commutes may not. People go home between outings.
+- A date's sleep runs from the start of the night that ends on it to the start of the next night. It's broken by outings, and by meals for those who fast. It's the most that they could get, with no time for chores or prayers.
+- Someone who is away on a shift for at least half of their night may sleep for a night's length from when they get home.
+- Hours that end when they start last 24 hours.
+- A time that the clocks show twice means the first. One that they skip means the moment of the jump, but is refused in the timetable.
+- A timetable is refused if a date has two rows, dawn isn't before noon, sunset is before noon, or a sunset isn't before the next dawn.
