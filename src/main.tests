@@ -75,3 +75,102 @@ test "bad input is refused, with the reason" with scenarios {
     expect run_command("family times") == refused("family: two people have the same name")
   })
 }
+
+// Returns what Amina is told after the two meals' lines, on a day whose iftar is 17:07-17:52.
+// `fields` is the rest of her entry in the family's file.
+fn evening_advice(fields: Str) -> List<Text> {
+  write_file(
+    "times",
+    """
+      date,dawn,sunset
+      2027-02-09,05:46,17:05
+      2027-02-10,05:45,17:07
+      2027-02-11,05:43,17:08
+      """,
+  )
+  write_file(
+    "family",
+    """
+      \{"time_zone": "Europe/London", "first_days": ["2027-02-08", "2027-02-09"],
+       "people": [\{"name": "Amina", {fields}}]}
+      """,
+  )
+
+  plan = run_command("family times --date 2027-02-10")
+  expect plan.exit_code == 0
+  lines = plan.stdout.lines()
+  expect lines[..4] == [
+    "Wed 10 Feb 2027, day 2 or 3: dawn 05:45, sunset 17:07",
+    "  Certain:",
+    "    Suhoor 05:15-05:45: everyone can be home.",
+    "    Iftar 17:07-17:52: nobody can be home for all of it.",
+  ]
+
+  lines[4..].map(line => line.trim_prefix("    "))
+}
+
+fn movable_shift(hours: Str, limits: Str, step: Int = 1) -> Text {
+  """
+    \{"days": ["mon-fri"], "hours": "{hours}", "commute_minutes": 20,
+     "may_move_within": "{limits}", "step_minutes": {step}}
+    """
+}
+
+fn fasting_with(shift: Str) -> Text { "\"fasting\": true, \"shifts\": [{shift}]" }
+
+test "someone who is home at sunset is offered a move for all of iftar" with scenarios {
+  with_files(() => {
+    expect evening_advice(fasting_with(movable_shift("18:00-23:00", "10:00-23:00"))) == [
+      "Amina is home for part of iftar, 17:07-17:40.",
+      "Amina could be home for all of iftar by working 11:47-16:47, 6 h 13 min earlier.",
+    ]
+
+    expect evening_advice(fasting_with(movable_shift("18:00-23:00", "10:00-24:00"))) == [
+      "Amina is home for part of iftar, 17:07-17:40.",
+      "Amina could be home for all of iftar by working 18:12-23:12, 12 min later.",
+    ]
+  })
+}
+
+test "they're told if no move would have them home for all of iftar" with scenarios {
+  with_files(() => {
+    expect evening_advice(fasting_with(movable_shift("18:00-23:00", "17:00-23:11"))) == [
+      "Amina is home for part of iftar, 17:07-17:40.",
+      "No permitted shift move would have Amina home for all of iftar.",
+    ]
+
+    shift = movable_shift("18:00-23:00", "10:00-24:00")
+    school_run = `"school_runs": [{"days": ["wed"], "hours": "17:25-17:35"}]`
+    expect evening_advice("{fasting_with(shift)}, {school_run}") == [
+      "Amina is home for part of iftar, 17:07-17:25.",
+      "Amina is home for part of iftar, 17:35-17:40.",
+      "No permitted shift move would have Amina home for all of iftar.",
+    ]
+  })
+}
+
+test "someone who leaves on the minute of sunset isn't home for it" with scenarios {
+  with_files(() => {
+    expect evening_advice(fasting_with(movable_shift("17:27-22:27", "16:00-24:00"))) == [
+      "Amina should take food along for iftar.",
+      "Amina could be home at sunset by working 18:12-23:12, 45 min later.",
+    ]
+
+    expect evening_advice(fasting_with(movable_shift("17:28-22:28", "16:00-24:00", 15))) == [
+      "Amina should take food along for iftar.",
+      "Amina is home for part of iftar, 17:07-17:08.",
+      "Amina could be home for all of iftar by working 18:13-23:13, 45 min later.",
+    ]
+  })
+}
+
+test "someone who arrives on the minute of sunset is home for it" with scenarios {
+  with_files(() => {
+    afternoon = `{"days": ["mon-fri"], "hours": "13:00-16:47", "commute_minutes": 20}`
+    evening = movable_shift("18:00-22:00", "17:00-23:00")
+    expect evening_advice("\"fasting\": false, \"shifts\": [{afternoon}, {evening}]") == [
+      "Amina is home for part of iftar, 17:07-17:40.",
+      "Amina could be home for all of iftar by working 18:12-22:12, 12 min later.",
+    ]
+  })
+}
