@@ -34,6 +34,12 @@ spec fn keeps_the_fast(advice: Advice, fast: Fast) -> Bool {
   }
 }
 
+// A move is only offered for something that the person doesn't already have.
+spec fn is_needed(advice: Advice, schedules: [Schedule], fast: Fast) -> Bool {
+  :move(name, _) = advice else return true
+  schedules.any(schedule => schedule.person.name == name and not schedule.is_home_at(fast.sunset))
+}
+
 // Returns nothing for a date outside the month.
 pub fn advise(
   household: Household,
@@ -43,6 +49,12 @@ pub fn advise(
 ) -> List<Advice> {
   claim if timetable.fast_on(date) is some(fast) {
     every advice in result { keeps_the_fast(advice, fast) }
+  }
+
+  claim if timetable.fast_on(date) is some(fast) {
+    schedules =
+      household.people.map(person => Schedule.around(person, date, month, timetable.clock))
+    every advice in result { is_needed(advice, schedules, fast) }
   }
 
   if not month.has(date) { return [] }
@@ -60,6 +72,7 @@ fn suhoor_advice(
   schedules: [Schedule],
 ) -> List<Advice> {
   claim every advice in result { keeps_the_fast(advice, fast) }
+  claim every advice in result { is_needed(advice, schedules, fast) }
 
   shared = meals.shared_suhoor(date, fast, lengths, schedules)
   var advice: List<Advice> = [:sitting(seat(:suhoor, shared, schedules))]
@@ -83,6 +96,7 @@ fn iftar_advice(
   schedules: [Schedule],
 ) -> List<Advice> {
   claim every advice in result { keeps_the_fast(advice, fast) }
+  claim every advice in result { is_needed(advice, schedules, fast) }
 
   iftar = meals.iftar(fast, lengths)
   var advice: List<Advice> = [:sitting(seat(:iftar, iftar, schedules))]

@@ -83,6 +83,11 @@ pub spec fn Schedule.has_no_outing_in(self, span: Span) -> Bool {
   every outing in @outings { outing.misses(span.start, span.end) }
 }
 
+// Someone who arrives on this minute is home at it, and someone who leaves on it isn't.
+pub spec fn Schedule.is_home_at(self, minute: Int) -> Bool {
+  every outing in @outings { outing.misses(minute, minute + 1) }
+}
+
 pub fn Schedule.is_home_for(self, span: Span) -> Bool {
   claim result == @has_no_outing_in(span)
 
