@@ -11,8 +11,10 @@
 2. We're never told to eat between dawn and sunset.
 3. Nobody is counted as home for a meal, or as asleep, while at work, commuting or on a school run.
 4. A suggested move keeps the shift's required minutes, stays within the employer's limits, and doesn't run into another shift or a school run.
-5. A suggested move gets me home for sunset, and no smaller one would. If there is such a move, I'm told.
-6. Advice is marked certain only if it holds for every possible starting date, and advice that holds for just one of them is still shown.
+5. If I'm told that a move has me home at sunset, it either has me back by sunset or keeps me from leaving for that shift until iftar is over, and no smaller permitted move would do either. If I'm out at sunset and there is such a move, I'm told.
+6. If I'm already home at sunset, I'm never told to move a shift to be home at sunset.
+7. If I'm told that a move has me home for all of iftar, it does, and no smaller permitted move would. If I'm home at sunset but miss some of iftar, and there is such a move, I'm told.
+8. Advice is marked certain only if it holds for every possible starting date, and advice that holds for just one of them is still shown.
 
 ## Other rules
 - Iftar begins at sunset. The shared suhoor is at the latest time in its window at which the most people who are fasting are home.
@@ -21,7 +23,10 @@
 - A break for iftar ends with the shift at the latest. Someone who isn't at work at sunset takes food along unless they're home for a break's length from sunset.
 - A night that's shorter than a meal or its window cuts it short.
 - Shorter hours apply to each shift that starts on a date in Ramadan, whether or not the person fasts. They set the minutes that a move has to keep, and `may_move_within` has to hold them.
-- A move is tried for the first shift that overlaps a person's iftar, commutes included, whether or not they fast. Of two moves of the same size, the earlier wins.
+- Someone who arrives on the minute of sunset is home at sunset, and someone who leaves on it isn't.
+- For someone who is out at sunset, a move is tried for the first shift that overlaps their iftar, commutes included. Nothing is said if that shift is fixed.
+- Someone who is home at sunset, and has a movable shift that overlaps their iftar, is told either of a move for all of iftar or that there's none. There's none if a school run or another shift also falls in iftar, even a fixed one that comes first.
+- Moves are suggested whether or not the person fasts. Of two moves of the same size, the earlier wins.
 - A move is only a suggestion. The other advice, including other days' moves, is for the shifts as they were entered. To see what a move does to suhoor and sleep, enter it as that day's shift.
 - Shifts and school runs may overlap as they're entered, as with a drop-off on the way to work, but a moved shift and its commutes may not. People go home between outings.
 - A date's sleep runs from the start of the night that ends on it to the start of the next night. It's broken by outings, and by meals for those who fast. It's the most that they could get, with no time for chores or prayers.

@@ -4,7 +4,7 @@ import ./breaks
 import ./household { Household, MealLengths, Name }
 import ./meals { Meal }
 import ./months { Month }
-import ./moves { Move }
+import ./moves { Goal, Move }
 import ./schedules { Schedule }
 import ./sleep
 import ./spans { Span }
@@ -21,8 +21,8 @@ pub type Advice =
   | own_suhoor(name: Name, span: Span)  // At home, at another time than the shared one.
   | work_break(name: Name, meal: Meal, span: Span)
   | take_food(name: Name, meal: Meal)
-  | move(name: Name, move: Move)
-  | no_move(name: Name)  // The shift may move, but no permitted move would help.
+  | move(name: Name, goal: Goal, move: Move)
+  | no_move(name: Name, goal: Goal)  // The shift may move, but no permitted move would help.
   | short_sleep(name: Name, minutes: Int, needs_minutes: Int)
 
 spec fn keeps_the_fast(advice: Advice, fast: Fast) -> Bool {
@@ -30,14 +30,18 @@ spec fn keeps_the_fast(advice: Advice, fast: Fast) -> Bool {
     :sitting(sitting) => fast.allows_eating(sitting.span)
     :part_of_iftar(_, span) | :own_suhoor(_, span) | :work_break(_, _, span) =>
       fast.allows_eating(span)
-    :no_times | :take_food(_, _) | :move(_, _) | :no_move(_) | :short_sleep(_, _, _) => true
+    :no_times | :take_food(_, _) | :move(_, _, _) | :no_move(_, _) | :short_sleep(_, _, _) => true
   }
 }
 
-// A move is only offered for something that the person doesn't already have.
-spec fn is_needed(advice: Advice, schedules: [Schedule], fast: Fast) -> Bool {
-  :move(name, _) = advice else return true
-  schedules.any(schedule => schedule.person.name == name and not schedule.is_home_at(fast.sunset))
+// Advice about a move is for sunset if the person is out at sunset, and for all of iftar if not.
+spec fn has_the_right_goal(advice: Advice, schedules: [Schedule], fast: Fast) -> Bool {
+  match advice {
+    :move(name, goal, _) | :no_move(name, goal) => schedules.any(schedule => {
+      schedule.person.name == name and schedule.is_home_at(fast.sunset) == (goal == :all_of_iftar)
+    })
+    else => true
+  }
 }
 
 // Returns nothing for a date outside the month.
@@ -54,7 +58,7 @@ pub fn advise(
   claim if timetable.fast_on(date) is some(fast) {
     schedules =
       household.people.map(person => Schedule.around(person, date, month, timetable.clock))
-    every advice in result { is_needed(advice, schedules, fast) }
+    every advice in result { has_the_right_goal(advice, schedules, fast) }
   }
 
   if not month.has(date) { return [] }
@@ -72,7 +76,7 @@ fn suhoor_advice(
   schedules: [Schedule],
 ) -> List<Advice> {
   claim every advice in result { keeps_the_fast(advice, fast) }
-  claim every advice in result { is_needed(advice, schedules, fast) }
+  claim every advice in result { has_the_right_goal(advice, schedules, fast) }
 
   shared = meals.shared_suhoor(date, fast, lengths, schedules)
   var advice: List<Advice> = [:sitting(seat(:suhoor, shared, schedules))]
@@ -96,7 +100,7 @@ fn iftar_advice(
   schedules: [Schedule],
 ) -> List<Advice> {
   claim every advice in result { keeps_the_fast(advice, fast) }
-  claim every advice in result { is_needed(advice, schedules, fast) }
+  claim every advice in result { has_the_right_goal(advice, schedules, fast) }
 
   iftar = meals.iftar(fast, lengths)
   var advice: List<Advice> = [:sitting(seat(:iftar, iftar, schedules))]
@@ -114,8 +118,8 @@ fn iftar_advice(
     for stay in schedule.home_during(iftar) { advice.push(:part_of_iftar(name, stay)) }
     match moves.suggest(schedule, iftar) {
       :nothing_to_move => {}
-      :none_helps => advice.push(:no_move(name))
-      :found(move) => advice.push(:move(name, move))
+      :none_helps(goal) => advice.push(:no_move(name, goal))
+      :found(goal, move) => advice.push(:move(name, goal, move))
     }
   }
 

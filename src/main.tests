@@ -149,6 +149,15 @@ test "they're told if no move would have them home for all of iftar" with scenar
   })
 }
 
+test "someone who is out at sunset is told if no move would have them home" with scenarios {
+  with_files(() => {
+    expect evening_advice(fasting_with(movable_shift("09:00-18:00", "09:00-19:00"))) == [
+      "Amina needs a break at work for iftar, 17:07-17:22.",
+      "No permitted shift move would have Amina home for iftar.",
+    ]
+  })
+}
+
 test "someone who leaves on the minute of sunset isn't home for it" with scenarios {
   with_files(() => {
     expect evening_advice(fasting_with(movable_shift("17:27-22:27", "16:00-24:00"))) == [

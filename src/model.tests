@@ -4,7 +4,7 @@ import random
 import ./advice { Advice, Sitting }
 import ./days { Days, Weekday }
 import ./household { Household, Name, Person, Routine, Shift }
-import ./moves { Move }
+import ./moves { Goal, Move }
 import ./planner
 import ./samples { family_of, london, monday }
 import ./spans { Span }
@@ -129,18 +129,20 @@ fn move_advice(name: Str, trips: [Trip], at: Int) -> Advice? {
   job = trip.job
   others = trips.filter(each => each != trip)
   latest_end = trip.start + job.shorter_length + job.room_after
+  is_home_at_sunset = is_home(trips, at, at + 1)
+  goal: Goal = if is_home_at_sunset { :all_of_iftar } else { :sunset }
 
   offsets = minutes(-job.room_before, job.room_after + 1).filter(offset => {
     moved = Trip { job, start: trip.start + offset, end: trip.end + offset }
     offset % job.step == 0
       and moved.end <= latest_end
       and is_home([moved], at, at + 45)
-      and is_home(others, at, at + 1)
+      and is_home(others, at, if is_home_at_sunset { at + 45 } else { at + 1 })
       and is_home(others, moved.start - job.commute, moved.end + job.commute)
   })
 
-  best = offsets.min_by(offset => (offset.abs(), offset)) else return :no_move(name)
-  :move(name, Move { offset: best, work: span(trip.start + best, trip.end + best) })
+  best = offsets.min_by(offset => (offset.abs(), offset)) else return :no_move(name, goal)
+  :move(name, goal, Move { offset: best, work: span(trip.start + best, trip.end + best) })
 }
 
 fn World.sleep_minutes(self, member: Member, day: Int, shared: Int) -> Int {

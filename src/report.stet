@@ -58,8 +58,12 @@ fn sentence(advice: Advice, clock: WallClock) -> Text {
     :work_break(name, meal, span) =>
       "{name} needs a break at work for {meal.name}, {show_span(span, clock)}."
     :take_food(name, meal) => "{name} should take food along for {meal.name}."
-    :move(name, move) => "{name} could be home at sunset by {show_move(move, clock)}."
-    :no_move(name) => "No permitted shift move would have {name} home for iftar."
+    :move(name, :sunset, move) => "{name} could be home at sunset by {show_move(move, clock)}."
+    :move(name, :all_of_iftar, move) =>
+      "{name} could be home for all of iftar by {show_move(move, clock)}."
+    :no_move(name, :sunset) => "No permitted shift move would have {name} home for iftar."
+    :no_move(name, :all_of_iftar) =>
+      "No permitted shift move would have {name} home for all of iftar."
     :short_sleep(name, minutes, needs_minutes) => "{name} can sleep at most {show_minutes(minutes)}, which is {show_minutes(needs_minutes - minutes)} short."
   }
 }
