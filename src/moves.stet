@@ -17,8 +17,48 @@ fn Goal.span(self, iftar: Span) -> Span {
   }
 }
 
+// Outing `at` is a shift that may move by `offset`, and they'd then be home for all of iftar.
+spec fn frees_iftar(schedule: Schedule, at: Int, offset: Int, iftar: Span) -> Bool {
+  some(:shift(duty)) = schedule.outings.get(at) else return false
+  limits = duty.limits else return false
+  start = duty.work.start + offset
+  end = duty.work.end + offset
+  leaves = start - duty.commute_out
+  back = end + duty.commute_home
+
+  limits.window.start <= start
+    and end <= limits.window.end
+    and offset % limits.step == 0
+    and min(back, iftar.end) <= max(leaves, iftar.start)
+    and every other_at, other in schedule.outings {
+      other_at == at or (other.misses(leaves, back) and other.misses(iftar.start, iftar.end))
+    }
+}
+
 // Tries to move the first shift that keeps them from iftar, and leaves everything else in place.
 pub fn suggest(schedule: Schedule, iftar: Span) -> Suggestion {
+  // A move for all of iftar is one that they can make, and no outing at all is then left in iftar.
+  claim if result is :found(:all_of_iftar, move) {
+    any at, outing in schedule.outings {
+      frees_iftar(schedule, at, move.offset, iftar)
+        and outing is :shift(duty)
+        and move.work.start == duty.work.start + move.offset
+        and move.work.end == duty.work.end + move.offset
+    }
+  }
+
+  // If a move of any shift would give them the rest of iftar, one is suggested, and it's no larger.
+  claim if schedule.is_home_at(iftar.start) and not schedule.has_no_outing_in(iftar) {
+    every at: Int, offset: Int {
+      if frees_iftar(schedule, at, offset, iftar) {
+        result is :found(:all_of_iftar, move) and move.offset.abs() <= offset.abs()
+      }
+    }
+  }
+
+  // None is offered to someone who is home for all of iftar as it is.
+  claim if schedule.has_no_outing_in(iftar) { result is :nothing_to_move }
+
   goal: Goal = if schedule.is_home_for(Goal.sunset.span(iftar)) { :all_of_iftar } else { :sunset }
 
   // Someone who is home at sunset gets an answer even if a fixed shift takes them out first.
@@ -28,8 +68,9 @@ pub fn suggest(schedule: Schedule, iftar: Span) -> Suggestion {
     else return :nothing_to_move
   limits = duty.limits else return :nothing_to_move
 
+  at = schedule.outings.find(:shift(duty)) else panic("the duty is one of the outings")
   var others = schedule.outings.map(outing => outing.away())
-  _ = others.remove(others.find(duty.away()) else panic("the duty is one of the outings"))
+  _ = others.remove(at)
   :found(goal, smallest_move(duty, limits, others, iftar, goal) else return :none_helps(goal))
 }
 
