@@ -19,6 +19,7 @@ data Job {
   length: Int,
   shorter_length: Int = 0,
   commute: Int = 0,
+  is_fixed: Bool = false,
   room_before: Int = 0,
   room_after: Int = 0,
   step: Int = 1,
@@ -125,11 +126,19 @@ fn iftar_advice(name: Str, trips: [Trip], at: Int) -> Advice? {
 
 fn move_advice(name: Str, trips: [Trip], at: Int) -> Advice? {
   late = trips.filter(each => each.job.is_shift and not is_home([each], at, at + 45))
-  trip = try late.min_by(each => each.start - each.job.commute)
+  movable = late.filter(each => not each.job.is_fixed)
+  is_home_at_sunset = is_home(trips, at, at + 1)
+  trip = try if is_home_at_sunset {
+    movable.first()
+  } else {
+    late.min_by(each => each.start - each.job.commute)
+  }
+
   job = trip.job
+  if job.is_fixed { return none }
+
   others = trips.filter(each => each != trip)
   latest_end = trip.start + job.shorter_length + job.room_after
-  is_home_at_sunset = is_home(trips, at, at + 1)
   goal: Goal = if is_home_at_sunset { :all_of_iftar } else { :sunset }
 
   offsets = minutes(-job.room_before, job.room_after + 1).filter(offset => {
@@ -208,6 +217,17 @@ fn random_job(edit rng: random.Rng) -> Job {
   }
 }
 
+// A job that leaves or gets back at an edge of Tuesday's iftar, within a minute, or in its middle.
+fn evening_job(edit rng: random.Rng) -> Job {
+  job = Job { ..random_job(edit rng), is_fixed: rng.below(4) == 0 }
+  edge = sunset(1) % 1440 + [-1, 0, 1, 15, 30, 44, 45, 46][rng.below(8)]
+  if rng.below(3) > 0 { return Job { ..job, start: edge + job.commute } }
+  Job {
+    ..job,
+    start: edge - job.commute - if job.is_shift { job.shorter_length } else { job.length },
+  }
+}
+
 fn person_of(member: Member) -> Person {
   var person = Person { name: member.name, fasting: member.is_fasting }
   for job in member.jobs {
@@ -224,16 +244,14 @@ fn person_of(member: Member) -> Person {
       continue
     }
 
+    limits = Hours { start: job.start - job.room_before, end: shorter_end + job.room_after }
     person.shifts.push(Shift {
       days: routine.days,
       except: routine.except,
       hours: routine.hours,
       shorter_hours: Hours { start: job.start, end: shorter_end },
       commute_minutes: job.commute,
-      may_move_within: Hours {
-        start: job.start - job.room_before,
-        end: shorter_end + job.room_after,
-      },
+      may_move_within: if job.is_fixed { none } else { limits },
       step_minutes: job.step,
     })
   }
@@ -252,9 +270,17 @@ fn timetable() -> Timetable {
 }
 
 test "the advice, and which of it is certain, match the model" (seed: u64) {
+  compare_with_model(seed, random_job)
+}
+
+test "they match it when outings crowd around iftar" (seed: u64) {
+  compare_with_model(seed, evening_job)
+}
+
+fn compare_with_model(seed: u64, draw_job: fn(edit random.Rng) -> Job) {
   var rng = random.new(seed), members = List<Member>()
   for name in ["Amina", "Yusuf", "Maryam"] {
-    jobs = List.filled_by(rng.below(4), _ => random_job(edit rng))
+    jobs = List.filled_by(rng.below(4), _ => draw_job(edit rng))
     members.push(Member { name, is_fasting: rng.below(4) > 0, jobs })
   }
 
