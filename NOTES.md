@@ -1,10 +1,7 @@
 # Notes
 
 ## Open questions about the spec
-- **Does "certain" also cover the month's length?** The spec only speaks of starting dates, but Ramadan has 29 or 30 days. We assume that it does, so advice for a thirtieth day isn't certain unless the family says that the month has 30.
-- **May a shift move later?** "Home by sunset" suggests earlier. We also allow a later start that keeps an evening worker at home until iftar is over, and suggest whichever move is smaller.
-- **What is enough sleep?** The spec has no input for it. We assume seven hours between 22:00 and 08:00, which each person can change.
-- **What if the timetable lacks a date?** A mosque's 30 rows can't cover two starting dates. We say that the date is missing, give no advice for it, and plan the others.
+None.
 
 ## Rules that must always hold
 1. Dawn and sunset are exactly what our timetable says. They're never worked out, rounded or guessed.
@@ -17,6 +14,8 @@
 8. Advice is marked certain only if it holds for every possible starting date, and advice that holds for just one of them is still shown.
 
 ## Other rules
+- "Certain" also covers the month's length, so advice for a thirtieth day isn't certain unless the family says that the month has 30.
+- A date that the timetable lacks is reported as missing and gets no advice. The other dates are still planned.
 - Iftar begins at sunset. The shared suhoor is at the latest time in its window at which the most people who are fasting are home.
 - Being home for a meal means being home for all of it. Someone who arrives on the minute that it begins, or leaves on the minute that it ends, is home for it. People who aren't fasting are listed too.
 - Someone who misses the shared suhoor eats at the latest time that they can at home, or else in the latest full break at work, or else takes food along.
@@ -26,7 +25,7 @@
 - Someone who arrives on the minute of sunset is home at sunset, and someone who leaves on it isn't.
 - For someone who is out at sunset, a move is tried for the first shift that overlaps their iftar, commutes included. Nothing is said if that shift is fixed.
 - Someone who is home at sunset, and has a movable shift that overlaps their iftar, is told either of a move for all of iftar or that there's none. There's none if a school run or another shift also falls in iftar, even a fixed one that comes first.
-- Moves are suggested whether or not the person fasts. Of two moves of the same size, the earlier wins.
+- Moves are suggested whether or not the person fasts. A shift may move earlier or later, and of two moves of the same size, the earlier wins.
 - A move is only a suggestion. The other advice, including other days' moves, is for the shifts as they were entered. To see what a move does to suhoor and sleep, enter it as that day's shift.
 - Shifts and school runs may overlap as they're entered, as with a drop-off on the way to work, but a moved shift and its commutes may not. People go home between outings.
 - A date's sleep runs from the start of the night that ends on it to the start of the next night. It's broken by outings, and by meals for those who fast. It's the most that they could get, with no time for chores or prayers.
