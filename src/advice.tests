@@ -1,6 +1,6 @@
 import ./household { Person, Sleep }
 import ./samples {
-  adult, daily_shift, date, family_of, monday, on_monday, ramadan, steady_timetable,
+  adult, daily_shift, date, family_of, monday, on_monday, ramadan, shown, steady_timetable,
 }
 
 fn monday_advice(people: [Person]) -> List<Advice> {
@@ -31,6 +31,19 @@ test "there's no advice outside the month, or without the day's times" {
   family = family_of([adult()])
   expect advise(family, steady_timetable(31), ramadan(), date("2027-03-10")).is_empty()
   expect advise(family, steady_timetable(29), ramadan(), date("2027-03-09")) == [:no_times]
+}
+
+test "a long meal doesn't run through a missing date into the fast beyond it" {
+  lengths = MealLengths { suhoor_minutes: 1440, suhoor_window_minutes: 1440, iftar_minutes: 1440 }
+  family = Household { ..family_of([adult()]), meals: lengths }
+  times = Timetable.read(
+    "date,dawn,sunset\n2027-02-10,00:30,23:00\n2027-02-08,02:00,25:00",
+    family.time_zone,
+  )
+  meal_times = ["2027-02-08", "2027-02-10"]
+    .flat_map(day => advise(family, times, ramadan(), date(day)))
+    .filter_map(advice => if advice is :sitting(sitting) { shown(sitting.span) } else { none })
+  expect meal_times == ["02:00-02:00", "01:00-00:30", "01:00-00:30", "23:00-23:00"]
 }
 
 test "only someone who is fasting needs a break" {

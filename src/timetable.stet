@@ -24,7 +24,8 @@ BadRow is Shown {
   fn text(self) -> Text { "{@date}: {@fault.message}" }
 }
 
-// One day's fast. The times on either side are none if the timetable lacks those dates.
+// One day's fast. The times on either side are from the nearest dates that the timetable has, and
+// are none at its ends.
 pub data Fast { previous_sunset: Minute?, dawn: Minute, sunset: Minute, next_dawn: Minute? }
   where dawn < sunset
     and (if previous_sunset is some(evening) { evening < dawn } else { true })
@@ -62,17 +63,22 @@ pub fn Timetable.new(rows: [Row], clock: WallClock) -> Timetable {
     }
   }
 
+  Timetable { clock, fasts: with_nights(daylight) }
+}
+
+fn with_nights(daylight: Map<time.Date, Span>) -> Map<time.Date, Fast> {
+  days = daylight.entry_list().sorted_by(day => day.key.day_number())
   var fasts = Map<time.Date, Fast>()
-  for date, today in daylight {
-    fasts[date] = Fast {
-      previous_sunset: daylight.get(days_after(date, -1))?.end,
-      dawn: today.start,
-      sunset: today.end,
-      next_dawn: daylight.get(days_after(date, 1))?.start,
+  for at, day in days {
+    fasts[day.key] = Fast {
+      previous_sunset: days.get(at - 1)?.value.end,
+      dawn: day.value.start,
+      sunset: day.value.end,
+      next_dawn: days.get(at + 1)?.value.start,
     }
   }
 
-  Timetable { clock, fasts }
+  fasts
 }
 
 // Many mosques print a 12-hour clock, whose sunset of 5:45 would make a fast of a few minutes.
