@@ -1,5 +1,7 @@
 // These tests run the real main on a simulated machine.
 import server/scenarios { CommandResult, run_command, write_file }
+import ./samples { date }
+import ./wall_clock { days_after }
 
 const family = `
   {
@@ -52,6 +54,56 @@ test "one date can be planned by itself" with scenarios {
 
         """,
     }
+  })
+}
+
+type MinuteOfHalfDay = Int where 0 <= it < 720
+type FewRows = List<(MinuteOfHalfDay, MinuteOfHalfDay)?> where it.size <= 5
+
+// The first days are two days before the clocks change, or a leap day or a new year.
+table Place     | zone: Str             | first_day: Str {
+  london_spring | "Europe/London"       | "2025-03-28"
+  london_autumn | "Europe/London"       | "2025-10-24"
+  lord_howe     | "Australia/Lord_Howe" | "2025-04-04"
+  cairo         | "Africa/Cairo"        | "2022-12-30"
+  kathmandu     | "Asia/Kathmandu"      | "2028-02-27"
+}
+
+fn clock_text(minutes: Int) -> Text { "{(minutes / 60).zero_pad(2)}:{(minutes % 60).zero_pad(2)}" }
+
+test "each date is printed with the times in its own row" (place: Place, rows: FewRows)
+    with scenarios {
+  var lines = List<Text>(), expected = List<Text>()
+  for at, row in rows {
+    (dawn, afternoon) = row else {
+      expected.push("")
+      continue
+    }
+
+    // The rows are written last first, and any number of them may be missing.
+    day = days_after(date(place.first_day), at)
+    lines.insert(0, "{clock_text(720 + afternoon)},{day},{clock_text(dawn)}")
+    expected.push(" dawn {clock_text(dawn)}, sunset {clock_text(720 + afternoon)}")
+  }
+
+  with_files(() => {
+    write_file("times", "sunset,date,dawn\n{lines.join("\n")}")
+    write_file(
+      "family",
+      family
+        .replace("Europe/London", place.zone)
+        .replace(`"2027-02-08", "2027-02-09"`, "\"{place.first_day}\""),
+    )
+
+    plan = run_command("family times")
+    if place == :london_spring and rows.get(2) is some(some((dawn, _))) and 60 <= dawn < 120 {
+      expect plan == refused("timetable: 2025-03-30: the clocks go forward over its dawn or sunset")
+      return
+    }
+
+    headings = plan.stdout.lines().filter(line => line.contains(", day "))
+    expect headings.map(line => copy (line.cut(':').1 else ""))
+      == expected + List<Text>.filled(30 - rows.size, "")
   })
 }
 

@@ -27,6 +27,8 @@ fn possible_dates(household: Household) -> List<time.Date> {
 }
 
 pub fn plan_day(household: Household, timetable: Timetable, date: time.Date) -> DayPlan {
+  claim result.date == date and result.fast == timetable.fast_on(date)
+
   // Whichever way the moon is sighted, certain advice is what the family would have been told.
   claim every note in result.notes {
     every first_day in household.first_days {

@@ -2,7 +2,9 @@
 import csv
 import time
 import ./spans { Minute, Span }
-import ./wall_clock { ClockTime, Date, WallClock, days_after, minutes_per_day }
+import ./wall_clock {
+  ClockTime, Date, WallClock, days_after, is_within_zone_claims, minutes_per_day,
+}
 
 const noon = 12 * 60
 
@@ -45,10 +47,42 @@ pub fn Timetable.read(text: Str, clock: WallClock) -> Timetable {
   Timetable.new(csv.decode<Row>(text, ',', csv.RecordOptions { trim_cells: true }), clock)
 }
 
+spec fn is_as_given(minute: Minute, date: time.Date, reading: ClockTime, clock: WallClock) -> Bool {
+  opaque
+  not is_within_zone_claims(date, reading.minutes)
+    or clock.first_shows(minute, date, reading.minutes)
+}
+
 // The rows may be in any order, and may leave dates out.
 pub fn Timetable.new(rows: [Row], clock: WallClock) -> Timetable {
+  // Dawn and sunset are when the family's clock shows the times in the date's row.
+  claim if succeeds {
+    identical(result.clock, clock) and every row in rows {
+      result.fast_on(row.date) is some(fast)
+        and is_as_given(fast.dawn, row.date, row.dawn, clock)
+        and is_as_given(fast.sunset, row.date, row.sunset, clock)
+    }
+  }
+
+  // A date that has no row gets no times.
+  claim if succeeds {
+    every date: time.Date {
+      result.fast_on(date) is none or rows.any(row => row.date == date)
+    }
+  }
+
   var daylight = Map<time.Date, Span>()
-  for row in rows {
+  for at, row in rows {
+    invariant every done in rows[..at] {
+      daylight.get(done.date) is some(span)
+        and is_as_given(span.start, done.date, done.dawn, clock)
+        and is_as_given(span.end, done.date, done.sunset, clock)
+    }
+
+    invariant every date: time.Date {
+      not daylight.has(date) or rows.any(each => each.date == date)
+    }
+
     if daylight.has(row.date) { fail BadRow { date: row.date, fault: :repeated } }
     if row.fault(clock) is some(fault) { fail BadRow { date: row.date, fault } }
     daylight[row.date] = Span {
@@ -67,9 +101,19 @@ pub fn Timetable.new(rows: [Row], clock: WallClock) -> Timetable {
 }
 
 fn with_nights(daylight: Map<time.Date, Span>) -> Map<time.Date, Fast> {
+  claim every date: time.Date { result.has(date) == daylight.has(date) }
+  claim every date, fast in result {
+    daylight.get(date) is some(span) and fast.dawn == span.start and fast.sunset == span.end
+  }
+
   days = daylight.entry_list().sorted_by(day => day.key.day_number())
   var fasts = Map<time.Date, Fast>()
   for at, day in days {
+    invariant every done in days[..at] { fasts.has(done.key) }
+    invariant every date, fast in fasts {
+      daylight.get(date) is some(span) and fast.dawn == span.start and fast.sunset == span.end
+    }
+
     fasts[day.key] = Fast {
       previous_sunset: days.get(at - 1)?.value.end,
       dawn: day.value.start,

@@ -85,9 +85,36 @@ fn WallClock.look_up(self, date: time.Date, minutes: Int) -> zone.LocalResult {
   @zone.to_moment(wall)
 }
 
+// At `moment`, the clock shows exactly this many minutes past the date's midnight.
+pub spec fn WallClock.shows(self, moment: Moment, date: time.Date, minutes: Int) -> Bool {
+  moment.micros() + 1_000_000 * @zone.offset_at(moment).seconds
+    == 60_000_000 * (time.epoch_day(date) * minutes_per_day + minutes)
+}
+
+// `minute` is when the clock first shows this time, rounded up if the zone is offset by odd
+// seconds.
+pub spec fn WallClock.first_shows(self, minute: Int, date: time.Date, minutes: Int) -> Bool {
+  any first: Moment {
+    @shows(first, date, minutes)
+      and 0 <= 60 * minute - first.seconds() < 60
+      and every other: Moment { first <= other or not @shows(other, date, minutes) }
+  }
+}
+
+// The zone library's claims leave out the first and the last year of the calendar.
+pub spec fn is_within_zone_claims(date: time.Date, minutes: Int) -> Bool {
+  1 <= date.year <= 9997 and 0 <= minutes < 2 * minutes_per_day
+}
+
 // Returns when the clock first reaches this many minutes past the date's midnight. If the clock
 // jumps over that time, that's the moment of the jump, so a later reading is never earlier.
 pub fn WallClock.minute(self, date: time.Date, minutes: Int) -> Minute {
+  claim if is_within_zone_claims(date, minutes) {
+    every moment: Moment {
+      if @shows(moment, date, minutes) { @first_shows(result, date, minutes) }
+    }
+  }
+
   moment = match @look_up(date, minutes) {
     :unique(first) | :ambiguous(first, _) => first
     :skipped(before, _) => @zone.next_change(before) else panic("a change skipped this time")
@@ -98,6 +125,10 @@ pub fn WallClock.minute(self, date: time.Date, minutes: Int) -> Minute {
 }
 
 pub fn WallClock.skips(self, date: time.Date, reading: ClockTime) -> Bool {
+  claim if is_within_zone_claims(date, reading.minutes) {
+    result == not any moment: Moment { @shows(moment, date, reading.minutes) }
+  }
+
   @look_up(date, reading.minutes) is :skipped(_, _)
 }
 
