@@ -25,13 +25,18 @@ pub type Advice =
   | no_move(name: Name, goal: Goal)  // The shift may move, but no permitted move would help.
   | short_sleep(name: Name, minutes: Int, needs_minutes: Int)
 
-spec fn keeps_the_fast(advice: Advice, fast: Fast) -> Bool {
-  match advice {
-    :sitting(sitting) => fast.allows_eating(sitting.span)
-    :part_of_iftar(_, span) | :own_suhoor(_, span) | :work_break(_, _, span) =>
-      fast.allows_eating(span)
-    :no_times | :take_food(_, _) | :move(_, _, _) | :no_move(_, _) | :short_sleep(_, _, _) => true
+// When this advice has someone eat.
+pub spec fn Advice.meal_time(self) -> Span? {
+  match self {
+    :sitting(sitting) => sitting.span
+    :part_of_iftar(_, span) | :own_suhoor(_, span) | :work_break(_, _, span) => span
+    :no_times | :take_food(_, _) | :move(_, _, _) | :no_move(_, _) | :short_sleep(_, _, _) => none
   }
+}
+
+spec fn keeps_the_fast(advice: Advice, fast: Fast) -> Bool {
+  span = advice.meal_time() else return true
+  fast.allows_eating(span)
 }
 
 // Advice about a move is for sunset if the person is out at sunset, and for all of iftar if not.
@@ -53,6 +58,11 @@ pub fn advise(
 ) -> List<Advice> {
   claim if timetable.fast_on(date) is some(fast) {
     every advice in result { keeps_the_fast(advice, fast) }
+  }
+
+  // Nobody is told to eat during any other date's fast, either.
+  claim every advice in result {
+    if advice.meal_time() is some(span) { timetable.has_no_fast_in(span) }
   }
 
   claim if timetable.fast_on(date) is some(fast) {

@@ -29,6 +29,11 @@ fn possible_dates(household: Household) -> List<time.Date> {
 pub fn plan_day(household: Household, timetable: Timetable, date: time.Date) -> DayPlan {
   claim result.date == date and result.fast == timetable.fast_on(date)
 
+  // Nobody is told to eat between dawn and sunset, on this date or any other.
+  claim every note in result.notes {
+    if note.advice.meal_time() is some(span) { timetable.has_no_fast_in(span) }
+  }
+
   // Whichever way the moon is sighted, certain advice is what the family would have been told.
   claim every note in result.notes {
     every first_day in household.first_days {
@@ -62,6 +67,9 @@ fn compare(outcomes: [Outcome]) -> List<Note> {
   claim every note in result {
     note.is_certain == outcomes.all(outcome => outcome.advice.has(note.advice))
   }
+
+  // Nothing is made up.
+  claim every note in result { outcomes.any(outcome => outcome.advice.has(note.advice)) }
 
   // No month's advice is dropped.
   claim every outcome in outcomes {

@@ -40,7 +40,22 @@ pub spec fn Fast.allows_eating(self, span: Span) -> Bool {
   is_before or is_after
 }
 
+// Unless `other` is this same fast, it lies beyond the nights on either side of this one.
+spec fn Fast.nights_miss(self, other: Fast) -> Bool {
+  (other.dawn == @dawn and other.sunset == @sunset)
+    or (@previous_sunset is some(evening) and other.sunset <= evening)
+    or (@next_dawn is some(morning) and morning <= other.dawn)
+}
+
 pub type Timetable { pub readonly clock: WallClock, fasts: Map<time.Date, Fast> }
+  claim every _, fast in @fasts {
+    every _, other in @fasts { fast.nights_miss(other) }
+  }
+
+// No minute of `span` is between dawn and sunset on any date that the timetable has.
+pub spec fn Timetable.has_no_fast_in(self, span: Span) -> Bool {
+  every _, fast in @fasts { min(span.end, fast.sunset) <= max(span.start, fast.dawn) }
+}
 
 // Reads CSV with the columns date, dawn and sunset, and ignores any others.
 pub fn Timetable.read(text: Str, clock: WallClock) -> Timetable {
@@ -106,12 +121,30 @@ fn with_nights(daylight: Map<time.Date, Span>) -> Map<time.Date, Fast> {
     daylight.get(date) is some(span) and fast.dawn == span.start and fast.sunset == span.end
   }
 
+  claim every _, fast in result {
+    every _, other in result { fast.nights_miss(other) }
+  }
+
   days = daylight.entry_list().sorted_by(day => day.key.day_number())
   var fasts = Map<time.Date, Fast>()
   for at, day in days {
     invariant every done in days[..at] { fasts.has(done.key) }
     invariant every date, fast in fasts {
       daylight.get(date) is some(span) and fast.dawn == span.start and fast.sunset == span.end
+    }
+
+    invariant every i in 0..at { days[i].value.start < days[i].value.end }
+    invariant every i in 0..at {
+      every j in i + 1..min(at + 1, days.size) { days[i].value.end < days[j].value.start }
+    }
+
+    invariant every _, fast in fasts {
+      any i in 0..at {
+        fast.dawn == days[i].value.start
+          and fast.sunset == days[i].value.end
+          and fast.previous_sunset == days.get(i - 1)?.value.end
+          and fast.next_dawn == days.get(i + 1)?.value.start
+      }
     }
 
     fasts[day.key] = Fast {
@@ -135,4 +168,12 @@ fn Row.fault(self, clock: WallClock) -> Fault? {
 }
 
 // Returns none if the timetable has no row for this date.
-pub fn Timetable.fast_on(self, date: time.Date) -> Fast? { @fasts.get(date) }
+pub fn Timetable.fast_on(self, date: time.Date) -> Fast? {
+  claim if result is some(fast) {
+    every span: Span {
+      if fast.allows_eating(span) { @has_no_fast_in(span) }
+    }
+  }
+
+  @fasts.get(date)
+}
