@@ -39,6 +39,41 @@ spec fn keeps_the_fast(advice: Advice, fast: Fast) -> Bool {
   fast.allows_eating(span)
 }
 
+// A meal lists as home just those who have no outing during it, and lists the rest as away.
+spec fn Sitting.lists_everyone(self, schedules: [Schedule]) -> Bool {
+  @home == schedules.filter(each => each.has_no_outing_in(@span)).map(each => each.person.name)
+    and @away
+      == schedules.filter(each => not each.has_no_outing_in(@span)).map(each => each.person.name)
+}
+
+spec fn is_right_about_home(advice: Advice, schedules: [Schedule]) -> Bool {
+  match advice {
+    :sitting(sitting) => sitting.lists_everyone(schedules)
+    :part_of_iftar(name, span) | :own_suhoor(name, span) =>
+      schedules.any(schedule => schedule.person.name == name and schedule.has_no_outing_in(span))
+    else => true
+  }
+}
+
+// Iftar is listed, and so is each part of it for which someone who misses the rest is home.
+spec fn covers_iftar(given: [Advice], schedules: [Schedule], iftar: Span) -> Bool {
+  given.any(
+    advice => advice is :sitting(sitting) and sitting.meal == :iftar and sitting.span == iftar
+  ) and every schedule in schedules { covers_stays(given, schedule, iftar) }
+}
+
+spec fn covers_stays(given: [Advice], schedule: Schedule, iftar: Span) -> Bool {
+  schedule.has_no_outing_in(iftar) or every stay: Span {
+    if stay.start < stay.end and iftar.contains(stay) and schedule.has_no_outing_in(stay) {
+      given.any(
+        advice => advice is :part_of_iftar(name, part)
+          and name == schedule.person.name
+          and part.contains(stay)
+      )
+    }
+  }
+}
+
 // Advice about a move is for sunset if the person is out at sunset, and for all of iftar if not.
 spec fn has_the_right_goal(advice: Advice, schedules: [Schedule], fast: Fast) -> Bool {
   match advice {
@@ -71,6 +106,13 @@ pub fn advise(
     every advice in result { has_the_right_goal(advice, schedules, fast) }
   }
 
+  claim if month.has(date) and timetable.fast_on(date) is some(fast) {
+    schedules =
+      household.people.map(person => Schedule.around(person, date, month, timetable.clock))
+    covers_iftar(result, schedules, meals.iftar(fast, household.meals))
+      and every advice in result { is_right_about_home(advice, schedules) }
+  }
+
   if not month.has(date) { return [] }
   fast = timetable.fast_on(date) else return [:no_times]
   schedules = household.people.map(person => Schedule.around(person, date, month, timetable.clock))
@@ -87,6 +129,7 @@ fn suhoor_advice(
 ) -> List<Advice> {
   claim every advice in result { keeps_the_fast(advice, fast) }
   claim every advice in result { has_the_right_goal(advice, schedules, fast) }
+  claim every advice in result { is_right_about_home(advice, schedules) }
 
   shared = meals.shared_suhoor(date, fast, lengths, schedules)
   var advice: List<Advice> = [:sitting(seat(:suhoor, shared, schedules))]
@@ -111,6 +154,8 @@ fn iftar_advice(
 ) -> List<Advice> {
   claim every advice in result { keeps_the_fast(advice, fast) }
   claim every advice in result { has_the_right_goal(advice, schedules, fast) }
+  claim every advice in result { is_right_about_home(advice, schedules) }
+  claim covers_iftar(result, schedules, meals.iftar(fast, lengths))
 
   iftar = meals.iftar(fast, lengths)
   var advice: List<Advice> = [:sitting(seat(:iftar, iftar, schedules))]
@@ -182,6 +227,8 @@ fn seat(meal: Meal, span: Span, schedules: [Schedule]) -> Sitting {
   claim every name in result.home {
     schedules.any(schedule => schedule.person.name == name and schedule.has_no_outing_in(span))
   }
+
+  claim result.meal == meal and result.lists_everyone(schedules)
 
   var home = List<Name>(), away = List<Name>()
   for schedule in schedules {

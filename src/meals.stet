@@ -28,7 +28,14 @@ pub fn from_sunset(fast: Fast, minutes: Int) -> Span {
   Span { start: fast.sunset, end: min(usual_end, fast.next_dawn else usual_end) }
 }
 
-pub fn iftar(fast: Fast, lengths: MealLengths) -> Span { from_sunset(fast, lengths.iftar_minutes) }
+pub fn iftar(fast: Fast, lengths: MealLengths) -> Span {
+  // It lasts as long as the family says, and only the next dawn can cut it short.
+  claim result.start == fast.sunset and 0 < result.minutes() <= lengths.iftar_minutes
+  claim result.minutes() == lengths.iftar_minutes or fast.next_dawn == result.end
+  claim fast.allows_eating(result)
+
+  from_sunset(fast, lengths.iftar_minutes)
+}
 
 // Returns the latest time in the window at which the most people who are fasting are at home.
 pub fn shared_suhoor(

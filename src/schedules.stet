@@ -2,7 +2,7 @@
 import time
 import ./household { Minutes, Person, PositiveMinutes, Shift }
 import ./months { Month }
-import ./spans { Span }
+import ./spans { Span, are_apart }
 import ./wall_clock { WallClock, days_after }
 
 // A date's advice looks at the meals on either side, and a meal, a shift, a commute and a move can
@@ -97,6 +97,15 @@ pub fn Schedule.is_home_for(self, span: Span) -> Bool {
 // Returns the stretches of `span` that they spend at home, in order.
 pub fn Schedule.home_during(self, span: Span) -> List<Span> {
   claim every stretch in result { span.contains(stretch) and @has_no_outing_in(stretch) }
+
+  // No time at home is dropped, or split between two stretches.
+  claim every stay: Span {
+    if stay.start < stay.end and span.contains(stay) and @has_no_outing_in(stay) {
+      result.any(stretch => stretch.contains(stay))
+    }
+  }
+
+  claim are_apart(result)
 
   span.without(@outings.map(outing => outing.away()))
 }

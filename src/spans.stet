@@ -18,6 +18,13 @@ pub fn Span.overlaps(self, other: Span) -> Bool {
   max(@start, other.start) < min(@end, other.end)
 }
 
+// None of the spans is empty, and each ends before the next starts, with a gap between them.
+pub spec fn are_apart(spans: [Span]) -> Bool {
+  every at, span in spans {
+    span.start < span.end and every later in at + 1..spans.size { span.end < spans[later].start }
+  }
+}
+
 // Returns the stretches of this span that none of `busy` covers, in order, and each as long as it
 // can be. `busy` may be in any order, and its spans may overlap.
 pub fn Span.without(self, busy: [Span]) -> List<Span> {
@@ -25,14 +32,63 @@ pub fn Span.without(self, busy: [Span]) -> List<Span> {
     @contains(free) and busy.all(taken => not taken.overlaps(free))
   }
 
+  // No free time is dropped, or split between two stretches.
+  claim every free: Span {
+    if free.start < free.end and @contains(free) and busy.all(taken => not taken.overlaps(free)) {
+      result.any(stretch => stretch.contains(free))
+    }
+  }
+
+  claim are_apart(result)
+
   var stretches: List<Span> = if @start < @end { [self] } else { [] }
-  for taken in busy { stretches = stretches.flat_map(free => free.around(taken)) }
+  for at, taken in busy {
+    invariant are_apart(stretches)
+    invariant every free in stretches {
+      @contains(free) and busy[..at].all(done => not done.overlaps(free))
+    }
+
+    invariant every free: Span {
+      if free.start < free.end
+          and @contains(free)
+          and busy[..at].all(done => not done.overlaps(free)) {
+        stretches.any(stretch => stretch.contains(free))
+      }
+    }
+
+    stretches = all_around(stretches, taken)
+  }
 
   stretches
 }
 
+fn all_around(stretches: [Span], taken: Span) -> List<Span> {
+  claim every part in result {
+    stretches.any(stretch => stretch.contains(part)) and not taken.overlaps(part)
+  }
+
+  claim every free: Span {
+    if free.start < free.end
+        and stretches.any(stretch => stretch.contains(free))
+        and not taken.overlaps(free) {
+      result.any(part => part.contains(free))
+    }
+  }
+
+  claim if are_apart(stretches) { are_apart(result) }
+
+  stretches.flat_map(free => free.around(taken))
+}
+
 fn Span.around(self, taken: Span) -> List<Span> {
   claim every part in result { @contains(part) and not taken.overlaps(part) }
+  claim every free: Span {
+    if free.start < free.end and @contains(free) and not taken.overlaps(free) {
+      result.any(part => part.contains(free))
+    }
+  }
+
+  claim if @start < @end { are_apart(result) }
 
   if not taken.overlaps(self) { return [self] }
   var parts = List<Span>()
