@@ -1,5 +1,5 @@
 // The smallest permitted move of a shift that has someone home at sunset, or for all of iftar.
-import ./schedules { Duty, Limits, Schedule }
+import ./schedules { Duty, Limits, Outing, Schedule }
 import ./spans { Span }
 
 // The shift's new hours, which are `offset` minutes later than before, or earlier if it's negative.
@@ -17,44 +17,103 @@ fn Goal.span(self, iftar: Span) -> Span {
   }
 }
 
-// Outing `at` is a shift that may move by `offset`, and they'd then be home for all of iftar.
-spec fn frees_iftar(schedule: Schedule, at: Int, offset: Int, iftar: Span) -> Bool {
+// Outing `at` is a shift that may move by `offset`. It would then clash with no other outing, and
+// they'd be home for the goal. A shift that's moved for sunset can't take them out during iftar.
+spec fn gets_home(schedule: Schedule, at: Int, offset: Int, iftar: Span, goal: Goal) -> Bool {
   some(:shift(duty)) = schedule.outings.get(at) else return false
   limits = duty.limits else return false
   start = duty.work.start + offset
   end = duty.work.end + offset
   leaves = start - duty.commute_out
   back = end + duty.commute_home
+  (is_clear, home_until) = match goal {
+    :sunset => (back <= iftar.start or iftar.end <= leaves, iftar.start + 1)
+    :all_of_iftar => (min(back, iftar.end) <= max(leaves, iftar.start), iftar.end)
+  }
 
   limits.window.start <= start
     and end <= limits.window.end
     and offset % limits.step == 0
-    and min(back, iftar.end) <= max(leaves, iftar.start)
+    and is_clear
     and every other_at, other in schedule.outings {
-      other_at == at or (other.misses(leaves, back) and other.misses(iftar.start, iftar.end))
+      other_at == at or (other.misses(leaves, back) and other.misses(iftar.start, home_until))
     }
+}
+
+// The goal is the first thing that they lack: sunset, or else the rest of iftar.
+pub spec fn is_lacking(schedule: Schedule, iftar: Span, goal: Goal) -> Bool {
+  match goal {
+    :sunset => not schedule.is_home_at(iftar.start)
+    :all_of_iftar => schedule.is_home_at(iftar.start) and not schedule.has_no_outing_in(iftar)
+  }
+}
+
+// They can make this move, and it keeps the shift's minutes. Any other move of any shift that would
+// get them home is larger, or is the same size and later.
+pub spec fn is_best_move(schedule: Schedule, iftar: Span, goal: Goal, move: Move) -> Bool {
+  is_possible = any at, outing in schedule.outings {
+    gets_home(schedule, at, move.offset, iftar, goal)
+      and outing is :shift(duty)
+      and move.work.start == duty.work.start + move.offset
+      and move.work.end == duty.work.end + move.offset
+  }
+
+  is_possible and every at: Int, offset: Int {
+    if gets_home(schedule, at, offset, iftar, goal) { is_no_worse(move.offset, offset) }
+  }
+}
+
+spec fn is_no_worse(offset: Int, other: Int) -> Bool {
+  offset.abs() < other.abs() or (offset.abs() == other.abs() and offset <= other)
+}
+
+pub spec fn no_move_helps(schedule: Schedule, iftar: Span, goal: Goal) -> Bool {
+  every at: Int, offset: Int { not gets_home(schedule, at, offset, iftar, goal) }
+}
+
+spec fn can_move(outing: Outing) -> Bool { outing is :shift(duty) and duty.limits is not none }
+
+// A shift that can move is in the way of iftar. If they're out at sunset, it's also ahead of any
+// fixed shift that is.
+pub spec fn is_owed_an_answer(schedule: Schedule, iftar: Span) -> Bool {
+  any outing in schedule.outings {
+    outing is :shift(duty)
+      and duty.limits is not none
+      and not outing.misses(iftar.start, iftar.end)
+      and (schedule.is_home_at(iftar.start) or every other in schedule.outings {
+        if other is :shift(fixed)
+            and fixed.limits is none
+            and not other.misses(iftar.start, iftar.end) {
+          duty.work.start - duty.commute_out < fixed.work.start - fixed.commute_out
+        }
+      })
+  }
 }
 
 // Tries to move the first shift that keeps them from iftar, and leaves everything else in place.
 pub fn suggest(schedule: Schedule, iftar: Span) -> Suggestion {
-  // A move for all of iftar is one that they can make, and no outing at all is then left in iftar.
-  claim if result is :found(:all_of_iftar, move) {
-    any at, outing in schedule.outings {
-      frees_iftar(schedule, at, move.offset, iftar)
-        and outing is :shift(duty)
-        and move.work.start == duty.work.start + move.offset
-        and move.work.end == duty.work.end + move.offset
+  claim if result is :found(goal, move) {
+    is_lacking(schedule, iftar, goal) and is_best_move(schedule, iftar, goal, move)
+  }
+
+  claim if result is :none_helps(goal) { is_lacking(schedule, iftar, goal) }
+
+  // If a move of any shift would give them what they lack, one is suggested.
+  claim every goal: Goal {
+    if iftar.start < iftar.end
+        and is_lacking(schedule, iftar, goal)
+        and result is not :found(_, _) {
+      no_move_helps(schedule, iftar, goal)
     }
   }
 
-  // If a move of any shift would give them the rest of iftar, one is suggested, and it's no larger.
-  claim if schedule.is_home_at(iftar.start) and not schedule.has_no_outing_in(iftar) {
-    every at: Int, offset: Int {
-      if frees_iftar(schedule, at, offset, iftar) {
-        result is :found(:all_of_iftar, move) and move.offset.abs() <= offset.abs()
-      }
-    }
-  }
+  claim if is_owed_an_answer(schedule, iftar) { result is not :nothing_to_move }
+
+  // Nothing is said about moves unless a shift that can move is in the way.
+  claim result is :nothing_to_move
+    or schedule.outings.any(
+      outing => can_move(outing) and not outing.misses(iftar.start, iftar.end)
+    )
 
   // None is offered to someone who is home for all of iftar as it is.
   claim if schedule.has_no_outing_in(iftar) { result is :nothing_to_move }
@@ -107,10 +166,10 @@ fn smallest_move(duty: Duty, limits: Limits, others: [Span], iftar: Span, goal: 
       and move.work.start == duty.work.start + move.offset
   }
 
-  // If any move would do, one is suggested, and it's no larger.
+  // If any move would do, one is suggested, and it's no larger, nor as large and later.
   claim every offset: Int {
     if is_good_move(offset, duty, limits, others, iftar, goal) {
-      result is some(move) and move.offset.abs() <= offset.abs()
+      result is some(move) and is_no_worse(move.offset, offset)
     }
   }
 
