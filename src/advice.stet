@@ -84,6 +84,31 @@ spec fn has_the_right_goal(advice: Advice, schedules: [Schedule], fast: Fast) ->
   }
 }
 
+// A move is the best one that the person can make, and they're told that none helps only if so.
+spec fn is_right_about_moves(advice: Advice, schedules: [Schedule], iftar: Span) -> Bool {
+  match advice {
+    :move(name, goal, move) => schedules.any(schedule => {
+      schedule.person.name == name and moves.is_best_move(schedule, iftar, goal, move)
+    })
+    :no_move(name, goal) => schedules.any(schedule => {
+      schedule.person.name == name and moves.no_move_helps(schedule, iftar, goal)
+    })
+    else => true
+  }
+}
+
+// If a move would give them what they lack, they're told of one, and if they're owed an answer
+// about moves, they get one.
+spec fn covers_moves(given: [Advice], schedule: Schedule, iftar: Span) -> Bool {
+  has_move = given.any(advice => advice is :move(name, _, _) and name == schedule.person.name)
+  has_no = given.any(advice => advice is :no_move(name, _) and name == schedule.person.name)
+  is_beyond_help = every goal: Goal {
+    if moves.is_lacking(schedule, iftar, goal) { moves.no_move_helps(schedule, iftar, goal) }
+  }
+
+  has_move or (is_beyond_help and (has_no or not moves.is_owed_an_answer(schedule, iftar)))
+}
+
 // Returns nothing for a date outside the month.
 pub fn advise(
   household: Household,
@@ -113,6 +138,14 @@ pub fn advise(
       and every advice in result { is_right_about_home(advice, schedules) }
   }
 
+  claim if month.has(date) and timetable.fast_on(date) is some(fast) {
+    schedules =
+      household.people.map(person => Schedule.around(person, date, month, timetable.clock))
+    iftar = meals.iftar(fast, household.meals)
+    (every advice in result { is_right_about_moves(advice, schedules, iftar) })
+      and every schedule in schedules { covers_moves(result, schedule, iftar) }
+  }
+
   if not month.has(date) { return [] }
   fast = timetable.fast_on(date) else return [:no_times]
   schedules = household.people.map(person => Schedule.around(person, date, month, timetable.clock))
@@ -130,6 +163,7 @@ fn suhoor_advice(
   claim every advice in result { keeps_the_fast(advice, fast) }
   claim every advice in result { has_the_right_goal(advice, schedules, fast) }
   claim every advice in result { is_right_about_home(advice, schedules) }
+  claim every advice in result { advice is not :move(_, _, _) | :no_move(_, _) }
 
   shared = meals.shared_suhoor(date, fast, lengths, schedules)
   var advice: List<Advice> = [:sitting(seat(:suhoor, shared, schedules))]
@@ -156,26 +190,60 @@ fn iftar_advice(
   claim every advice in result { has_the_right_goal(advice, schedules, fast) }
   claim every advice in result { is_right_about_home(advice, schedules) }
   claim covers_iftar(result, schedules, meals.iftar(fast, lengths))
+  claim every advice in result {
+    is_right_about_moves(advice, schedules, meals.iftar(fast, lengths))
+  }
+
+  claim every schedule in schedules { covers_moves(result, schedule, meals.iftar(fast, lengths)) }
 
   iftar = meals.iftar(fast, lengths)
   var advice: List<Advice> = [:sitting(seat(:iftar, iftar, schedules))]
-  for schedule in schedules {
-    name = schedule.person.name
-    if schedule.person.fasts_on(date) {
-      match breaks.for_iftar(schedule, fast, lengths) {
-        :at_home(_) => {}
-        :work_break(span) => advice.push(:work_break(name, :iftar, span))
-        :take_food => advice.push(:take_food(name, :iftar))
-      }
-    }
+  for at, schedule in schedules {
+    invariant every done in schedules[..at] { covers_moves(advice, done, iftar) }
+    invariant every done in schedules[..at] { covers_stays(advice, done, iftar) }
 
-    if schedule.is_home_for(iftar) { continue }
-    for stay in schedule.home_during(iftar) { advice.push(:part_of_iftar(name, stay)) }
-    match moves.suggest(schedule, iftar) {
-      :nothing_to_move => {}
-      :none_helps(goal) => advice.push(:no_move(name, goal))
-      :found(goal, move) => advice.push(:move(name, goal, move))
+    advice += evening_advice(date, fast, lengths, schedule)
+  }
+
+  advice
+}
+
+fn evening_advice(
+  date: time.Date,
+  fast: Fast,
+  lengths: MealLengths,
+  schedule: Schedule,
+) -> List<Advice> {
+  claim every advice in result { keeps_the_fast(advice, fast) }
+  claim every advice in result { has_the_right_goal(advice, [schedule], fast) }
+  claim every advice in result {
+    advice is not :sitting(_) and is_right_about_home(advice, [schedule])
+  }
+
+  claim covers_stays(result, schedule, meals.iftar(fast, lengths))
+  claim every advice in result {
+    is_right_about_moves(advice, [schedule], meals.iftar(fast, lengths))
+  }
+
+  claim covers_moves(result, schedule, meals.iftar(fast, lengths))
+
+  name = schedule.person.name
+  var advice = List<Advice>()
+  if schedule.person.fasts_on(date) {
+    match breaks.for_iftar(schedule, fast, lengths) {
+      :at_home(_) => {}
+      :work_break(span) => advice.push(:work_break(name, :iftar, span))
+      :take_food => advice.push(:take_food(name, :iftar))
     }
+  }
+
+  iftar = meals.iftar(fast, lengths)
+  if schedule.is_home_for(iftar) { return advice }
+  for stay in schedule.home_during(iftar) { advice.push(:part_of_iftar(name, stay)) }
+  match moves.suggest(schedule, iftar) {
+    :nothing_to_move => {}
+    :none_helps(goal) => advice.push(:no_move(name, goal))
+    :found(goal, move) => advice.push(:move(name, goal, move))
   }
 
   advice

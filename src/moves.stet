@@ -51,6 +51,8 @@ pub spec fn is_lacking(schedule: Schedule, iftar: Span, goal: Goal) -> Bool {
 // They can make this move, and it keeps the shift's minutes. Any other move of any shift that would
 // get them home is larger, or is the same size and later.
 pub spec fn is_best_move(schedule: Schedule, iftar: Span, goal: Goal, move: Move) -> Bool {
+  opaque
+
   is_possible = any at, outing in schedule.outings {
     gets_home(schedule, at, move.offset, iftar, goal)
       and outing is :shift(duty)
@@ -68,6 +70,8 @@ spec fn is_no_worse(offset: Int, other: Int) -> Bool {
 }
 
 pub spec fn no_move_helps(schedule: Schedule, iftar: Span, goal: Goal) -> Bool {
+  opaque
+
   every at: Int, offset: Int { not gets_home(schedule, at, offset, iftar, goal) }
 }
 
@@ -76,6 +80,8 @@ spec fn can_move(outing: Outing) -> Bool { outing is :shift(duty) and duty.limit
 // A shift that can move is in the way of iftar. If they're out at sunset, it's also ahead of any
 // fixed shift that is.
 pub spec fn is_owed_an_answer(schedule: Schedule, iftar: Span) -> Bool {
+  opaque
+
   any outing in schedule.outings {
     outing is :shift(duty)
       and duty.limits is not none
