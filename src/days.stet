@@ -36,6 +36,20 @@ fn read_dates(text: Str) -> Days? {
 }
 
 pub fn Days.has(self, date: time.Date) -> Bool {
+  claim if self is :weekdays(first, last) {
+    today = date.weekday() - 1
+    result
+      == if Int(first) <= Int(last) {
+        Int(first) <= today <= Int(last)
+      } else {
+        Int(first) <= today or today <= Int(last)
+      }
+  }
+
+  claim if self is :dates(range) {
+    result == (time.epoch_day(range.first) <= time.epoch_day(date) <= time.epoch_day(range.last))
+  }
+
   match self {
     :weekdays(first, last) =>
       (date.weekday() - 1 - Int(first)).floor_mod(7) <= (Int(last) - Int(first)).floor_mod(7)

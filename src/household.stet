@@ -86,6 +86,9 @@ pub fn Shift.starts_on(self, date: time.Date) -> Bool { selects(@days, @except, 
 // Shorter hours begin within half a day of the usual start, so 00:00-06:00 shortens the same night
 // as 22:00-06:00.
 pub fn Shift.ramadan_hours(self) -> Hours {
+  claim result.is_same_daily(@shorter_hours else @hours)
+  claim -minutes_per_day / 2 < result.start - @hours.start <= minutes_per_day / 2
+
   shorter = @shorter_hours else return @hours
   shorter.days_later(
     (@hours.start - shorter.start + minutes_per_day / 2).floor_div(minutes_per_day)
@@ -93,7 +96,17 @@ pub fn Shift.ramadan_hours(self) -> Hours {
 }
 
 // Returns the employer's limits, on the day that puts them around the shift.
-pub fn Shift.move_limits(self) -> Hours? { opening_before(try @may_move_within, @ramadan_hours()) }
+pub fn Shift.move_limits(self) -> Hours? {
+  claim (result is none) == (@may_move_within is none)
+  claim if result is some(limits) and @may_move_within is some(entered) {
+    worked = @ramadan_hours()
+    limits.is_same_daily(entered)
+      and limits.start <= worked.start < limits.start + minutes_per_day
+      and worked.end <= limits.end
+  }
+
+  opening_before(try @may_move_within, @ramadan_hours())
+}
 
 fn opening_before(limits: Hours, worked: Hours) -> Hours {
   limits.days_later((worked.start - limits.start).floor_div(minutes_per_day))

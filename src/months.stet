@@ -21,7 +21,11 @@ pub fn Month.day_number(self, date: time.Date) -> Int? {
   if 0 <= elapsed < @length { elapsed + 1 } else { none }
 }
 
-pub fn Month.has(self, date: time.Date) -> Bool { @day_number(date) is not none }
+pub fn Month.has(self, date: time.Date) -> Bool {
+  claim result == (0 <= time.epoch_day(date) - time.epoch_day(@first_day) < @length)
+
+  @day_number(date) is not none
+}
 
 pub fn Month.dates(self) -> List<time.Date> {
   @first_day.through(days_after(@first_day, @length - 1))

@@ -1,5 +1,6 @@
 // When each person is away from home, in real time.
 import time
+import ./days { Days }
 import ./household { Minutes, Person, PositiveMinutes, Shift }
 import ./months { Month }
 import ./spans { Span, are_apart }
@@ -31,6 +32,75 @@ pub fn Outing.away(self) -> Span {
   }
 }
 
+// It's on one of these days, and on none of the exceptions.
+spec fn is_chosen(day: time.Date, days: [Days], exceptions: [Days]) -> Bool {
+  (any chosen in days { chosen.has(day) })
+    and every exception in exceptions { not exception.has(day) }
+}
+
+// The hours, commutes, limits and step are the ones that the family entered for this shift.
+pub spec fn Duty.is_as_entered(
+  self,
+  shift: Shift,
+  day: time.Date,
+  month: Month,
+  clock: WallClock,
+) -> Bool {
+  opaque
+
+  has_its_limits = match @limits {
+    some(limits) => shift.move_limits() is some(hours)
+      and limits.window == clock.span(day, hours)
+      and limits.step == shift.step_minutes
+    none => shift.may_move_within is none
+  }
+
+  is_chosen(day, shift.days, shift.except)
+    and @work == clock.span(day, if month.has(day) { shift.ramadan_hours() } else { shift.hours })
+    and @commute_out == shift.commute_minutes
+    and @commute_home == (shift.commute_home_minutes else shift.commute_minutes)
+    and has_its_limits
+}
+
+spec fn is_entered_on(
+  outing: Outing,
+  day: time.Date,
+  person: Person,
+  month: Month,
+  clock: WallClock,
+) -> Bool {
+  match outing {
+    :shift(duty) => any shift in person.shifts { duty.is_as_entered(shift, day, month, clock) }
+    :school_run(span) => any run in person.school_runs {
+      is_chosen(day, run.days, run.except) and span == clock.span(day, run.hours)
+    }
+  }
+}
+
+pub spec fn is_entered(outing: Outing, person: Person, month: Month, clock: WallClock) -> Bool {
+  any day: time.Date { is_entered_on(outing, day, person, month, clock) }
+}
+
+spec fn has_all_on(
+  outings: [Outing],
+  day: time.Date,
+  person: Person,
+  month: Month,
+  clock: WallClock,
+) -> Bool {
+  has_shifts = every shift in person.shifts {
+    if is_chosen(day, shift.days, shift.except) {
+      any outing in outings {
+        outing is :shift(duty) and duty.is_as_entered(shift, day, month, clock)
+      }
+    }
+  }
+
+  has_shifts and every run in person.school_runs {
+    if is_chosen(day, run.days, run.except) { outings.has(:school_run(clock.span(day, run.hours))) }
+  }
+}
+
 // Returns the person's outings on the days around `date`, if Ramadan is this month.
 pub fn Schedule.around(
   person: Person,
@@ -39,22 +109,49 @@ pub fn Schedule.around(
   clock: WallClock,
 ) -> Schedule {
   from person
+  claim identical(result.person, person)
 
+  // No shift or school run is made up.
+  claim every outing in result.outings { is_entered(outing, person, month, clock) }
+
+  // Nor is one left out, if it starts within reach of the date.
+  claim every day: time.Date {
+    if time.days_between(date, day).abs() <= reach_days {
+      has_all_on(result.outings, day, person, month, clock)
+    }
+  }
+
+  days = days_after(date, -reach_days).through(days_after(date, reach_days))
   var outings = List<Outing>()
-  for day in days_after(date, -reach_days).through(days_after(date, reach_days)) {
-    for shift in person.shifts {
-      if shift.starts_on(day) { outings.push(:shift(duty_on(day, shift, month, clock))) }
-    }
+  for at, day in days {
+    invariant every outing in outings { is_entered(outing, person, month, clock) }
+    invariant every done in days[..at] { has_all_on(outings, done, person, month, clock) }
 
-    for run in person.school_runs {
-      if run.falls_on(day) { outings.push(:school_run(clock.span(day, run.hours))) }
-    }
+    outings += outings_on(day, person, month, clock)
   }
 
   Schedule { person, outings }
 }
 
+fn outings_on(day: time.Date, person: Person, month: Month, clock: WallClock) -> List<Outing> {
+  claim every outing in result { is_entered_on(outing, day, person, month, clock) }
+  claim has_all_on(result, day, person, month, clock)
+
+  var outings = List<Outing>()
+  for shift in person.shifts {
+    if shift.starts_on(day) { outings.push(:shift(duty_on(day, shift, month, clock))) }
+  }
+
+  for run in person.school_runs {
+    if run.falls_on(day) { outings.push(:school_run(clock.span(day, run.hours))) }
+  }
+
+  outings
+}
+
 fn duty_on(date: time.Date, shift: Shift, month: Month, clock: WallClock) -> Duty {
+  claim if shift.starts_on(date) { result.is_as_entered(shift, date, month, clock) }
+
   hours = if month.has(date) { shift.ramadan_hours() } else { shift.hours }
   Duty {
     work: clock.span(date, hours),

@@ -62,6 +62,11 @@ pub Hours is FromText {
 
 pub fn Hours.minutes(self) -> Int { @end - @start }
 
+// They start at the same time of day and last as long, whichever dates they're on.
+pub spec fn Hours.is_same_daily(self, other: Hours) -> Bool {
+  (@start - other.start) % minutes_per_day == 0 and @end - @start == other.end - other.start
+}
+
 pub fn Hours.days_later(self, days: Int) -> Hours {
   Hours { start: @start + days * minutes_per_day, end: @end + days * minutes_per_day }
 }
@@ -103,7 +108,10 @@ pub spec fn WallClock.first_shows(self, minute: Int, date: time.Date, minutes: I
 
 // The zone library's claims leave out the first and the last year of the calendar.
 pub spec fn is_within_zone_claims(date: time.Date, minutes: Int) -> Bool {
-  1 <= date.year <= 9997 and 0 <= minutes < 2 * minutes_per_day
+  day = time.epoch_day(date) + minutes.floor_div(minutes_per_day)
+  time.epoch_day(time.Date { year: 1, month: 1, day: 1 })
+    <= day
+    <= time.epoch_day(time.Date { year: 9998, month: 12, day: 31 })
 }
 
 // Returns when the clock first reaches this many minutes past the date's midnight. If the clock
@@ -133,6 +141,8 @@ pub fn WallClock.skips(self, date: time.Date, reading: ClockTime) -> Bool {
 }
 
 pub fn WallClock.span(self, date: time.Date, hours: Hours) -> Span {
+  claim result.start == @minute(date, hours.start) and result.end == @minute(date, hours.end)
+
   Span { start: @minute(date, hours.start), end: @minute(date, hours.end) }
 }
 
