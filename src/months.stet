@@ -10,6 +10,10 @@ pub fn possible_months(household: Household) -> List<Month> {
     every length in household.month_lengths { result.has(Month { first_day, length }) }
   }
 
+  claim every month in result {
+    household.first_days.has(month.first_day) and household.month_lengths.has(month.length)
+  }
+
   household.first_days.flat_map(first_day => {
     household.month_lengths.map(length => Month { first_day, length })
   })
@@ -17,6 +21,10 @@ pub fn possible_months(household: Household) -> List<Month> {
 
 // Returns 1 for the first day, and none for a date outside the month.
 pub fn Month.day_number(self, date: time.Date) -> Int? {
+  claim if result is some(number) {
+    number == time.epoch_day(date) - time.epoch_day(@first_day) + 1
+  }
+
   elapsed = time.days_between(@first_day, date)
   if 0 <= elapsed < @length { elapsed + 1 } else { none }
 }
@@ -28,6 +36,8 @@ pub fn Month.has(self, date: time.Date) -> Bool {
 }
 
 pub fn Month.dates(self) -> List<time.Date> {
+  claim every date: time.Date { result.has(date) == @has(date) }
+
   @first_day.through(days_after(@first_day, @length - 1))
 }
 

@@ -19,11 +19,33 @@ pub data DayPlan {
 
 // Plans every date that could be in Ramadan, in order.
 pub fn plan(household: Household, timetable: Timetable) -> List<DayPlan> {
+  claim every date: time.Date {
+    result.any(day => day.date == date) == possible_months(household).any(month => month.has(date))
+  }
+
+  claim every at in 1..result.size { result[at - 1].date < result[at].date }
+  claim every day in result { identical(day, plan_day(household, timetable, day.date)) }
+
   possible_dates(household).map(date => plan_day(household, timetable, date))
 }
 
 fn possible_dates(household: Household) -> List<time.Date> {
-  Set.of(possible_months(household).flat_map(month => month.dates())).keys().sorted()
+  claim every date: time.Date {
+    result.has(date) == possible_months(household).any(month => month.has(date))
+  }
+
+  claim every at in 1..result.size { result[at - 1] < result[at] }
+
+  dates = possible_months(household).flat_map(month => month.dates())
+  prove every date in dates { possible_months(household).any(month => month.has(date)) }
+  distinct = Set.of(dates).keys()
+  prove every date in distinct { dates.has(date) }
+  prove every month in possible_months(household) {
+    every date in month.dates() { dates.has(date) }
+  }
+
+  prove every date in dates { distinct.has(date) }
+  distinct.sorted()
 }
 
 pub fn plan_day(household: Household, timetable: Timetable, date: time.Date) -> DayPlan {
@@ -54,9 +76,42 @@ pub fn plan_day(household: Household, timetable: Timetable, date: time.Date) -> 
     }
   }
 
+  // A note holds for just those possible months that give its advice, and there's at least one.
+  claim every note in result.notes {
+    not note.holds_for.is_empty() and every month in note.holds_for {
+      possible_months(household).has(month)
+        and advise(household, timetable, month, date).has(note.advice)
+    }
+  }
+
+  claim every note in result.notes {
+    every month in possible_months(household) {
+      if advise(household, timetable, month, date).has(note.advice) { note.holds_for.has(month) }
+    }
+  }
+
+  // Advice that holds for every possible month isn't made to look doubtful.
+  claim every note in result.notes {
+    note.is_certain == possible_months(household).all(month => note.holds_for.has(month))
+  }
+
   outcomes = possible_months(household).map(month => {
     Outcome { month, advice: advise(household, timetable, month, date) }
   })
+
+  prove every outcome in outcomes {
+    identical(outcome.advice, advise(household, timetable, outcome.month, date))
+  }
+
+  prove every month in possible_months(household) {
+    outcomes.any(outcome => outcome.month == month)
+  }
+
+  prove every first_day in household.first_days {
+    every length in household.month_lengths {
+      outcomes.any(outcome => outcome.month == Month { first_day, length })
+    }
+  }
 
   DayPlan { date, fast: timetable.fast_on(date), notes: compare(outcomes) }
 }
@@ -69,7 +124,17 @@ fn compare(outcomes: [Outcome]) -> List<Note> {
   }
 
   // Nothing is made up.
-  claim every note in result { outcomes.any(outcome => outcome.advice.has(note.advice)) }
+  claim every note in result {
+    not note.holds_for.is_empty() and every month in note.holds_for {
+      outcomes.any(outcome => outcome.month == month and outcome.advice.has(note.advice))
+    }
+  }
+
+  claim every note in result {
+    every outcome in outcomes {
+      if outcome.advice.has(note.advice) { note.holds_for.has(outcome.month) }
+    }
+  }
 
   // No month's advice is dropped.
   claim every outcome in outcomes {

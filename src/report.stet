@@ -3,12 +3,12 @@ import printf
 import time
 import zone
 import ./advice { Advice, Sitting }
-import ./household { Household, Name }
+import ./household { Household, MonthLength, Name }
 import ./months { Month, possible_months }
 import ./moves { Move }
 import ./planner { DayPlan }
 import ./spans { Span }
-import ./wall_clock { WallClock }
+import ./wall_clock { Date, WallClock }
 
 pub fn show(days: [DayPlan], household: Household) -> Text {
   months = possible_months(household)
@@ -36,16 +36,46 @@ fn heading(day: DayPlan, months: [Month], clock: WallClock) -> Text {
   "{title}: dawn {clock.show(fast.dawn)}, sunset {clock.show(fast.sunset)}"
 }
 
+// One alternative in a condition. It has no length if it holds however long the month is.
+data Case { first_day: Date, length: MonthLength? }
+
+spec fn Case.covers(self, month: Month) -> Bool {
+  @first_day == month.first_day and (@length is none or @length == month.length)
+}
+
 // Mentions the month's length only where it matters.
-fn condition(holds_for: [Month], months: [Month]) -> Text {
-  var cases = List<Text>()
-  for first_day, holding in holds_for.group_by(month => month.first_day) {
-    start = "starts on {show_date("%-d %b", first_day)}"
-    is_any_length = months.all(month => month.first_day != first_day or holding.has(month))
-    cases.push(if is_any_length { start } else { "{start} and has {holding[0].length} days" })
+fn cases(holds_for: [Month], months: [Month]) -> List<Case> {
+  // However the month falls, the family finds that the condition is met just if the advice holds.
+  claim every month in months {
+    result.any(case => case.covers(month)) == holds_for.has(month)
   }
 
-  "If Ramadan {cases.join(", or ")}"
+  var found = List<Case>()
+  for at, held in holds_for {
+    invariant every month in months {
+      if found.any(case => case.covers(month)) { holds_for.has(month) }
+    }
+
+    invariant every done in holds_for[..at] { found.any(case => case.covers(done)) }
+
+    is_any_length = months.all(month => month.first_day != held.first_day or holds_for.has(month))
+    found.push_unique(Case {
+      first_day: held.first_day,
+      length: if is_any_length { none } else { held.length },
+    })
+  }
+
+  found
+}
+
+fn condition(holds_for: [Month], months: [Month]) -> Text {
+  "If Ramadan {cases(holds_for, months).map(case => show_case(case)).join(", or ")}"
+}
+
+fn show_case(case: Case) -> Text {
+  start = "starts on {show_date("%-d %b", case.first_day)}"
+  length = case.length else return start
+  "{start} and has {length} days"
 }
 
 fn sentence(advice: Advice, clock: WallClock) -> Text {

@@ -1,0 +1,50 @@
+import ./advice { advise }
+import ./household { Shift }
+import ./planner
+import ./samples { adult, daily_shift, family_of, hours, london, monday, steady_timetable }
+import ./wall_clock { days_after }
+
+// Reads a label as the family would, once they know how the month has fallen.
+fn is_met(label: Str, month: Month) -> Bool {
+  if label == "Certain:" { return true }
+  alternatives = label.trim_prefix("If Ramadan ").trim_suffix(":").split_text(", or ").list()
+  start = "starts on {month.first_day.day} Feb"
+  alternatives.has(start) or alternatives.has("{start} and has {month.length} days")
+}
+
+fn lines_that_apply(printed: Str, month: Month) -> List<Text> {
+  var lines = List<Text>(), applies = false
+  for line in printed.lines()[1..] {
+    if line.strip_prefix("    ") is some(advice) {
+      if applies { lines.push(advice) }
+    } else {
+      applies = is_met(line.trim(), month)
+    }
+  }
+
+  lines
+}
+
+test "however the month falls, the lines whose condition is met are that month's advice" {
+  // Her suhoor and sleep depend on whether the night before was in Ramadan too.
+  nights = Shift { ..daily_shift("22:00-06:00"), shorter_hours: hours("22:00-04:00") }
+  offsets: List<Int> = each([0], [0, 1], [2, 0, 1], [1, 0, 1])
+  family = Household {
+    ..family_of([adult([nights])]),
+    first_days: offsets.map(offset => days_after(monday(), offset)),
+    month_lengths: each([29], [30], [29, 30], [30, 29, 30]),
+  }
+
+  times = steady_timetable(31)
+  for offset in [0, 1, 2, 3, 28, 29, 30, 31] {
+    date = days_after(monday(), offset)
+    printed = show([planner.plan_day(family, times, date)], family)
+    for first_day in family.first_days {
+      for length in family.month_lengths {
+        month = Month { first_day, length }
+        expect lines_that_apply(printed, month).sorted()
+          == advise(family, times, month, date).map(advice => sentence(advice, london())).sorted()
+      }
+    }
+  }
+}
