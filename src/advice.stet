@@ -5,11 +5,11 @@ import ./household { Household, MealLengths, Name }
 import ./meals { Meal }
 import ./months { Month }
 import ./moves { Goal, Move }
-import ./schedules { Schedule }
+import ./schedules { Schedule, is_entered }
 import ./sleep
 import ./spans { Span }
 import ./timetable { Fast, Timetable }
-import ./wall_clock { days_after }
+import ./wall_clock { WallClock, days_after }
 
 // A meal at home, with who can be there for all of it and who can't.
 pub data Sitting { meal: Meal, span: Span, home: List<Name>, away: List<Name> }
@@ -109,6 +109,51 @@ spec fn covers_moves(given: [Advice], schedule: Schedule, iftar: Span) -> Bool {
   has_move or (is_beyond_help and (has_no or not moves.is_owed_an_answer(schedule, iftar)))
 }
 
+spec fn is_permitted(advice: Advice, schedules: [Schedule]) -> Bool {
+  :move(name, _, move) = advice else return true
+  schedules.any(schedule => schedule.person.name == name and moves.is_permitted(schedule, move))
+}
+
+pub spec fn keeps_terms(
+  advice: Advice,
+  household: Household,
+  month: Month,
+  clock: WallClock,
+) -> Bool {
+  opaque
+
+  :move(name, _, move) = advice else return true
+  household.people.any(
+    person => person.name == name and moves.keeps_terms(move, person, month, clock)
+  )
+}
+
+proof fn permitted_advice_keeps_terms(
+  advice: Advice,
+  schedules: [Schedule],
+  household: Household,
+  month: Month,
+  clock: WallClock,
+) {
+  require is_permitted(advice, schedules), schedules.size == household.people.size
+  require every at, schedule in schedules {
+    identical(schedule.person, household.people[at])
+      and every outing in schedule.outings { is_entered(outing, schedule.person, month, clock) }
+  }
+
+  claim keeps_terms(advice, household, month, clock)
+
+  if advice is :move(_, _, move) {
+    prove every schedule in schedules {
+      if moves.is_permitted(schedule, move) {
+        moves.keeps_terms(move, schedule.person, month, clock)
+      }
+    } by {
+      moves.permitted_move_keeps_terms(schedule, move, month, clock)
+    }
+  }
+}
+
 // Returns nothing for a date outside the month.
 pub fn advise(
   household: Household,
@@ -126,32 +171,54 @@ pub fn advise(
   }
 
   claim if timetable.fast_on(date) is some(fast) {
-    schedules =
-      household.people.map(person => Schedule.around(person, date, month, timetable.clock))
+    schedules = schedules_around(household, date, month, timetable.clock)
     every advice in result { has_the_right_goal(advice, schedules, fast) }
   }
 
   claim if month.has(date) and timetable.fast_on(date) is some(fast) {
-    schedules =
-      household.people.map(person => Schedule.around(person, date, month, timetable.clock))
+    schedules = schedules_around(household, date, month, timetable.clock)
     covers_iftar(result, schedules, meals.iftar(fast, household.meals))
       and every advice in result { is_right_about_home(advice, schedules) }
   }
 
   claim if month.has(date) and timetable.fast_on(date) is some(fast) {
-    schedules =
-      household.people.map(person => Schedule.around(person, date, month, timetable.clock))
+    schedules = schedules_around(household, date, month, timetable.clock)
     iftar = meals.iftar(fast, household.meals)
     (every advice in result { is_right_about_moves(advice, schedules, iftar) })
       and every schedule in schedules { covers_moves(result, schedule, iftar) }
   }
 
+  // Nobody is asked to give up minutes, or to work hours that their employer hasn't allowed.
+  claim every advice in result { keeps_terms(advice, household, month, timetable.clock) }
+
   if not month.has(date) { return [] }
   fast = timetable.fast_on(date) else return [:no_times]
-  schedules = household.people.map(person => Schedule.around(person, date, month, timetable.clock))
+  schedules = schedules_around(household, date, month, timetable.clock)
+  iftar = meals.iftar(fast, household.meals)
   suhoor_advice(date, fast, household.meals, schedules)
-    + iftar_advice(date, fast, household.meals, schedules)
+    + iftar_advice(date, fast, iftar, household.meals, schedules)
     + sleep_advice(date, month, timetable, household.meals, schedules)
+}
+
+fn schedules_around(
+  household: Household,
+  date: time.Date,
+  month: Month,
+  clock: WallClock,
+) -> List<Schedule> {
+  from household
+  claim result.size == household.people.size
+  claim every at, person in household.people {
+    identical(result[at], Schedule.around(person, date, month, clock))
+  }
+
+  claim every advice: Advice {
+    if is_permitted(advice, result) { keeps_terms(advice, household, month, clock) }
+  } by {
+    permitted_advice_keeps_terms(advice, result, household, month, clock)
+  }
+
+  household.people.map(person => Schedule.around(person, date, month, clock))
 }
 
 fn suhoor_advice(
@@ -183,26 +250,26 @@ fn suhoor_advice(
 fn iftar_advice(
   date: time.Date,
   fast: Fast,
+  iftar: Span,
   lengths: MealLengths,
   schedules: [Schedule],
 ) -> List<Advice> {
+  require fast.sunset == iftar.start < iftar.end <= (fast.next_dawn else iftar.end)
   claim every advice in result { keeps_the_fast(advice, fast) }
   claim every advice in result { has_the_right_goal(advice, schedules, fast) }
   claim every advice in result { is_right_about_home(advice, schedules) }
-  claim covers_iftar(result, schedules, meals.iftar(fast, lengths))
-  claim every advice in result {
-    is_right_about_moves(advice, schedules, meals.iftar(fast, lengths))
-  }
+  claim covers_iftar(result, schedules, iftar)
+  claim every advice in result { is_right_about_moves(advice, schedules, iftar) }
 
-  claim every schedule in schedules { covers_moves(result, schedule, meals.iftar(fast, lengths)) }
+  claim every advice in result { is_permitted(advice, schedules) }
+  claim every schedule in schedules { covers_moves(result, schedule, iftar) }
 
-  iftar = meals.iftar(fast, lengths)
   var advice: List<Advice> = [:sitting(seat(:iftar, iftar, schedules))]
   for at, schedule in schedules {
     invariant every done in schedules[..at] { covers_moves(advice, done, iftar) }
     invariant every done in schedules[..at] { covers_stays(advice, done, iftar) }
 
-    advice += evening_advice(date, fast, lengths, schedule)
+    advice += evening_advice(date, fast, iftar, lengths, schedule)
   }
 
   advice
@@ -211,21 +278,22 @@ fn iftar_advice(
 fn evening_advice(
   date: time.Date,
   fast: Fast,
+  iftar: Span,
   lengths: MealLengths,
   schedule: Schedule,
 ) -> List<Advice> {
+  require fast.sunset == iftar.start < iftar.end <= (fast.next_dawn else iftar.end)
   claim every advice in result { keeps_the_fast(advice, fast) }
   claim every advice in result { has_the_right_goal(advice, [schedule], fast) }
   claim every advice in result {
     advice is not :sitting(_) and is_right_about_home(advice, [schedule])
   }
 
-  claim covers_stays(result, schedule, meals.iftar(fast, lengths))
-  claim every advice in result {
-    is_right_about_moves(advice, [schedule], meals.iftar(fast, lengths))
-  }
+  claim covers_stays(result, schedule, iftar)
+  claim every advice in result { is_right_about_moves(advice, [schedule], iftar) }
 
-  claim covers_moves(result, schedule, meals.iftar(fast, lengths))
+  claim every advice in result { is_permitted(advice, [schedule]) }
+  claim covers_moves(result, schedule, iftar)
 
   name = schedule.person.name
   var advice = List<Advice>()
@@ -237,9 +305,15 @@ fn evening_advice(
     }
   }
 
-  iftar = meals.iftar(fast, lengths)
   if schedule.is_home_for(iftar) { return advice }
-  for stay in schedule.home_during(iftar) { advice.push(:part_of_iftar(name, stay)) }
+  stays = schedule.home_during(iftar)
+  for at, stay in stays {
+    invariant every done in stays[..at] { advice.has(:part_of_iftar(name, done)) }
+
+    advice.push(:part_of_iftar(name, stay))
+  }
+
+  prove covers_stays(advice, schedule, iftar)
   match moves.suggest(schedule, iftar) {
     :nothing_to_move => {}
     :none_helps(goal) => advice.push(:no_move(name, goal))

@@ -1,6 +1,10 @@
 // The smallest permitted move of a shift that has someone home at sunset, or for all of iftar.
-import ./schedules { Duty, Limits, Outing, Schedule }
+import time
+import ./household { Person, Shift }
+import ./months { Month }
+import ./schedules { Duty, Limits, Outing, Schedule, is_chosen, is_entered }
 import ./spans { Span }
+import ./wall_clock { WallClock }
 
 // The shift's new hours, which are `offset` minutes later than before, or earlier if it's negative.
 pub data Move { offset: Int, work: Span }
@@ -96,12 +100,64 @@ pub spec fn is_owed_an_answer(schedule: Schedule, iftar: Span) -> Bool {
   }
 }
 
+// It slides one of their shifts by whole steps, and stays inside that shift's limits.
+pub spec fn is_permitted(schedule: Schedule, move: Move) -> Bool {
+  opaque
+
+  any outing in schedule.outings {
+    outing is :shift(duty)
+      and duty.limits is some(limits)
+      and move.work.start == duty.work.start + move.offset
+      and move.work.end == duty.work.end + move.offset
+      and move.offset % limits.step == 0
+      and limits.window.contains(move.work)
+  }
+}
+
+// The move is of a shift that the family entered. It's as long as that shift is on its day, starts
+// a whole number of steps from it, and is inside the employer's hours.
+pub spec fn keeps_terms(move: Move, person: Person, month: Month, clock: WallClock) -> Bool {
+  opaque
+
+  any shift in person.shifts {
+    any day: time.Date { keeps_terms_of(move, shift, day, month, clock) }
+  }
+}
+
+spec fn keeps_terms_of(
+  move: Move,
+  shift: Shift,
+  day: time.Date,
+  month: Month,
+  clock: WallClock,
+) -> Bool {
+  limits = shift.move_limits() else return false
+  required = clock.span(day, if month.has(day) { shift.ramadan_hours() } else { shift.hours })
+  is_chosen(day, shift.days, shift.except)
+    and move.work.end - move.work.start == required.end - required.start
+    and move.work.start - required.start == move.offset
+    and move.offset % shift.step_minutes == 0
+    and clock.span(day, limits).contains(move.work)
+}
+
+pub proof fn permitted_move_keeps_terms(
+  schedule: Schedule,
+  move: Move,
+  month: Month,
+  clock: WallClock,
+) {
+  require is_permitted(schedule, move)
+  require every outing in schedule.outings { is_entered(outing, schedule.person, month, clock) }
+  claim keeps_terms(move, schedule.person, month, clock)
+}
+
 // Tries to move the first shift that keeps them from iftar, and leaves everything else in place.
 pub fn suggest(schedule: Schedule, iftar: Span) -> Suggestion {
   claim if result is :found(goal, move) {
     is_lacking(schedule, iftar, goal) and is_best_move(schedule, iftar, goal, move)
   }
 
+  claim if result is :found(_, move) { is_permitted(schedule, move) }
   claim if result is :none_helps(goal) { is_lacking(schedule, iftar, goal) }
 
   // If a move of any shift would give them what they lack, one is suggested.

@@ -1,6 +1,6 @@
 // The library's main call, which plans each date for every way that Ramadan could fall.
 import time
-import ./advice { Advice, advise }
+import ./advice { Advice, advise, keeps_terms }
 import ./household { Household }
 import ./months { Month, possible_months }
 import ./timetable { Fast, Timetable }
@@ -54,6 +54,11 @@ pub fn plan_day(household: Household, timetable: Timetable, date: time.Date) -> 
   // Nobody is told to eat between dawn and sunset, on this date or any other.
   claim every note in result.notes {
     if note.advice.meal_time() is some(span) { timetable.has_no_fast_in(span) }
+  }
+
+  // Nobody is asked to give up minutes, or to work hours that their employer hasn't allowed.
+  claim every note in result.notes {
+    every month in note.holds_for { keeps_terms(note.advice, household, month, timetable.clock) }
   }
 
   // Whichever way the moon is sighted, certain advice is what the family would have been told.

@@ -33,7 +33,7 @@ pub fn Outing.away(self) -> Span {
 }
 
 // It's on one of these days, and on none of the exceptions.
-spec fn is_chosen(day: time.Date, days: [Days], exceptions: [Days]) -> Bool {
+pub spec fn is_chosen(day: time.Date, days: [Days], exceptions: [Days]) -> Bool {
   (any chosen in days { chosen.has(day) })
     and every exception in exceptions { not exception.has(day) }
 }
@@ -78,6 +78,8 @@ spec fn is_entered_on(
 }
 
 pub spec fn is_entered(outing: Outing, person: Person, month: Month, clock: WallClock) -> Bool {
+  opaque
+
   any day: time.Date { is_entered_on(outing, day, person, month, clock) }
 }
 
