@@ -1,0 +1,178 @@
+// Made-up families and timetables for model.tests, and the files that they would write. Days are
+// counted from the earlier of the two possible first days, and times of day from midnight.
+import random
+import time
+import ./household { Name }
+import ./samples { date }
+import ./wall_clock { days_after }
+
+// It happens each day except `day_off`. A school run or a nap has no commute, shorter hours or room
+// to move.
+pub data Job {
+  is_shift: Bool,
+  day_off: Int,
+  start: Int,
+  length: Int,
+  shorter_delay: Int = 0,
+  shorter_length: Int = 0,
+  commute: Int = 0,
+  commute_home: Int = 0,
+  is_fixed: Bool = false,
+  room_before: Int = 0,
+  room_after: Int = 0,
+  step: Int = 1,
+}
+
+pub fn Job.shorter_start(self) -> Int { @start + @shorter_delay }
+pub fn Job.opens(self) -> Int { @shorter_start() - @room_before }
+pub fn Job.closes(self) -> Int { @shorter_start() + @shorter_length + @room_after }
+
+pub data Member {
+  name: Name,
+  is_fasting: Bool,
+  jobs: List<Job>,
+  excused_day: Int? = none,
+  bedtime: Int = 22 * 60,
+  night_length: Int = 600,
+  naps: List<Job> = [],
+  needs: Int = 420,
+  shortest_sleep: Int = 30,
+}
+
+// What London's clocks do on a Sunday, at 01:00 UTC.
+pub table Change | sunday: Str {
+  stay           | "2027-02-14"
+  forward        | "2025-03-30"
+  back           | "2025-10-26"
+}
+
+pub data World {
+  members: List<Member>,
+  rows: Map<Int, (Int, Int)>,  // Each day's dawn and sunset.
+  change: Change = :stay,
+  sunday: Int = 6,  // The day of the change.
+  suhoor: Int = 30,
+  suhoor_window: Int = 120,
+  iftar: Int = 45,
+  work_break: Int = 15,
+}
+
+pub fn World.date(self, day: Int) -> time.Date { days_after(date(@change.sunday), day - @sunday) }
+
+// Monday is 0.
+pub fn World.weekday(self, day: Int) -> Int { (day - @sunday + 6).floor_mod(7) }
+
+// Returns when the clock first reaches this time, in minutes from midnight UTC on day 0.
+pub fn World.minute(self, day: Int, time_of_day: Int) -> Int {
+  shown = day * 1440 + time_of_day
+  change = @sunday * 1440 + 60
+  match @change {
+    :stay => shown
+    :forward => if shown < change { shown } else { max(shown - 60, change) }
+    :back => if shown < change + 60 { shown - 60 } else { shown }
+  }
+}
+
+pub fn World.dawn(self, day: Int) -> Int { @minute(day, @rows[day].0) }
+pub fn World.sunset(self, day: Int) -> Int { @minute(day, @rows[day].1) }
+
+fn clock_text(minutes: Int) -> Text { "{(minutes / 60).zero_pad(2)}:{(minutes % 60).zero_pad(2)}" }
+
+fn hours_text(start: Int, end: Int) -> Text {
+  "\"{clock_text(start.floor_mod(1440))}-{clock_text(end.floor_mod(1440))}\""
+}
+
+fn Job.json(self) -> Text {
+  day_off = "mon tue wed thu fri sat sun".words().list()[@day_off]
+  var fields = """
+    "days": ["mon-sun"], "except": ["{day_off}"], "hours": {hours_text(@start, @start + @length)}
+    """
+  if @is_shift {
+    fields += """
+      , "shorter_hours": {hours_text(@shorter_start(), @shorter_start() + @shorter_length)},
+      "commute_minutes": {@commute}, "step_minutes": {@step}
+      """
+    if @commute_home != @commute { fields += ", \"commute_home_minutes\": {@commute_home}" }
+    if not @is_fixed {
+      fields += ", \"may_move_within\": {hours_text(@opens(), @closes())}"
+    }
+  }
+
+  "\{{fields}}"
+}
+
+fn jobs_json(jobs: [Job]) -> Text { "[{jobs.map(job => job.json()).join(", ")}]" }
+
+fn World.member_json(self, member: Member) -> Text {
+  excused = if member.excused_day is some(day) { "\"{@date(day)}\"" } else { "" }
+  """
+    \{"name": "{member.name}", "fasting": {member.is_fasting}, "not_fasting_on": [{excused}],
+     "shifts": {jobs_json(member.jobs.filter(job => job.is_shift))},
+     "school_runs": {jobs_json(member.jobs.filter(job => not job.is_shift))},
+     "sleep": \{"night": {hours_text(member.bedtime, member.bedtime + member.night_length)},
+       "naps": {jobs_json(member.naps)},
+       "needs_minutes": {member.needs}, "shortest_minutes": {member.shortest_sleep}}}
+    """
+}
+
+pub fn World.family_json(self) -> Text {
+  """
+    \{"time_zone": "Europe/London", "first_days": ["{@date(0)}", "{@date(1)}"],
+     "meals": \{"suhoor_minutes": {@suhoor}, "suhoor_window_minutes": {@suhoor_window},
+       "iftar_minutes": {@iftar}, "break_minutes": {@work_break}},
+     "people": [{@members.map(member => @member_json(member)).join(", ")}]}
+    """
+}
+
+pub fn World.timetable_csv(self) -> Text {
+  var text = "date,dawn,sunset\n"
+  for day, (dawn, sunset) in @rows {
+    text.add("{@date(day)},{clock_text(dawn)},{clock_text(sunset)}\n")
+  }
+
+  text
+}
+
+pub fn random_job(edit rng: random.Rng) -> Job {
+  length = 10 + rng.below(60)
+  run = Job { is_shift: false, day_off: rng.below(7), start: rng.below(1440), length }
+  if rng.below(3) == 0 { return run }
+
+  shorter_length = 60 + rng.below(540)
+  commute = rng.below(90)
+  Job {
+    ..run,
+    is_shift: true,
+    length: shorter_length + rng.below(120),
+    shorter_length,
+    commute,
+    commute_home: commute,
+    room_before: rng.below(200),
+    room_after: rng.below(200),
+    step: [1, 5, 15][rng.below(3)],
+  }
+}
+
+fn february_row(day: Int) -> (Int, Int) { (338 - 2 * day, 1022 + 2 * day) }
+
+// A job that leaves or gets back at an edge of Tuesday's iftar, within a minute, or in its middle.
+pub fn evening_job(edit rng: random.Rng) -> Job {
+  job = Job { ..random_job(edit rng), is_fixed: rng.below(4) == 0 }
+  edge = february_row(1).1 + [-1, 0, 1, 15, 30, 44, 45, 46][rng.below(8)]
+  if rng.below(3) > 0 { return Job { ..job, start: edge + job.commute } }
+  Job {
+    ..job,
+    start: edge - job.commute - if job.is_shift { job.shorter_length } else { job.length },
+  }
+}
+
+// Five days from Monday 8 February 2027, with the usual meals and nights.
+pub fn february(edit rng: random.Rng, draw_job: fn(edit random.Rng) -> Job) -> World {
+  var members = List<Member>()
+  for name in ["Amina", "Yusuf", "Maryam"] {
+    jobs = List.filled_by(rng.below(4), _ => draw_job(edit rng))
+    members.push(Member { name, is_fasting: rng.below(4) > 0, jobs })
+  }
+
+  World { members, rows: Map.of([0, 1, 2, 3, 4], day => (day, february_row(day))) }
+}
