@@ -334,11 +334,16 @@ fn sleep_advice(
     advice is :short_sleep(_, minutes, needs_minutes) and minutes < needs_minutes
   }
 
-  // A date's sleep can be broken by the meals of the dates on either side, too.
+  // A date's sleep can be broken by the meals of other dates too, since each can last a day.
+  sleep_days = schedules.map(schedule => sleep.day_of(schedule.person.sleep, date, timetable.clock))
   var meal_times = List.filled(schedules.size, List<Span>())
-  for day in days_after(date, -1).through(days_after(date, 1)) {
+  for day in days_after(date, -3).through(days_after(date, 3)) {
     if not month.has(day) { continue }
     fast = timetable.fast_on(day) else continue
+    iftar = meals.iftar(fast, lengths)
+    both_meals = Span { start: meals.suhoor_window(fast, lengths).start, end: iftar.end }
+    if not sleep_days.any(sleep_day => sleep_day.overlaps(both_meals)) { continue }
+
     shared = meals.shared_suhoor(day, fast, lengths, schedules)
     for at, schedule in schedules {
       if not schedule.person.fasts_on(day) { continue }
@@ -346,7 +351,7 @@ fn sleep_advice(
         meal_times[at].push(span)
       }
 
-      meal_times[at].push(meals.iftar(fast, lengths))
+      meal_times[at].push(iftar)
     }
   }
 

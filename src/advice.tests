@@ -1,6 +1,6 @@
 import ./household { Person, Sleep }
 import ./samples {
-  adult, daily_shift, date, family_of, monday, on_monday, ramadan, shown, steady_timetable,
+  adult, daily_shift, date, family_of, hours, monday, on_monday, ramadan, shown, steady_timetable,
 }
 
 fn monday_advice(people: [Person]) -> List<Advice> {
@@ -63,6 +63,14 @@ test "sleep falls short only below what the person needs" {
   expect not monday_advice([adult([daily_shift("05:30-13:00")])])
     .any(advice => advice is :short_sleep(_, _, _))
   expect monday_advice([adult([daily_shift("05:29-13:00")])]).has(:short_sleep("Amina", 419, 420))
+}
+
+test "a meal from two dates away can break sleep too" {
+  // Wednesday's sleep counts from 01:00 on Tuesday, when Monday's iftar still has 4 h 30 min to go.
+  sleeper = Person { ..adult(), sleep: Sleep { night: hours("01:00-01:00"), needs_minutes: 1440 } }
+  family = Household { ..family_of([sleeper]), meals: MealLengths { iftar_minutes: 1440 } }
+  expect advise(family, steady_timetable(30), ramadan(), date("2027-02-10"))
+    .has(:short_sleep("Amina", 11 * 60 + 30, 1440))
 }
 
 test "suhoor doesn't wake someone who isn't fasting" {

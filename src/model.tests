@@ -290,3 +290,10 @@ test "they match it when outings crowd around iftar" (seed: u64) {
   world = worlds.february(edit rng, worlds.evening_job)
   for today in 0..3 { compare_with_model(world, today) }
 }
+
+test "they match it for any meals, nights and naps, at both ends of the month" (seed: u64) {
+  var rng = random.new(seed)
+  for today in [0, 1, 2, 15, 27, 28, 29, 30] {
+    compare_with_model(worlds.varied(edit rng, today), today)
+  }
+}

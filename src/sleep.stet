@@ -5,8 +5,18 @@ import ./schedules { Schedule }
 import ./spans { Span }
 import ./wall_clock { Hours, WallClock, days_after, minutes_per_day }
 
-// Returns when they can sleep, from the start of the night that ends on `date` until the start of
-// the next. So each minute counts toward just one date.
+// Runs from the start of the night that ends on `date` until the start of the next. So each minute
+// counts toward just one date.
+pub fn day_of(sleep: Sleep, date: time.Date, clock: WallClock) -> Span {
+  start = night_hours(sleep).start
+  clock.span(date, Hours { start, end: start + minutes_per_day })
+}
+
+fn night_hours(sleep: Sleep) -> Hours {
+  if sleep.night.end > minutes_per_day { sleep.night.days_later(-1) } else { sleep.night }
+}
+
+// Returns when they can sleep, in the day that counts toward `date`.
 pub fn stretches(
   schedule: Schedule,
   date: time.Date,
@@ -18,9 +28,9 @@ pub fn stretches(
   }
 
   sleep = schedule.person.sleep
-  night = if sleep.night.end > minutes_per_day { sleep.night.days_later(-1) } else { sleep.night }
-  day = clock.span(date, Hours { start: night.start, end: night.start + minutes_per_day })
-  chances = night_chances(schedule, clock.span(date, night)) + naps_around(date, sleep, clock)
+  day = day_of(sleep, date, clock)
+  night = clock.span(date, night_hours(sleep))
+  chances = night_chances(schedule, night) + naps_around(date, sleep, clock)
   awake = day.without(chances) + meals
 
   schedule.home_during(day)

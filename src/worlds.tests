@@ -176,3 +176,91 @@ pub fn february(edit rng: random.Rng, draw_job: fn(edit random.Rng) -> Job) -> W
 
   World { members, rows: Map.of([0, 1, 2, 3, 4], day => (day, february_row(day))) }
 }
+
+fn pick(edit rng: random.Rng, choices: [Int]) -> Int { choices[rng.below(choices.size)] }
+
+// Mostly a number in the usual range, and sometimes one of the extremes.
+fn usually(edit rng: random.Rng, low: Int, high: Int, extremes: [Int]) -> Int {
+  if rng.below(4) == 0 { pick(edit rng, extremes) } else { low + rng.below(high - low + 1) }
+}
+
+// A job that leaves or gets back within a minute of one of these times of day.
+fn varied_job(edit rng: random.Rng, edges: [Int], is_shift: Bool) -> Job {
+  var job = Job {
+    is_shift,
+    day_off: rng.below(7),
+    start: 0,
+    length: usually(edit rng, 10, 90, [1, 300]),
+  }
+
+  if is_shift {
+    job.shorter_length = usually(edit rng, 60, 600, [1, 20, 1440])
+    job.length = min(job.shorter_length + usually(edit rng, 0, 180, [0, 1440]), 1440)
+    job.shorter_delay = usually(edit rng, -60, 120, [0, -719, 720])
+    job.commute = usually(edit rng, 0, 60, [0, 0, 0, 1440])
+    job.commute_home = usually(edit rng, 0, 60, [0, job.commute, job.commute, 1440])
+    job.is_fixed = rng.below(4) == 0
+    job.room_before = min(usually(edit rng, 0, 300, [0, 1440]), 1440 - job.shorter_length)
+    job.room_after =
+      min(usually(edit rng, 0, 300, [0, 1440]), 1440 - job.shorter_length - job.room_before)
+    job.step = pick(edit rng, [1, 1, 7, 15, 60])
+  }
+
+  edge = pick(edit rng, edges) + rng.below(3) - 1 - job.shorter_delay
+  away = job.commute_home + if is_shift { job.shorter_length } else { job.length }
+  job.start = pick(edit rng, [edge + job.commute, edge - away, rng.below(1440)]).floor_mod(1440)
+  job
+}
+
+fn varied_member(edit rng: random.Rng, name: Name, today: Int, edges: [Int]) -> Member {
+  Member {
+    name,
+    is_fasting: rng.below(5) > 0,
+    jobs: List.filled_by(rng.below(4), _ => varied_job(edit rng, edges, rng.below(3) > 0)),
+    excused_day: today - 2 + rng.below(6),
+    bedtime: usually(edit rng, 20 * 60, 26 * 60, [0, 1, 9 * 60, 16 * 60, 23 * 60]) % 1440,
+    night_length: usually(edit rng, 360, 720, [60, 480, 1440, 1440]),
+    naps: List.filled_by(rng.below(3), _ => varied_job(edit rng, edges, false)),
+    needs: pick(edit rng, [0, 420, 1440, 1440]),  // Sleep is only reported if it falls short.
+    shortest_sleep: usually(edit rng, 10, 90, [0, 1, 240]),
+  }
+}
+
+// The days around `today`, with short and long nights, missing rows, and often a clock change.
+pub fn varied(edit rng: random.Rng, today: Int) -> World {
+  dawn = usually(edit rng, 60, 420, [0, 10, 716])
+  sunset = max(dawn + 1440 - usually(edit rng, 300, 900, [5, 25, 110]), 720)
+  suhoor_window = usually(edit rng, 45, 240, [1, 600, 1440])
+  var world = World {
+    members: [],
+    rows: Map(),
+    change: Change.all[rng.below(3)],
+    sunday: today - 1 + rng.below(3),
+    suhoor: min(usually(edit rng, 10, 60, [1, 1440]), suhoor_window),
+    suhoor_window,
+    iftar: usually(edit rng, 20, 120, [1, 600, 1440]),
+    work_break: usually(edit rng, 5, 30, [1, 120, 1440]),
+  }
+
+  for day in today - 4..=today + 4 {
+    row = (dawn + rng.below(4), sunset + rng.below(4))
+    is_skipped = world.change == :forward
+      and [row.0, row.1].any(time_of_day => 60 <= (day - world.sunday) * 1440 + time_of_day < 120)
+    if rng.below(8) > 0 and not is_skipped { world.rows[day] = row }
+  }
+
+  edges = [
+    dawn,
+    dawn - world.suhoor,
+    dawn - suhoor_window,
+    sunset,
+    sunset,
+    sunset + world.iftar,
+    90,
+  ]
+  for name in ["Amina", "Yusuf", "Maryam"] {
+    world.members.push(varied_member(edit rng, name, today, edges))
+  }
+
+  world
+}
