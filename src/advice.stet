@@ -357,8 +357,7 @@ fn sleep_advice(
 
   var advice = List<Advice>()
   for at, schedule in schedules {
-    minutes =
-      sleep.stretches(schedule, date, meal_times[at], timetable.clock).sum(span => span.minutes())
+    minutes = sleep.total(schedule, date, meal_times[at], timetable.clock)
     needs_minutes = schedule.person.sleep.needs_minutes
     if minutes < needs_minutes {
       advice.push(:short_sleep(schedule.person.name, minutes, needs_minutes))

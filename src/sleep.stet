@@ -2,7 +2,7 @@
 import time
 import ./household { Sleep }
 import ./schedules { Schedule }
-import ./spans { Span }
+import ./spans { Span, are_apart, is_covered, minutes_add_up }
 import ./wall_clock { Hours, WallClock, days_after, minutes_per_day }
 
 // Runs from the start of the night that ends on `date` until the start of the next. So each minute
@@ -16,6 +16,54 @@ fn night_hours(sleep: Sleep) -> Hours {
   if sleep.night.end > minutes_per_day { sleep.night.days_later(-1) } else { sleep.night }
 }
 
+// Returns how many minutes they can sleep, in the day that counts toward `date`.
+pub fn total(schedule: Schedule, date: time.Date, meals: [Span], clock: WallClock) -> Int {
+  // A minute counts once if it's part of some stretch that they could sleep through.
+  claim if day_of(schedule.person.sleep, date, clock) returns day
+      and chances(schedule, date, clock) returns bedtimes {
+    result == range_list(day.start, day.end)
+      .count(minute => can_be_asleep(minute, schedule, day, bedtimes, meals))
+  }
+
+  asleep = stretches(schedule, date, meals, clock)
+  spec day = day_of(schedule.person.sleep, date, clock)
+  spec bedtimes = chances(schedule, date, clock)
+  proof minutes_add_up(asleep, day.start, day.end)
+  prove every minute in day.start..day.end {
+    can_be_asleep(minute, schedule, day, bedtimes, meals) == is_covered(asleep, minute)
+  }
+
+  asleep.sum(stretch => stretch.minutes())
+}
+
+pub spec fn can_be_asleep(
+  minute: Int,
+  schedule: Schedule,
+  day: Span,
+  bedtimes: [Span],
+  meals: [Span],
+) -> Bool {
+  any stretch: Span {
+    stretch.start <= minute < stretch.end
+      and can_sleep_through(stretch, schedule, day, bedtimes, meals)
+  }
+}
+
+// It's long enough to count, and all of it is at home, in `bedtimes` and away from meals.
+spec fn can_sleep_through(
+  stretch: Span,
+  schedule: Schedule,
+  day: Span,
+  bedtimes: [Span],
+  meals: [Span],
+) -> Bool {
+  day.contains(stretch)
+    and stretch.end - stretch.start >= max(schedule.person.sleep.shortest_minutes, 1)
+    and schedule.has_no_outing_in(stretch)
+    and meals.all(meal => not meal.overlaps(stretch))
+    and every minute in stretch.start..stretch.end { is_covered(bedtimes, minute) }
+}
+
 // Returns when they can sleep, in the day that counts toward `date`.
 pub fn stretches(
   schedule: Schedule,
@@ -27,29 +75,71 @@ pub fn stretches(
     schedule.has_no_outing_in(stretch) and meals.all(meal => not meal.overlaps(stretch))
   }
 
-  sleep = schedule.person.sleep
-  day = day_of(sleep, date, clock)
-  night = clock.span(date, night_hours(sleep))
-  chances = night_chances(schedule, night) + naps_around(date, sleep, clock)
-  awake = day.without(chances) + meals
+  claim are_apart(result)
+  claim if day_of(schedule.person.sleep, date, clock) returns day
+      and chances(schedule, date, clock) returns bedtimes {
+    (every stretch in result { can_sleep_through(stretch, schedule, day, bedtimes, meals) })
+      and every span: Span {
+        if can_sleep_through(span, schedule, day, bedtimes, meals) {
+          result.any(stretch => stretch.contains(span))
+        }
+      }
+  }
 
-  schedule.home_during(day)
-    .flat_map(stay => stay.without(awake))
-    .filter(stretch => stretch.minutes() >= sleep.shortest_minutes)
+  day = day_of(schedule.person.sleep, date, clock)
+  stretches_in(day, schedule, chances(schedule, date, clock), meals)
+}
+
+fn stretches_in(day: Span, schedule: Schedule, bedtimes: [Span], meals: [Span]) -> List<Span> {
+  claim are_apart(result)
+  claim every stretch in result { can_sleep_through(stretch, schedule, day, bedtimes, meals) }
+  claim every span: Span {
+    if can_sleep_through(span, schedule, day, bedtimes, meals) {
+      result.any(stretch => stretch.contains(span))
+    }
+  }
+
+  spec up = day.without(bedtimes)
+  away = schedule.outings.map(outing => outing.away())
+  free = day.without(away + day.without(bedtimes) + meals)
+  prove every stretch in free { schedule.has_no_outing_in(stretch) }
+  prove every stretch in free {
+    every minute in stretch.start..stretch.end { not is_covered(up, minute) }
+  }
+
+  prove every span: Span {
+    if can_sleep_through(span, schedule, day, bedtimes, meals) {
+      up.all(taken => not taken.overlaps(span))
+    }
+  }
+
+  prove every span: Span {
+    if can_sleep_through(span, schedule, day, bedtimes, meals) {
+      free.any(stretch => stretch.contains(span))
+    }
+  }
+
+  free.filter(stretch => stretch.minutes() >= schedule.person.sleep.shortest_minutes)
+}
+
+// Returns the times at which they could be in bed, if nothing kept them up.
+pub fn chances(schedule: Schedule, date: time.Date, clock: WallClock) -> List<Span> {
+  sleep = schedule.person.sleep
+  night_chances(schedule, clock.span(date, night_hours(sleep))) + naps_around(date, sleep, clock)
 }
 
 // Someone who is out at work for at least half of their night gets another when they come home.
 fn night_chances(schedule: Schedule, night: Span) -> List<Span> {
-  var chances: List<Span> = [night]
+  var nights: List<Span> = [night]
   for duty in schedule.duties() {
     away = duty.away()
     lost_minutes = min(away.end, night.end) - max(away.start, night.start)
     if 2 * lost_minutes >= night.minutes() {
-      chances.push(Span { start: away.end, end: away.end + night.minutes() })
+      nights.push(Span { start: away.end, end: away.end + night.minutes() })
     }
   }
 
-  chances
+  nights
 }
 
 fn naps_around(date: time.Date, sleep: Sleep, clock: WallClock) -> List<Span> {

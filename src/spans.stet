@@ -25,6 +25,29 @@ pub spec fn are_apart(spans: [Span]) -> Bool {
   }
 }
 
+pub spec fn is_covered(spans: [Span], minute: Int) -> Bool {
+  any span in spans { span.start <= minute < span.end }
+}
+
+// Spans that are apart count no minute twice.
+pub proof fn minutes_add_up(spans: [Span], start: Int, end: Int) {
+  require are_apart(spans),
+    start <= end,
+    every span in spans { start <= span.start and span.end <= end }
+  claim spans.sum(span => span.end - span.start)
+    == range_list(start, end).count(minute => is_covered(spans, minute))
+
+  if spans.last() is some(last) {
+    earlier = spans[..spans.size - 1]
+    minutes_add_up(earlier, start, last.start)
+    prove range_list(start, last.start).count(minute => is_covered(spans, minute))
+      == range_list(start, last.start).count(minute => is_covered(earlier, minute))
+    prove range_list(last.start, last.end).count(minute => is_covered(spans, minute))
+      == last.end - last.start
+    prove range_list(last.end, end).count(minute => is_covered(spans, minute)) == 0
+  }
+}
+
 // Returns the stretches of this span that none of `busy` covers, in order, and each as long as it
 // can be. `busy` may be in any order, and its spans may overlap.
 pub fn Span.without(self, busy: [Span]) -> List<Span> {
@@ -40,6 +63,10 @@ pub fn Span.without(self, busy: [Span]) -> List<Span> {
   }
 
   claim are_apart(result)
+  claim every minute in @start..@end { is_covered(result, minute) != is_covered(busy, minute) } by {
+    spec one = Span { start: minute, end: minute + 1 }
+    prove is_covered(busy, minute) or busy.all(taken => not taken.overlaps(one))
+  }
 
   var stretches: List<Span> = if @start < @end { [self] } else { [] }
   for at, taken in busy {
