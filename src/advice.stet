@@ -74,6 +74,54 @@ spec fn covers_stays(given: [Advice], schedule: Schedule, iftar: Span) -> Bool {
   }
 }
 
+// Only someone who is fasting is given a break, and it's during one of their shifts.
+spec fn is_right_about_breaks(advice: Advice, schedules: [Schedule], date: time.Date) -> Bool {
+  :work_break(name, _, span) = advice else return true
+  schedules.any(schedule => {
+    schedule.person.name == name
+      and schedule.person.fasts_on(date)
+      and schedule.is_at_work_for(span)
+  })
+}
+
+// If they miss the shared suhoor, they're told where else to eat.
+spec fn covers_suhoor(given: [Advice], schedule: Schedule, shared: Span) -> Bool {
+  schedule.has_no_outing_in(shared) or given.any(advice => match advice {
+    :own_suhoor(name, _) | :work_break(name, :suhoor, _) | :take_food(name, :suhoor) =>
+      name == schedule.person.name
+    else => false
+  })
+}
+
+// If they're at work at sunset they get a break from that minute, and if they're on the road
+// they're told to take food.
+spec fn covers_sunset(given: [Advice], schedule: Schedule, sunset: Int) -> Bool {
+  if schedule.is_at_work_at(sunset) {
+    given.any(
+      advice => advice is :work_break(name, :iftar, span)
+        and name == schedule.person.name
+        and span.start == sunset < span.end
+    )
+  } else {
+    schedule.is_home_at(sunset)
+      or given.any(advice => advice is :take_food(name, :iftar) and name == schedule.person.name)
+  }
+}
+
+spec fn feeds_at_suhoor(
+  given: [Advice],
+  schedules: [Schedule],
+  date: time.Date,
+  shared: Span,
+) -> Bool {
+  given.any(
+    advice => advice is :sitting(sitting) and sitting.meal == :suhoor and sitting.span == shared
+  )
+    and every schedule in schedules {
+      not schedule.person.fasts_on(date) or covers_suhoor(given, schedule, shared)
+    }
+}
+
 // Advice about a move is for sunset if the person is out at sunset, and for all of iftar if not.
 spec fn has_the_right_goal(advice: Advice, schedules: [Schedule], fast: Fast) -> Bool {
   match advice {
@@ -188,6 +236,21 @@ pub fn advise(
       and every schedule in schedules { covers_moves(result, schedule, iftar) }
   }
 
+  // Everyone who is fasting is told how to get both meals.
+  claim if month.has(date) and timetable.fast_on(date) is some(fast) {
+    schedules = schedules_around(household, date, month, timetable.clock)
+    feeds_at_suhoor(
+      result,
+      schedules,
+      date,
+      meals.shared_suhoor(date, fast, household.meals, schedules),
+    )
+      and (every schedule in schedules {
+        not schedule.person.fasts_on(date) or covers_sunset(result, schedule, fast.sunset)
+      })
+      and every advice in result { is_right_about_breaks(advice, schedules, date) }
+  }
+
   // Nobody is asked to give up minutes, or to work hours that their employer hasn't allowed.
   claim every advice in result { keeps_terms(advice, household, month, timetable.clock) }
 
@@ -195,7 +258,8 @@ pub fn advise(
   fast = timetable.fast_on(date) else return [:no_times]
   schedules = schedules_around(household, date, month, timetable.clock)
   iftar = meals.iftar(fast, household.meals)
-  suhoor_advice(date, fast, household.meals, schedules)
+  shared = meals.shared_suhoor(date, fast, household.meals, schedules)
+  suhoor_advice(date, fast, shared, household.meals, schedules)
     + iftar_advice(date, fast, iftar, household.meals, schedules)
     + sleep_advice(date, month, timetable, household.meals, schedules)
 }
@@ -224,17 +288,24 @@ fn schedules_around(
 fn suhoor_advice(
   date: time.Date,
   fast: Fast,
+  shared: Span,
   lengths: MealLengths,
   schedules: [Schedule],
 ) -> List<Advice> {
+  proved require fast.allows_eating(shared)
   claim every advice in result { keeps_the_fast(advice, fast) }
   claim every advice in result { has_the_right_goal(advice, schedules, fast) }
   claim every advice in result { is_right_about_home(advice, schedules) }
   claim every advice in result { advice is not :move(_, _, _) | :no_move(_, _) }
+  claim every advice in result { is_right_about_breaks(advice, schedules, date) }
+  claim feeds_at_suhoor(result, schedules, date, shared)
 
-  shared = meals.shared_suhoor(date, fast, lengths, schedules)
   var advice: List<Advice> = [:sitting(seat(:suhoor, shared, schedules))]
-  for schedule in schedules {
+  for at, schedule in schedules {
+    invariant every done in schedules[..at] {
+      not done.person.fasts_on(date) or covers_suhoor(advice, done, shared)
+    }
+
     if not schedule.person.fasts_on(date) { continue }
     name = schedule.person.name
     match breaks.for_suhoor(schedule, fast, lengths, shared) {
@@ -263,11 +334,18 @@ fn iftar_advice(
 
   claim every advice in result { is_permitted(advice, schedules) }
   claim every schedule in schedules { covers_moves(result, schedule, iftar) }
+  claim every advice in result { is_right_about_breaks(advice, schedules, date) }
+  claim every schedule in schedules {
+    not schedule.person.fasts_on(date) or covers_sunset(result, schedule, fast.sunset)
+  }
 
   var advice: List<Advice> = [:sitting(seat(:iftar, iftar, schedules))]
   for at, schedule in schedules {
     invariant every done in schedules[..at] { covers_moves(advice, done, iftar) }
     invariant every done in schedules[..at] { covers_stays(advice, done, iftar) }
+    invariant every done in schedules[..at] {
+      not done.person.fasts_on(date) or covers_sunset(advice, done, fast.sunset)
+    }
 
     advice += evening_advice(date, fast, iftar, lengths, schedule)
   }
@@ -294,6 +372,8 @@ fn evening_advice(
 
   claim every advice in result { is_permitted(advice, [schedule]) }
   claim covers_moves(result, schedule, iftar)
+  claim every advice in result { is_right_about_breaks(advice, [schedule], date) }
+  claim not schedule.person.fasts_on(date) or covers_sunset(result, schedule, fast.sunset)
 
   name = schedule.person.name
   var advice = List<Advice>()

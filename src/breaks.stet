@@ -11,8 +11,7 @@ pub type Provision = at_home(Span) | work_break(Span) | take_food
 spec fn is_sound(provision: Provision, schedule: Schedule, fast: Fast) -> Bool {
   match provision {
     :at_home(span) => fast.allows_eating(span) and schedule.has_no_outing_in(span)
-    :work_break(span) =>
-      fast.allows_eating(span) and schedule.duties().any(duty => duty.work.contains(span))
+    :work_break(span) => fast.allows_eating(span) and schedule.is_at_work_for(span)
     :take_food => true
   }
 }
@@ -20,6 +19,21 @@ spec fn is_sound(provision: Provision, schedule: Schedule, fast: Fast) -> Bool {
 // Prefers the shared suhoor, then the latest time at home, and then the latest break at work.
 pub fn for_suhoor(schedule: Schedule, fast: Fast, lengths: MealLengths, shared: Span) -> Provision {
   claim if fast.allows_eating(shared) { is_sound(result, schedule, fast) }
+
+  // Nobody is sent to eat elsewhere, or earlier, if they could have a whole suhoor at home.
+  claim if schedule.has_no_outing_in(shared) { result == :at_home(shared) }
+  claim if not schedule.has_no_outing_in(shared)
+      and meals.suhoor_window(fast, lengths) returns window {
+    every slot: Span {
+      if window.contains(slot)
+          and slot.end - slot.start == shared.end - shared.start
+          and schedule.has_no_outing_in(slot) {
+        result is :at_home(own)
+          and own.end - own.start == slot.end - slot.start
+          and slot.end <= own.end
+      }
+    }
+  }
 
   if schedule.is_home_for(shared) { return :at_home(shared) }
   window = meals.suhoor_window(fast, lengths)
@@ -39,6 +53,14 @@ fn latest_slot(stretches: [Span], window: Span, minutes: Int) -> Span? {
     window.contains(slot) and stretches.any(stretch => stretch.contains(slot))
   }
 
+  claim every other: Span {
+    if other.end - other.start == minutes
+        and window.contains(other)
+        and stretches.any(stretch => stretch.contains(other)) {
+      result is some(slot) and slot.end - slot.start == minutes and other.end <= slot.end
+    }
+  }
+
   stretches
     .filter_map(stretch => {
       end = min(stretch.end, window.end)
@@ -54,7 +76,8 @@ pub fn for_iftar(schedule: Schedule, fast: Fast, lengths: MealLengths) -> Provis
 
   // Whoever is working at sunset gets a break from that minute.
   claim (result is :work_break(span) and span.has(fast.sunset) and span.start == fast.sunset)
-    == schedule.duties().any(duty => duty.work.has(fast.sunset))
+    == schedule.is_at_work_at(fast.sunset)
+  claim if result is :at_home(_) { schedule.is_home_at(fast.sunset) }
 
   if schedule.duties().first_where(duty => duty.work.has(fast.sunset)) is some(duty) {
     minutes = min(lengths.break_minutes, duty.work.end - fast.sunset)

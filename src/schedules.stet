@@ -187,6 +187,16 @@ pub spec fn Schedule.is_home_at(self, minute: Int) -> Bool {
   every outing in @outings { outing.misses(minute, minute + 1) }
 }
 
+pub spec fn Schedule.is_at_work_at(self, minute: Int) -> Bool {
+  any outing in @outings {
+    outing is :shift(duty) and duty.work.start <= minute < duty.work.end
+  }
+}
+
+pub spec fn Schedule.is_at_work_for(self, span: Span) -> Bool {
+  any outing in @outings { outing is :shift(duty) and duty.work.contains(span) }
+}
+
 pub fn Schedule.is_home_for(self, span: Span) -> Bool {
   claim result == @has_no_outing_in(span)
 
