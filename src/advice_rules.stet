@@ -1,0 +1,179 @@
+// The terms in which advice.stet's claims are written.
+part of advice
+
+// When this advice has someone eat.
+pub spec fn Advice.meal_time(self) -> Span? {
+  match self {
+    :sitting(sitting) => sitting.span
+    :part_of_iftar(_, span) | :own_suhoor(_, span) | :work_break(_, _, span) => span
+    :no_times | :take_food(_, _) | :move(_, _, _) | :no_move(_, _) | :short_sleep(_, _, _) => none
+  }
+}
+
+spec fn keeps_the_fast(advice: Advice, fast: Fast) -> Bool {
+  span = advice.meal_time() else return true
+  fast.allows_eating(span)
+}
+
+// A meal lists as home just those who have no outing during it, and lists the rest as away.
+spec fn Sitting.lists_everyone(self, schedules: [Schedule]) -> Bool {
+  @home == schedules.filter(each => each.has_no_outing_in(@span)).map(each => each.person.name)
+    and @away
+      == schedules.filter(each => not each.has_no_outing_in(@span)).map(each => each.person.name)
+}
+
+spec fn is_right_about_home(advice: Advice, schedules: [Schedule]) -> Bool {
+  match advice {
+    :sitting(sitting) => sitting.lists_everyone(schedules)
+    :part_of_iftar(name, span) | :own_suhoor(name, span) =>
+      schedules.any(schedule => schedule.person.name == name and schedule.has_no_outing_in(span))
+    else => true
+  }
+}
+
+// Iftar is listed, and so is each part of it for which someone who misses the rest is home.
+spec fn covers_iftar(given: [Advice], schedules: [Schedule], iftar: Span) -> Bool {
+  given.any(
+    advice => advice is :sitting(sitting) and sitting.meal == :iftar and sitting.span == iftar
+  ) and every schedule in schedules { covers_stays(given, schedule, iftar) }
+}
+
+spec fn covers_stays(given: [Advice], schedule: Schedule, iftar: Span) -> Bool {
+  schedule.has_no_outing_in(iftar) or every stay: Span {
+    if stay.start < stay.end and iftar.contains(stay) and schedule.has_no_outing_in(stay) {
+      given.any(
+        advice => advice is :part_of_iftar(name, part)
+          and name == schedule.person.name
+          and part.contains(stay)
+      )
+    }
+  }
+}
+
+// Only someone who is fasting is given a break, and it's during one of their shifts.
+spec fn is_right_about_breaks(advice: Advice, schedules: [Schedule], date: time.Date) -> Bool {
+  :work_break(name, _, span) = advice else return true
+  schedules.any(schedule => {
+    schedule.person.name == name
+      and schedule.person.fasts_on(date)
+      and schedule.is_at_work_for(span)
+  })
+}
+
+// If they miss the shared suhoor, they're told where else to eat.
+spec fn covers_suhoor(given: [Advice], schedule: Schedule, shared: Span) -> Bool {
+  schedule.has_no_outing_in(shared) or given.any(advice => match advice {
+    :own_suhoor(name, _) | :work_break(name, :suhoor, _) | :take_food(name, :suhoor) =>
+      name == schedule.person.name
+    else => false
+  })
+}
+
+// If they're at work at sunset they get a break from that minute, and if they're on the road
+// they're told to take food.
+spec fn covers_sunset(given: [Advice], schedule: Schedule, sunset: Int) -> Bool {
+  if schedule.is_at_work_at(sunset) {
+    given.any(
+      advice => advice is :work_break(name, :iftar, span)
+        and name == schedule.person.name
+        and span.start == sunset < span.end
+    )
+  } else {
+    schedule.is_home_at(sunset)
+      or given.any(advice => advice is :take_food(name, :iftar) and name == schedule.person.name)
+  }
+}
+
+spec fn feeds_at_suhoor(
+  given: [Advice],
+  schedules: [Schedule],
+  date: time.Date,
+  shared: Span,
+) -> Bool {
+  given.any(
+    advice => advice is :sitting(sitting) and sitting.meal == :suhoor and sitting.span == shared
+  )
+    and every schedule in schedules {
+      not schedule.person.fasts_on(date) or covers_suhoor(given, schedule, shared)
+    }
+}
+
+// Advice about a move is for sunset if the person is out at sunset, and for all of iftar if not.
+spec fn has_the_right_goal(advice: Advice, schedules: [Schedule], fast: Fast) -> Bool {
+  match advice {
+    :move(name, goal, _) | :no_move(name, goal) => schedules.any(schedule => {
+      schedule.person.name == name and schedule.is_home_at(fast.sunset) == (goal == :all_of_iftar)
+    })
+    else => true
+  }
+}
+
+// A move is the best one that the person can make, and they're told that none helps only if so.
+spec fn is_right_about_moves(advice: Advice, schedules: [Schedule], iftar: Span) -> Bool {
+  match advice {
+    :move(name, goal, move) => schedules.any(schedule => {
+      schedule.person.name == name and moves.is_best_move(schedule, iftar, goal, move)
+    })
+    :no_move(name, goal) => schedules.any(schedule => {
+      schedule.person.name == name and moves.no_move_helps(schedule, iftar, goal)
+    })
+    else => true
+  }
+}
+
+// If a move would give them what they lack, they're told of one, and if they're owed an answer
+// about moves, they get one.
+spec fn covers_moves(given: [Advice], schedule: Schedule, iftar: Span) -> Bool {
+  has_move = given.any(advice => advice is :move(name, _, _) and name == schedule.person.name)
+  has_no = given.any(advice => advice is :no_move(name, _) and name == schedule.person.name)
+  is_beyond_help = every goal: Goal {
+    if moves.is_lacking(schedule, iftar, goal) { moves.no_move_helps(schedule, iftar, goal) }
+  }
+
+  has_move or (is_beyond_help and (has_no or not moves.is_owed_an_answer(schedule, iftar)))
+}
+
+spec fn is_permitted(advice: Advice, schedules: [Schedule]) -> Bool {
+  :move(name, _, move) = advice else return true
+  schedules.any(schedule => schedule.person.name == name and moves.is_permitted(schedule, move))
+}
+
+pub spec fn keeps_terms(
+  advice: Advice,
+  household: Household,
+  month: Month,
+  clock: WallClock,
+) -> Bool {
+  opaque
+
+  :move(name, _, move) = advice else return true
+  household.people.any(
+    person => person.name == name and moves.keeps_terms(move, person, month, clock)
+  )
+}
+
+proof fn permitted_advice_keeps_terms(
+  advice: Advice,
+  schedules: [Schedule],
+  household: Household,
+  month: Month,
+  clock: WallClock,
+) {
+  require is_permitted(advice, schedules), schedules.size == household.people.size
+  require every at, schedule in schedules {
+    identical(schedule.person, household.people[at])
+      and every outing in schedule.outings { is_entered(outing, schedule.person, month, clock) }
+  }
+
+  claim keeps_terms(advice, household, month, clock)
+
+  if advice is :move(_, _, move) {
+    prove every schedule in schedules {
+      if moves.is_permitted(schedule, move) {
+        moves.keeps_terms(move, schedule.person, month, clock)
+      }
+    } by {
+      moves.permitted_move_keeps_terms(schedule, move, month, clock)
+    }
+  }
+}
