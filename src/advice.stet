@@ -237,9 +237,43 @@ fn sleep_advice(
     advice is :short_sleep(_, minutes, needs_minutes) and minutes < needs_minutes
   }
 
+  eating = meal_times(date, month, timetable, lengths, schedules)
+  var advice = List<Advice>()
+  for at, schedule in schedules {
+    if shortfall(schedule, date, eating[at], timetable.clock) is some(short) { advice.push(short) }
+  }
+
+  advice
+}
+
+fn shortfall(schedule: Schedule, date: time.Date, eating: [Span], clock: WallClock) -> Advice? {
+  // They're told just if they can't get what they need, and are told the true total.
+  claim if sleep.total(schedule, date, eating, clock) returns total {
+    needs = schedule.person.sleep.needs_minutes
+    if total < needs {
+      result == :short_sleep(schedule.person.name, total, needs)
+    } else {
+      result is none
+    }
+  }
+
+  minutes = sleep.total(schedule, date, eating, clock)
+  needs_minutes = schedule.person.sleep.needs_minutes
+  if minutes >= needs_minutes { return none }
+  :short_sleep(schedule.person.name, minutes, needs_minutes)
+}
+
+// Returns, for each person, the meals that could break their sleep for this date.
+fn meal_times(
+  date: time.Date,
+  month: Month,
+  timetable: Timetable,
+  lengths: MealLengths,
+  schedules: [Schedule],
+) -> List<List<Span>> {
   // A date's sleep can be broken by the meals of other dates too, since each can last a day.
   sleep_days = schedules.map(schedule => sleep.day_of(schedule.person.sleep, date, timetable.clock))
-  var meal_times = List.filled(schedules.size, List<Span>())
+  var times = List.filled(schedules.size, List<Span>())
   for day in days_after(date, -3).through(days_after(date, 3)) {
     if not month.has(day) { continue }
     fast = timetable.fast_on(day) else continue
@@ -251,23 +285,14 @@ fn sleep_advice(
     for at, schedule in schedules {
       if not schedule.person.fasts_on(day) { continue }
       if breaks.for_suhoor(schedule, fast, lengths, shared) is :at_home(span) {
-        meal_times[at].push(span)
+        times[at].push(span)
       }
 
-      meal_times[at].push(iftar)
+      times[at].push(iftar)
     }
   }
 
-  var advice = List<Advice>()
-  for at, schedule in schedules {
-    minutes = sleep.total(schedule, date, meal_times[at], timetable.clock)
-    needs_minutes = schedule.person.sleep.needs_minutes
-    if minutes < needs_minutes {
-      advice.push(:short_sleep(schedule.person.name, minutes, needs_minutes))
-    }
-  }
-
-  advice
+  times
 }
 
 fn seat(meal: Meal, span: Span, schedules: [Schedule]) -> Sitting {

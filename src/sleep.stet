@@ -1,7 +1,7 @@
 // How much sleep a person can get, around their outings and meals.
 import time
 import ./household { Sleep }
-import ./schedules { Schedule }
+import ./schedules { Duty, Schedule }
 import ./spans { Span, are_apart, is_covered, minutes_add_up }
 import ./wall_clock { Hours, WallClock, days_after, minutes_per_day }
 
@@ -128,8 +128,29 @@ pub fn chances(schedule: Schedule, date: time.Date, clock: WallClock) -> List<Sp
   night_chances(schedule, clock.span(date, night_hours(sleep))) + naps_around(date, sleep, clock)
 }
 
+spec fn takes_half(duty: Duty, night: Span) -> Bool {
+  leaves = max(duty.work.start - duty.commute_out, night.start)
+  back = min(duty.work.end + duty.commute_home, night.end)
+  2 * (back - leaves) >= night.end - night.start
+}
+
+spec fn is_night_after(chance: Span, duty: Duty, night: Span) -> Bool {
+  chance.start == duty.work.end + duty.commute_home
+    and chance.end - chance.start == night.end - night.start
+}
+
 // Someone who is out at work for at least half of their night gets another when they come home.
 fn night_chances(schedule: Schedule, night: Span) -> List<Span> {
+  claim result.has(night) and every duty in schedule.duties() {
+    not takes_half(duty, night) or result.any(chance => is_night_after(chance, duty, night))
+  }
+
+  claim every chance in result {
+    chance == night
+      or schedule.duties()
+        .any(duty => takes_half(duty, night) and is_night_after(chance, duty, night))
+  }
+
   var nights: List<Span> = [night]
   for duty in schedule.duties() {
     away = duty.away()
