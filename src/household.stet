@@ -76,6 +76,8 @@ fn has_distinct_names(people: [Person]) -> Bool {
 
 // Says whether they fast on this date, if it turns out to be in Ramadan.
 pub fn Person.fasts_on(self, date: time.Date) -> Bool {
+  claim result == (@fasting and every excused in @not_fasting_on { not excused.has(date) })
+
   @fasting and not @not_fasting_on.any(days => days.has(date))
 }
 

@@ -116,9 +116,9 @@ pub fn Schedule.around(
   // No shift or school run is made up.
   claim every outing in result.outings { is_entered(outing, person, month, clock) }
 
-  // Nor is one left out, if it starts within reach of the date.
+  // Nor is one left out, if it starts within eight days of the date.
   claim every day: time.Date {
-    if time.days_between(date, day).abs() <= reach_days {
+    if time.days_between(date, day).abs() <= 8 {
       has_all_on(result.outings, day, person, month, clock)
     }
   }
