@@ -107,6 +107,54 @@ test "each date is printed with the times in its own row" (place: Place, rows: F
   })
 }
 
+test "suhoor and sleep advice is printed, on a night when the clocks go forward" with scenarios {
+  with_files(() => {
+    write_file("times", "date,dawn,sunset\n2025-03-30,05:00,19:30\n")
+    write_file(
+      "family",
+      `
+        {"time_zone": "Europe/London", "first_days": ["2025-03-01"], "month_lengths": [30], "people": [
+          {"name": "Amina", "fasting": true},
+          {"name": "Maryam", "fasting": true, "shifts": [{"days": ["sun"], "hours": "04:00-12:00"}]},
+          {"name": "Yusuf", "fasting": true, "shifts": [{"days": ["sat"], "hours": "20:00-04:20"}]},
+          {"name": "Bilal", "fasting": true, "shifts": [{"days": ["sat"], "hours": "22:00-06:00"}]},
+          {"name": "Hana", "fasting": true, "school_runs": [{"days": ["sun"], "hours": "03:15-04:45"}]}
+        ]}
+        `,
+    )
+    expect run_command("family times --date 2025-03-30") == CommandResult {
+      stdout: """
+        Sun 30 Mar 2025, day 30: dawn 05:00, sunset 19:30
+          Certain:
+            Suhoor 04:30-05:00: Amina and Yusuf can be home, but not Maryam, Bilal or Hana.
+            Maryam can have suhoor at home separately, 03:30-04:00.
+            Bilal needs a break at work for suhoor, 04:45-05:00.
+            Hana should take food along for suhoor.
+            Iftar 19:30-20:15: everyone can be home.
+            Maryam can sleep at most 4 h 30 min, which is 2 h 30 min short.
+
+        """,
+    }
+  })
+}
+
+test "a move keeps the minutes that a shift really lasts when the clocks change" with scenarios {
+  with_files(() => {
+    write_file("times", "date,dawn,sunset\n2025-03-29,04:00,18:30\n")
+    write_file(
+      "family",
+      `
+        {"time_zone": "Europe/London", "first_days": ["2025-03-01"], "people": [
+          {"name": "Amina", "fasting": false,
+           "shifts": [{"days": ["sat"], "hours": "18:30-00:30", "may_move_within": "18:00-02:15"}]}
+        ]}
+        `,
+    )
+    expect run_command("family times --date 2025-03-29").stdout
+      .ends_with("Amina could be home at sunset by working 19:15-02:15, 45 min later.\n")
+  })
+}
+
 test "a name can't send control codes to the terminal" with scenarios {
   with_files(() => {
     write_file("family", family.replace("Yusuf", `Yusuf\u001b[2J`))
