@@ -190,9 +190,41 @@ pub fn suggest(schedule: Schedule, iftar: Span) -> Suggestion {
   limits = duty.limits else return :nothing_to_move
 
   at = schedule.outings.find(:shift(duty)) else panic("the duty is one of the outings")
+
+  // Moving any other shift would leave them out for this one.
+  prove every other_at: Int, offset: Int {
+    if gets_home(schedule, other_at, offset, iftar, goal) { other_at == at }
+  }
+
+  :found(goal, move_shift(schedule, at, duty, limits, iftar, goal) else return :none_helps(goal))
+}
+
+// Returns the smallest move of outing `at` that gets them home, with the others left in place.
+fn move_shift(
+  schedule: Schedule,
+  at: Int,
+  duty: Duty,
+  limits: Limits,
+  iftar: Span,
+  goal: Goal,
+) -> Move? {
+  proved require 0 <= at < schedule.outings.size and schedule.outings[at] == :shift(duty)
+  proved require duty.limits == limits and not schedule.outings[at].misses(iftar.start, iftar.end)
+  claim if result is some(move) {
+    gets_home(schedule, at, move.offset, iftar, goal)
+      and move.work.start == duty.work.start + move.offset
+      and move.work.end == duty.work.end + move.offset
+  }
+
+  claim every offset: Int {
+    if gets_home(schedule, at, offset, iftar, goal) {
+      result is some(move) and is_no_worse(move.offset, offset)
+    }
+  }
+
   var others = schedule.outings.map(outing => outing.away())
   _ = others.remove(at)
-  :found(goal, smallest_move(duty, limits, others, iftar, goal) else return :none_helps(goal))
+  smallest_move(duty, limits, others, iftar, goal)
 }
 
 // The employer permits this move, and it clashes with none of the other outings. They're either
