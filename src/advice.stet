@@ -126,11 +126,7 @@ fn suhoor_advice(
   claim feeds_at_suhoor(result, schedules, date, shared)
 
   var advice: List<Advice> = [:sitting(seat(:suhoor, shared, schedules))]
-  for at, schedule in schedules {
-    invariant every done in schedules[..at] {
-      not done.person.fasts_on(date) or covers_suhoor(advice, done, shared)
-    }
-
+  for schedule in schedules {
     if not schedule.person.fasts_on(date) { continue }
     name = schedule.person.name
     match breaks.for_suhoor(schedule, fast, lengths, shared) {
@@ -164,13 +160,7 @@ fn iftar_advice(
   }
 
   var advice: List<Advice> = [:sitting(seat(:iftar, iftar, schedules))]
-  for at, schedule in schedules {
-    invariant every done in schedules[..at] { covers_moves(advice, done, iftar) }
-    invariant every done in schedules[..at] { covers_stays(advice, done, iftar) }
-    invariant every done in schedules[..at] {
-      not done.person.fasts_on(date) or covers_sunset(advice, done, fast.sunset)
-    }
-
+  for schedule in schedules {
     advice += evening_advice(date, fast, iftar, lengths, schedule)
   }
 

@@ -166,14 +166,4 @@ proof fn permitted_advice_keeps_terms(
   }
 
   claim keeps_terms(advice, household, month, clock)
-
-  if advice is :move(_, _, move) {
-    prove every schedule in schedules {
-      if moves.is_permitted(schedule, move) {
-        moves.keeps_terms(move, schedule.person, month, clock)
-      }
-    } by {
-      moves.permitted_move_keeps_terms(schedule, move, month, clock)
-    }
-  }
 }

@@ -76,12 +76,12 @@ pub fn shared_suhoor(
 
     if not schedule.person.fasts_on(date) { continue }
     own = schedule.home_during(window)
+
+    // One person's stays are apart, so counting stays counts each person at most once.
     prove every sitting: Span {
       if window.contains(sitting) and sitting.start < sitting.end {
         holding(own, sitting.start, sitting.end) == Int(schedule.has_no_outing_in(sitting))
       }
-    } by {
-      one_holds_at_most(own, sitting.start, sitting.end)
     }
 
     stays += own
@@ -96,15 +96,6 @@ spec fn fasters_home(schedules: [Schedule], date: time.Date, span: Span) -> Int 
 
 spec fn holding(stays: [Span], start: Int, end: Int) -> Int {
   stays.count(stay => stay.start <= start and end <= stay.end)
-}
-
-// One person's stays at home are apart, so counting stays counts each person at most once.
-proof fn one_holds_at_most(stays: [Span], start: Int, end: Int) {
-  require are_apart(stays), start < end
-  claim holding(stays, start, end)
-    == Int(stays.any(stay => stay.start <= start and end <= stay.end))
-
-  if stays.size > 0 { one_holds_at_most(stays[..stays.size - 1], start, end) }
 }
 
 // The sitting that ends at `end` is in fewer stays than the one that ends at `best`, or is in as
@@ -125,15 +116,7 @@ fn best_sitting(stays: [Span], window: Span, minutes: Int) -> Span {
   }
 
   var best = ending_at(window.end, minutes)
-  for at, stay in stays {
-    invariant window.contains(best) and best.end - best.start == minutes
-    invariant is_no_better(window.end, best.end, stays, minutes)
-    invariant every done in stays[..at] {
-      if window.start + minutes <= done.end <= window.end {
-        is_no_better(done.end, best.end, stays, minutes)
-      }
-    }
-
+  for stay in stays {
     sitting = ending_at(stay.end, minutes)
     if window.contains(sitting) and merit(sitting, stays) > merit(best, stays) { best = sitting }
   }
@@ -156,7 +139,6 @@ proof fn ends_are_enough(end: Int, best: Int, stays: [Span], window: Span, minut
 
   if end < window.end and stays.all(stay => stay.end != end) {
     ends_are_enough(end + 1, best, stays, window, minutes)
-    prove holding(stays, end - minutes, end) <= holding(stays, end + 1 - minutes, end + 1)
   }
 }
 

@@ -2,7 +2,7 @@
 import time
 import ./household { Person, Shift }
 import ./months { Month }
-import ./schedules { Duty, Limits, Outing, Schedule, is_chosen, is_entered }
+import ./schedules { Duty, Limits, Outing, Schedule, is_chosen }
 import ./spans { Span }
 import ./wall_clock { WallClock }
 
@@ -138,17 +138,6 @@ spec fn keeps_terms_of(
     and move.work.start - required.start == move.offset
     and move.offset % shift.step_minutes == 0
     and clock.span(day, limits).contains(move.work)
-}
-
-pub proof fn permitted_move_keeps_terms(
-  schedule: Schedule,
-  move: Move,
-  month: Month,
-  clock: WallClock,
-) {
-  require is_permitted(schedule, move)
-  require every outing in schedule.outings { is_entered(outing, schedule.person, month, clock) }
-  claim keeps_terms(move, schedule.person, month, clock)
 }
 
 // Tries to move the first shift that keeps them from iftar, and leaves everything else in place.

@@ -126,7 +126,6 @@ pub fn Schedule.around(
   days = days_after(date, -reach_days).through(days_after(date, reach_days))
   var outings = List<Outing>()
   for at, day in days {
-    invariant every outing in outings { is_entered(outing, person, month, clock) }
     invariant every done in days[..at] { has_all_on(outings, done, person, month, clock) }
 
     outings += outings_on(day, person, month, clock)

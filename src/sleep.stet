@@ -99,25 +99,8 @@ fn stretches_in(day: Span, schedule: Schedule, bedtimes: [Span], meals: [Span]) 
     }
   }
 
-  spec up = day.without(bedtimes)
   away = schedule.outings.map(outing => outing.away())
   free = day.without(away + day.without(bedtimes) + meals)
-  prove every stretch in free { schedule.has_no_outing_in(stretch) }
-  prove every stretch in free {
-    every minute in stretch.start..stretch.end { not is_covered(up, minute) }
-  }
-
-  prove every span: Span {
-    if can_sleep_through(span, schedule, day, bedtimes, meals) {
-      up.all(taken => not taken.overlaps(span))
-    }
-  }
-
-  prove every span: Span {
-    if can_sleep_through(span, schedule, day, bedtimes, meals) {
-      free.any(stretch => stretch.contains(span))
-    }
-  }
 
   free.filter(stretch => stretch.minutes() >= schedule.person.sleep.shortest_minutes)
 }

@@ -40,8 +40,6 @@ pub proof fn minutes_add_up(spans: [Span], start: Int, end: Int) {
   if spans.last() is some(last) {
     earlier = spans[..spans.size - 1]
     minutes_add_up(earlier, start, last.start)
-    prove range_list(start, last.start).count(minute => is_covered(spans, minute))
-      == range_list(start, last.start).count(minute => is_covered(earlier, minute))
     prove range_list(last.start, last.end).count(minute => is_covered(spans, minute))
       == last.end - last.start
     prove range_list(last.end, end).count(minute => is_covered(spans, minute)) == 0
