@@ -1,6 +1,7 @@
 import ./household { Person, Sleep }
 import ./samples {
-  adult, daily_shift, date, family_of, hours, monday, on_monday, ramadan, shown, steady_timetable,
+  adult, daily, daily_shift, date, family_of, hours, monday, on_monday, ramadan, shown,
+  steady_timetable,
 }
 
 fn monday_advice(people: [Person]) -> List<Advice> {
@@ -71,6 +72,15 @@ test "a meal from two dates away can break sleep too" {
   family = Household { ..family_of([sleeper]), meals: MealLengths { iftar_minutes: 1440 } }
   expect advise(family, steady_timetable(30), ramadan(), date("2027-02-10"))
     .has(:short_sleep("Amina", 11 * 60 + 30, 1440))
+}
+
+test "so can a suhoor from two dates ahead" {
+  // Monday's sleep counts until 23:00 on Tuesday, and Wednesday's suhoor begins at 22:30.
+  sleep = Sleep { night: hours("23:00-24:00"), naps: [daily("22:00-23:00")] }
+  lengths = MealLengths { suhoor_minutes: 420, suhoor_window_minutes: 420 }
+  family = Household { ..family_of([Person { ..adult(), sleep }]), meals: lengths }
+  expect advise(family, steady_timetable(30), ramadan(), monday())
+    .has(:short_sleep("Amina", 30, 420))
 }
 
 test "suhoor doesn't wake someone who isn't fasting" {

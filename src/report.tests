@@ -39,6 +39,7 @@ test "however the month falls, the lines whose condition is met are that month's
   for offset in [0, 1, 2, 3, 28, 29, 30, 31] {
     date = days_after(monday(), offset)
     printed = show([planner.plan_day(family, times, date)], family)
+    expect not printed.contains("Certain:") or printed.lines()[1] == "  Certain:"
     for first_day in family.first_days {
       for length in family.month_lengths {
         month = Month { first_day, length }

@@ -31,6 +31,7 @@ test "a fast knows the nights on either side, even if the sun sets after midnigh
 test "a row that can't be right is refused" {
   expect read("2027-02-08,05:38,05:45") fails BadRow { fault: :early_sunset, .. }
   expect read("2027-02-08,17:02,17:38") fails BadRow { fault: :late_dawn, .. }
+  expect read("2027-02-08,12:00,17:38") fails BadRow { fault: :late_dawn, .. }
   expect read("2027-02-08,05:38,29:38") fails BadRow { fault: :no_night, .. }
   expect read("2027-02-09,01:00,23:00\n2027-02-08,05:38,25:00") fails BadRow {
     fault: :no_night,
