@@ -20,15 +20,16 @@ None.
 - Being home for a meal means being home for all of it. Someone who arrives on the minute that it begins, or leaves on the minute that it ends, is home for it. People who aren't fasting are listed too.
 - Someone who misses the shared suhoor eats at the latest time that they can at home, or else in the latest full break at work, or else takes food along.
 - A break for iftar ends with the shift at the latest. Someone who isn't at work at sunset takes food along unless they're home for a break's length from sunset.
-- A night that's shorter than a meal or its window cuts it short.
+- A night that's shorter than a meal or its window cuts it short. If the timetable lacks the date on the other side of it, the nearest date that it has sets the limit.
 - Shorter hours apply to each shift that starts on a date in Ramadan, whether or not the person fasts. They set the minutes that a move has to keep, and `may_move_within` has to hold them.
 - Someone who arrives on the minute of sunset is home at sunset, and someone who leaves on it isn't.
 - For someone who is out at sunset, a move is tried for the first shift that overlaps their iftar, commutes included. Nothing is said if that shift is fixed.
 - Someone who is home at sunset, and has a movable shift that overlaps their iftar, is told either of a move for all of iftar or that there's none. There's none if a school run or another shift also falls in iftar, even a fixed one that comes first.
 - Moves are suggested whether or not the person fasts. A shift may move earlier or later, and of two moves of the same size, the earlier wins.
+- Minutes are real minutes. On a night when the clocks change, a move keeps the time that the shift really lasts.
 - A move is only a suggestion. The other advice, including other days' moves, is for the shifts as they were entered. To see what a move does to suhoor and sleep, enter it as that day's shift.
 - Shifts and school runs may overlap as they're entered, as with a drop-off on the way to work, but a moved shift and its commutes may not. People go home between outings.
-- A date's sleep runs from the start of the night that ends on it to the start of the next night. It's broken by outings, and by meals for those who fast. It's the most that they could get, with no time for chores or prayers.
+- A date's sleep runs from the start of the night that ends on it to the start of the next night. It's broken by outings, and by meals for those who fast, whichever date the meals belong to. It's the most that they could get, with no time for chores or prayers.
 - Someone who is away on a shift for at least half of their night may sleep for a night's length from when they get home.
 - Hours that end when they start last 24 hours.
 - A time that the clocks show twice means the first. One that they skip means the moment of the jump, but is refused in the timetable.
