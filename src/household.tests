@@ -35,6 +35,22 @@ test "shorter hours stay in the same night as the usual ones" {
   expect early.ramadan_hours() == Hours { start: -60, end: 300 }
 }
 
+test "shorter hours at another time of day are on the day that the family listed" {
+  evening = Shift { ..daily_shift("08:00-16:00"), shorter_hours: hours("21:00-02:00") }
+  expect evening.ramadan_hours() == hours("21:00-02:00")
+
+  morning = Shift { ..daily_shift("17:00-23:00"), shorter_hours: hours("03:00-08:00") }
+  expect morning.ramadan_hours() == hours("03:00-08:00")
+}
+
+test "shorter hours may be the end of a long shift" {
+  day = Shift { ..daily_shift("06:00-22:00"), shorter_hours: hours("18:30-22:00") }
+  expect day.ramadan_hours() == hours("18:30-22:00")
+
+  night = Shift { ..daily_shift("15:00-08:00"), shorter_hours: hours("04:00-08:00") }
+  expect night.ramadan_hours() == hours("04:00-08:00").days_later(1)
+}
+
 test "the employer's limits may open on the evening before the shift" {
   shift = Shift { ..daily_shift("00:30-08:30"), may_move_within: hours("23:00-10:00") }
   expect shift.move_limits() == Hours { start: -60, end: 600 }
