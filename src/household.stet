@@ -89,7 +89,19 @@ pub fn Shift.starts_on(self, date: time.Date) -> Bool { selects(@days, @except, 
 // as 22:00-06:00.
 pub fn Shift.ramadan_hours(self) -> Hours {
   claim result.is_same_daily(@shorter_hours else @hours)
-  claim -minutes_per_day / 2 < result.start - @hours.start <= minutes_per_day / 2
+  claim if @shorter_hours is none { result == @hours }
+
+  // Nobody's shift is put on a day that they didn't list, unless that keeps more of it as usual.
+  claim if @shorter_hours is some(entered) {
+    result == entered or @hours.shared_minutes(result) > @hours.shared_minutes(entered)
+  }
+
+  // Hours that trim the usual ones aren't put a day away from them.
+  claim if @shorter_hours is some(entered) {
+    every days in -1..=1 {
+      @hours.shared_minutes(result) >= @hours.shared_minutes(entered.days_later(days))
+    }
+  }
 
   shorter = @shorter_hours else return @hours
   shorter.days_later(

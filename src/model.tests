@@ -63,11 +63,12 @@ fn Trip.is_out_during(self, start: Int, end: Int) -> Bool {
 // This reaches further than the planner does.
 fn Ramadan.trips(self, jobs: [Job]) -> List<Trip> {
   var trips = List<Trip>()
-  for day in @today - 10..=@today + 10 {
-    for job in jobs {
+  for job in jobs {
+    shorter_start = job.shorter_start()
+    for day in @today - 10..=@today + 10 {
       if @world.weekday(day) == job.day_off { continue }
       is_shorter = job.is_shift and @has(day)
-      start = if is_shorter { job.shorter_start() } else { job.start }
+      start = if is_shorter { shorter_start } else { job.start }
       end = start + if is_shorter { job.shorter_length } else { job.length }
       trips.push(Trip { job, day, start: @world.minute(day, start), end: @world.minute(day, end) })
     }

@@ -67,6 +67,12 @@ pub spec fn Hours.is_same_daily(self, other: Hours) -> Bool {
   (@start - other.start) % minutes_per_day == 0 and @end - @start == other.end - other.start
 }
 
+pub fn Hours.shared_minutes(self, other: Hours) -> Int {
+  claim result == range_list(@start, @end).count(minute => other.start <= minute < other.end)
+
+  max(min(@end, other.end) - max(@start, other.start), 0)
+}
+
 pub fn Hours.days_later(self, days: Int) -> Hours {
   Hours { start: @start + days * minutes_per_day, end: @end + days * minutes_per_day }
 }

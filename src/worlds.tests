@@ -23,7 +23,23 @@ pub data Job {
   step: Int = 1,
 }
 
-pub fn Job.shorter_start(self) -> Int { @start + @shorter_delay }
+// The files give only the time of day. It's on the listed day, unless more of the shorter hours
+// would be usual ones on the day before or after.
+pub fn Job.shorter_start(self) -> Int {
+  listed = (@start + @shorter_delay).floor_mod(1440)
+  var best = listed, most = 0
+  for start in [listed, listed - 1440, listed + 1440] {
+    var usual = 0
+    for minute in start..start + @shorter_length {
+      if @start <= minute < @start + @length { usual += 1 }
+    }
+
+    if usual > most { (best, most) = (start, usual) }
+  }
+
+  best
+}
+
 pub fn Job.opens(self) -> Int { @shorter_start() - @room_before }
 pub fn Job.closes(self) -> Int { @shorter_start() + @shorter_length + @room_after }
 
@@ -196,7 +212,7 @@ fn varied_job(edit rng: random.Rng, edges: [Int], is_shift: Bool) -> Job {
   if is_shift {
     job.shorter_length = usually(edit rng, 60, 600, [1, 20, 1440])
     job.length = min(job.shorter_length + usually(edit rng, 0, 180, [0, 1440]), 1440)
-    job.shorter_delay = usually(edit rng, -60, 120, [0, -719, 720])
+    job.shorter_delay = usually(edit rng, -60, 120, [0, -719, 720, rng.below(1440), rng.below(1440)])
     job.commute = usually(edit rng, 0, 60, [0, 0, 0, 1440])
     job.commute_home = usually(edit rng, 0, 60, [0, job.commute, job.commute, 1440])
     job.is_fixed = rng.below(4) == 0
