@@ -1,7 +1,7 @@
 # Notes
 
 ## Open questions about the spec
-None.
+- **Which day are shorter hours on, if they share no time with the usual ones?** We take the day that the family listed. So if 19:00-23:00 on Monday becomes 00:30-03:30, that's early on Monday, and not the night after. The alternative is a field in which the family says which.
 
 ## Rules that must always hold
 1. Dawn and sunset are exactly what our timetable says. They're never worked out, rounded or guessed.
@@ -22,6 +22,7 @@ None.
 - A break for iftar ends with the shift at the latest. Someone who isn't at work at sunset takes food along unless they're home for a break's length from sunset.
 - A night that's shorter than a meal or its window cuts it short. If the timetable lacks the date on the other side of it, the nearest date that it has sets the limit.
 - Shorter hours apply to each shift that starts on a date in Ramadan, whether or not the person fasts. They set the minutes that a move has to keep, and `may_move_within` has to hold them.
+- Shorter hours start on the listed day, unless they'd share more time with the usual hours on the day before or after. So 00:00-06:00 shortens the same night as 22:00-06:00.
 - Someone who arrives on the minute of sunset is home at sunset, and someone who leaves on it isn't.
 - For someone who is out at sunset, a move is tried for the first shift that overlaps their iftar, commutes included. Nothing is said if that shift is fixed.
 - Someone who is home at sunset, and has a movable shift that overlaps their iftar, is told either of a move for all of iftar or that there's none. There's none if a school run or another shift also falls in iftar, even a fixed one that comes first.

@@ -85,8 +85,8 @@ pub fn Routine.falls_on(self, date: time.Date) -> Bool { selects(@days, @except,
 
 pub fn Shift.starts_on(self, date: time.Date) -> Bool { selects(@days, @except, date) }
 
-// Shorter hours begin within half a day of the usual start, so 00:00-06:00 shortens the same night
-// as 22:00-06:00.
+// Shorter hours start on the shift's own day, unless they'd share more time with the usual hours
+// across midnight. So 00:00-06:00 shortens the same night as 22:00-06:00.
 pub fn Shift.ramadan_hours(self) -> Hours {
   claim result.is_same_daily(@shorter_hours else @hours)
   claim if @shorter_hours is none { result == @hours }
@@ -104,9 +104,12 @@ pub fn Shift.ramadan_hours(self) -> Hours {
   }
 
   shorter = @shorter_hours else return @hours
-  shorter.days_later(
-    (@hours.start - shorter.start + minutes_per_day / 2).floor_div(minutes_per_day)
-  )
+  var best = shorter
+  for other in [shorter.days_later(-1), shorter.days_later(1)] {
+    if @hours.shared_minutes(other) > @hours.shared_minutes(best) { best = other }
+  }
+
+  best
 }
 
 // Returns the employer's limits, on the day that puts them around the shift.

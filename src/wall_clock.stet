@@ -70,7 +70,15 @@ pub spec fn Hours.is_same_daily(self, other: Hours) -> Bool {
 pub fn Hours.shared_minutes(self, other: Hours) -> Int {
   claim result == range_list(@start, @end).count(minute => other.start <= minute < other.end)
 
-  max(min(@end, other.end) - max(@start, other.start), 0)
+  start = max(@start, other.start)
+  end = min(@end, other.end)
+  if end <= start { return 0 }
+
+  // The minutes before these and after them add nothing.
+  prove range_list(@start, start).count(minute => other.start <= minute < other.end) == 0
+  prove range_list(start, end).count(minute => other.start <= minute < other.end) == end - start
+  prove range_list(end, @end).count(minute => other.start <= minute < other.end) == 0
+  end - start
 }
 
 pub fn Hours.days_later(self, days: Int) -> Hours {

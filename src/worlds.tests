@@ -212,7 +212,8 @@ fn varied_job(edit rng: random.Rng, edges: [Int], is_shift: Bool) -> Job {
   if is_shift {
     job.shorter_length = usually(edit rng, 60, 600, [1, 20, 1440])
     job.length = min(job.shorter_length + usually(edit rng, 0, 180, [0, 1440]), 1440)
-    job.shorter_delay = usually(edit rng, -60, 120, [0, -719, 720, rng.below(1440), rng.below(1440)])
+    job.shorter_delay =
+      usually(edit rng, -60, 120, [0, -719, 720, rng.below(1440), rng.below(1440)])
     job.commute = usually(edit rng, 0, 60, [0, 0, 0, 1440])
     job.commute_home = usually(edit rng, 0, 60, [0, job.commute, job.commute, 1440])
     job.is_fixed = rng.below(4) == 0
