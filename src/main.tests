@@ -155,6 +155,28 @@ test "a move keeps the minutes that a shift really lasts when the clocks change"
   })
 }
 
+test "a time in the hour that the clocks repeat says if it's the second one" with scenarios {
+  with_files(() => {
+    write_file("times", "date,dawn,sunset\n2025-10-25,05:00,17:50\n2025-10-26,05:00,16:48\n")
+    write_file(
+      "family",
+      `
+        {"time_zone": "Europe/London", "first_days": ["2025-10-20"],
+         "meals": {"suhoor_window_minutes": 300}, "people": [
+          {"name": "Amina", "fasting": false,
+           "shifts": [{"days": ["sat"], "hours": "17:00-00:30", "may_move_within": "17:00-03:00"}]},
+          {"name": "Yusuf", "fasting": true,
+           "shifts": [{"days": ["sun"], "hours": "02:00-10:00", "commute_minutes": 50}]}
+        ]}
+        `,
+    )
+
+    plan = run_command("family times").stdout
+    expect plan.contains("by working 18:35-01:05 (after the clocks go back), 1 h 35 min later.")
+    expect plan.contains("Suhoor 01:40-01:10 (after the clocks go back): everyone can be home.")
+  })
+}
+
 test "a name can't send control codes to the terminal" with scenarios {
   with_files(() => {
     write_file("family", family.replace("Yusuf", `Yusuf\u001b[2J`))
