@@ -42,4 +42,26 @@ test "the clock shows the time that it was given" (reading: ClockTime) {
     == "{ClockTime { minutes: reading.minutes % 1440 }}"
 }
 
+// The clocks go back by an hour, half an hour or two hours, or at midnight, or they go forward.
+test "a time is printed plainly just if the family could enter it that way" {
+  (name, day_text) = each(
+    ("Europe/London", "2025-10-26"),
+    ("Australia/Lord_Howe", "2025-04-06"),
+    ("Antarctica/Troll", "2025-10-26"),
+    ("Africa/Cairo", "2025-10-30"),
+    ("America/Havana", "2025-11-02"),
+    ("Europe/London", "2025-03-30"),
+  )
+
+  clock = WallClock.read(name) else panic("no such zone")
+  day = date(day_text)
+  var seen = Set<Text>()
+  for minute in clock.minute(day, 0)..clock.minute(day, minutes_per_day) {
+    text = clock.show(minute)
+    reading = try ClockTime.read(text.first_bytes(5))
+    expect (text == "{reading}") == (clock.minute(day, reading.minutes) == minute)
+    expect seen.add(text)
+  }
+}
+
 expect WallClock.read("Europe/Bradford") is none
