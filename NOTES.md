@@ -33,5 +33,5 @@
 - A date's sleep runs from the start of the night that ends on it to the start of the next night. It's broken by outings, and by meals for those who fast, whichever date the meals belong to. It's the most that they could get, with no time for chores or prayers.
 - Someone who is away on a shift for at least half of their night may sleep for a night's length from when they get home.
 - Hours that end when they start last 24 hours.
-- A time that the clocks show twice means the first. One that they skip means the moment of the jump, but is refused in the timetable.
+- A time that the clocks show twice means the first, and the plan prints the second as `01:10 (after the clocks go back)`. One that they skip means the moment of the jump, but is refused in the timetable.
 - A timetable is refused if a date has two rows, dawn isn't before noon, sunset is before noon, or a sunset isn't before the next dawn.

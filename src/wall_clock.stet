@@ -160,7 +160,11 @@ pub fn WallClock.span(self, date: time.Date, hours: Hours) -> Span {
   Span { start: @minute(date, hours.start), end: @minute(date, hours.end) }
 }
 
-// Returns what the clock shows, as in 05:40.
+// Returns what the clock shows, as in 05:40. A time that it shows twice means the first, so the
+// second is marked.
 pub fn WallClock.show(self, minute: Minute) -> Text {
-  @zone.format("%H:%M", Moment.from_seconds(minute * 60))
+  moment = Moment.from_seconds(minute * 60)
+  reading = @zone.format("%H:%M", moment)
+  is_second = @zone.to_moment(@zone.to_local(moment)) is :ambiguous(first, _) and first < moment
+  if is_second { "{reading} (after the clocks go back)" } else { reading }
 }
