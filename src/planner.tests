@@ -1,5 +1,8 @@
+import sim
+import tasks
 import ./household { Person, Shift }
 import ./samples { adult, daily_shift, date, family_of, hours, monday, steady_timetable }
+import ./wall_clock { WallClock }
 
 fn monday_or_tuesday(person: Person) -> Household {
   Household { ..family_of([person]), first_days: [date("2027-02-09"), monday()] }
@@ -33,4 +36,15 @@ test "a day that's surely in Ramadan can still depend on when shorter hours bega
   expect suhoors.map(note => (note.is_certain, note.holds_for.map(month => "{month.first_day}")))
     == [(false, ["2027-02-09"]), (false, ["2027-02-08"])]
   expect notes.count(note => note.is_certain) == 1
+}
+
+test "a timetable that was read in another zone than the family's is refused" {
+  sim.allow_panics(2)
+  paris = WallClock.read("Europe/Paris") else panic("no such zone")
+  family = Household { ..family_of([adult()]), time_zone: paris }
+  in_london = steady_timetable(30)
+  expect tasks.isolated(() => plan(family, in_london).size) fails tasks.StopReport { .. }
+  expect tasks.isolated(() => plan_day(family, in_london, monday()).date) fails tasks.StopReport {
+    ..,
+  }
 }
