@@ -34,6 +34,9 @@ pub fn advise(
   month: Month,
   date: time.Date,
 ) -> List<Advice> {
+  // Dawn, sunset and the family's hours are all on the clock that the family will read them by.
+  proved require timetable.clock.is_same_zone(household.time_zone)
+
   claim if timetable.fast_on(date) is some(fast) {
     every advice in result { keeps_the_fast(advice, fast) }
   }

@@ -98,6 +98,8 @@ pub WallClock is FromText {
   fn read(name: Str) -> WallClock? { WallClock { zone: try tzdata.load(name) } }
 }
 
+pub fn WallClock.is_same_zone(self, other: WallClock) -> Bool { @zone.name() == other.zone.name() }
+
 fn WallClock.look_up(self, date: time.Date, minutes: Int) -> zone.LocalResult {
   midnight = zone.LocalTime { date, time: time.TimeOfDay { hour: 0, minute: 0, second: 0, ms: 0 } }
   wall = midnight.plus(1m * minutes) else panic("a plan stays within the calendar")
