@@ -19,6 +19,7 @@ pub data DayPlan {
 
 // Plans every date that could be in Ramadan, in order.
 pub fn plan(household: Household, timetable: Timetable) -> List<DayPlan> {
+  require timetable.clock.is_same_zone(household.time_zone), "the timetable is in another zone"
   claim every date: time.Date {
     result.any(day => day.date == date) == possible_months(household).any(month => month.has(date))
   }
@@ -49,6 +50,7 @@ fn possible_dates(household: Household) -> List<time.Date> {
 }
 
 pub fn plan_day(household: Household, timetable: Timetable, date: time.Date) -> DayPlan {
+  require timetable.clock.is_same_zone(household.time_zone), "the timetable is in another zone"
   claim result.date == date and result.fast == timetable.fast_on(date)
 
   // Nobody is told to eat between dawn and sunset, on this date or any other.
