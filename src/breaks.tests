@@ -24,6 +24,13 @@ test "a break at work begins at sunset, and ends with the shift at the latest" {
   expect iftar_of(adult([daily_shift("09:00-17:00")])) == :at_home(on_monday("17:00-17:15"))
 }
 
+test "a break isn't cut short by one shift's end while another that overlaps it goes on" {
+  usual = daily_shift("09:00-17:01")
+  overtime = daily_shift("16:00-22:00")
+  expect iftar_of(adult([usual, overtime])) == :work_break(on_monday("17:00-17:15"))
+  expect iftar_of(adult([overtime, usual])) == :work_break(on_monday("17:00-17:15"))
+}
+
 test "someone who is on the road at sunset, or just after it, takes food" {
   expect iftar_of(adult([daily_shift("09:00-17:00", 1)])) == :take_food
   expect iftar_of(adult([daily_shift("17:30-23:00", 25)])) == :take_food
