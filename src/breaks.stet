@@ -79,6 +79,16 @@ pub fn for_iftar(schedule: Schedule, fast: Fast, lengths: MealLengths) -> Provis
     == schedule.is_at_work_at(fast.sunset)
   claim if result is :at_home(_) { schedule.is_home_at(fast.sunset) }
 
+  // It lasts as long as the family says, unless dawn comes first or no shift has room for more.
+  claim if result is :work_break(span) {
+    span.minutes() <= lengths.break_minutes
+      and (span.minutes() == lengths.break_minutes
+        or fast.next_dawn == span.end
+        or every outing in schedule.outings {
+          if outing is :shift(duty) and duty.work.has(fast.sunset) { duty.work.end <= span.end }
+        })
+  }
+
   if schedule.duties().first_where(duty => duty.work.has(fast.sunset)) is some(duty) {
     minutes = min(lengths.break_minutes, duty.work.end - fast.sunset)
     return :work_break(meals.from_sunset(fast, minutes))

@@ -148,9 +148,10 @@ fn Ramadan.suhoor_advice(self, life: Life, shared: (Int, Int)) -> Advice? {
 
 fn Ramadan.iftar_advice(self, life: Life) -> Advice? {
   at = @world.sunset(@today)
-  if life.trips.first_where(trip => trip.is_working(at)) is some(trip) {
-    end = min(@world.after_sunset(@today, @world.work_break), trip.end)
-    return :work_break(life.member.name, :iftar, @span(at, end))
+  for last in reverse at..@world.after_sunset(@today, @world.work_break) {
+    if life.trips.any(trip => trip.is_working(at) and trip.is_working(last)) {
+      return :work_break(life.member.name, :iftar, @span(at, last + 1))
+    }
   }
 
   first_bite = @world.after_sunset(@today, min(@world.work_break, @world.iftar))
