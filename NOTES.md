@@ -19,7 +19,7 @@
 - Iftar begins at sunset. The shared suhoor is at the latest time in its window at which the most people who are fasting are home.
 - Being home for a meal means being home for all of it. Someone who arrives on the minute that it begins, or leaves on the minute that it ends, is home for it. People who aren't fasting are listed too.
 - Someone who misses the shared suhoor eats at the latest time that they can at home, or else in the latest full break at work, or else takes food along.
-- A break for iftar ends with the shift at the latest. Someone who isn't at work at sunset takes food along unless they're home for a break's length from sunset.
+- A break for iftar ends with the shift at the latest, or with the one that ends last if several overlap at sunset. Someone who isn't at work at sunset takes food along unless they're home for a break's length from sunset.
 - A night that's shorter than a meal or its window cuts it short. If the timetable lacks the date on the other side of it, the nearest date that it has sets the limit.
 - Shorter hours apply to each shift that starts on a date in Ramadan, whether or not the person fasts. They set the minutes that a move has to keep, and `may_move_within` has to hold them.
 - Shorter hours start on the listed day, unless they'd share more time with the usual hours on the day before or after. So 00:00-06:00 shortens the same night as 22:00-06:00.

@@ -89,7 +89,8 @@ pub fn for_iftar(schedule: Schedule, fast: Fast, lengths: MealLengths) -> Provis
         })
   }
 
-  if schedule.duties().first_where(duty => duty.work.has(fast.sunset)) is some(duty) {
+  working = schedule.duties().filter(duty => duty.work.has(fast.sunset))
+  if working.max_by(duty => duty.work.end) is some(duty) {
     minutes = min(lengths.break_minutes, duty.work.end - fast.sunset)
     return :work_break(meals.from_sunset(fast, minutes))
   }
