@@ -188,20 +188,34 @@ fn Ramadan.move_advice(self, life: Life, at: Int, end: Int) -> Advice? {
   :move(name, goal, Move { offset: best, work: @span(trip.start + best, trip.end + best) })
 }
 
+// Returns their naps and nights, and the sleep after each shift that takes half of a night.
+fn Ramadan.bedtimes(self, life: Life) -> List<(Int, Int)> {
+  member = life.member
+  var chances = @trips(member.naps).map(nap => (nap.start, nap.end))
+  for day in @today - 10..=@today + 10 {
+    start = @world.minute(day, member.bedtime)
+    end = @world.minute(day, member.bedtime + member.night_length)
+    chances.push((start, end))
+    for trip in life.trips {
+      if not trip.job.is_shift or not trip.is_out_during(start, end) { continue }
+      if 2 * minutes(start, end).count(at => trip.is_out(at)) >= end - start {
+        chances.push((trip.back(), trip.back() + end - start))
+      }
+    }
+  }
+
+  chances
+}
+
 fn Ramadan.sleep_minutes(self, life: Life, suhoors: Map<Int, (Int, Int)>) -> Int {
   member = life.member
   day = if member.bedtime + member.night_length > 1440 { @today - 1 } else { @today }
   bedtime = @world.minute(day, member.bedtime)
-  night = @world.minute(day, member.bedtime + member.night_length) - bedtime
   next_bedtime = @world.minute(day + 1, member.bedtime)
 
-  var chances = @trips(member.naps).map(nap => (nap.start, nap.end)) + [(bedtime, bedtime + night)]
-  for trip in life.trips {
-    if not trip.job.is_shift or not trip.is_out_during(bedtime, bedtime + night) { continue }
-    if 2 * minutes(bedtime, bedtime + night).count(at => trip.is_out(at)) >= night {
-      chances.push((trip.back(), trip.back() + night))
-    }
-  }
+  // A stretch may begin on the day before, or end on the day after.
+  (first, last) = (bedtime - 1440, next_bedtime + 1440)
+  chances = @bedtimes(life).filter(((start, end)) => start < last and first < end)
 
   var meals = List<(Int, Int)>()
   for other, shared in suhoors {
@@ -210,13 +224,15 @@ fn Ramadan.sleep_minutes(self, life: Life, suhoors: Map<Int, (Int, Int)>) -> Int
     meals.push((@world.sunset(other), @world.after_sunset(other, @world.iftar)))
   }
 
-  asleep = runs(bedtime, next_bedtime, at => {
+  asleep = runs(first, last, at => {
     chances.any(((start, end)) => start <= at < end)
       and life.home.has(at, at + 1)
       and not meals.any(((start, end)) => start <= at < end)
   })
 
-  asleep.map(((start, end)) => end - start).filter(length => length >= member.shortest_sleep).sum()
+  asleep
+    .filter(((start, end)) => end - start >= member.shortest_sleep)
+    .sum(((start, end)) => minutes(start, end).count(at => bedtime <= at < next_bedtime))
 }
 
 fn Ramadan.advice(self) -> Set<Advice> {

@@ -18,11 +18,12 @@ fn night_hours(sleep: Sleep) -> Hours {
 
 // Returns how many minutes they can sleep, in the day that counts toward `date`.
 pub fn total(schedule: Schedule, date: time.Date, meals: [Span], clock: WallClock) -> Int {
-  // A minute counts once if it's part of some stretch that they could sleep through.
+  // A minute counts once if it's part of some stretch that they could sleep through, whichever
+  // dates the rest of that stretch counts toward.
   claim if day_of(schedule.person.sleep, date, clock) returns day
       and chances(schedule, date, clock) returns bedtimes {
     result == range_list(day.start, day.end)
-      .count(minute => can_be_asleep(minute, schedule, day, bedtimes, meals))
+      .count(minute => can_be_asleep(minute, schedule, bedtimes, meals))
   }
 
   asleep = stretches(schedule, date, meals, clock)
@@ -30,7 +31,7 @@ pub fn total(schedule: Schedule, date: time.Date, meals: [Span], clock: WallCloc
   spec bedtimes = chances(schedule, date, clock)
   proof minutes_add_up(asleep, day.start, day.end)
   prove every minute in day.start..day.end {
-    can_be_asleep(minute, schedule, day, bedtimes, meals) == is_covered(asleep, minute)
+    can_be_asleep(minute, schedule, bedtimes, meals) == is_covered(asleep, minute)
   }
 
   asleep.sum(stretch => stretch.minutes())
@@ -39,13 +40,12 @@ pub fn total(schedule: Schedule, date: time.Date, meals: [Span], clock: WallCloc
 pub spec fn can_be_asleep(
   minute: Int,
   schedule: Schedule,
-  day: Span,
   bedtimes: [Span],
   meals: [Span],
 ) -> Bool {
   any stretch: Span {
     stretch.start <= minute < stretch.end
-      and can_sleep_through(stretch, schedule, day, bedtimes, meals)
+      and can_sleep_through(stretch, schedule, bedtimes, meals)
   }
 }
 
@@ -53,12 +53,10 @@ pub spec fn can_be_asleep(
 spec fn can_sleep_through(
   stretch: Span,
   schedule: Schedule,
-  day: Span,
   bedtimes: [Span],
   meals: [Span],
 ) -> Bool {
-  day.contains(stretch)
-    and stretch.end - stretch.start >= max(schedule.person.sleep.shortest_minutes, 1)
+  stretch.end - stretch.start >= max(schedule.person.sleep.shortest_minutes, 1)
     and schedule.has_no_outing_in(stretch)
     and meals.all(meal => not meal.overlaps(stretch))
     and every minute in stretch.start..stretch.end { is_covered(bedtimes, minute) }
@@ -78,9 +76,9 @@ pub fn stretches(
   claim are_apart(result)
   claim if day_of(schedule.person.sleep, date, clock) returns day
       and chances(schedule, date, clock) returns bedtimes {
-    (every stretch in result { can_sleep_through(stretch, schedule, day, bedtimes, meals) })
+    (every stretch in result { day.contains(stretch) and can_sleep_through(stretch, schedule, bedtimes, meals) })
       and every span: Span {
-        if can_sleep_through(span, schedule, day, bedtimes, meals) {
+        if day.contains(span) and can_sleep_through(span, schedule, bedtimes, meals) {
           result.any(stretch => stretch.contains(span))
         }
       }
@@ -92,9 +90,9 @@ pub fn stretches(
 
 fn stretches_in(day: Span, schedule: Schedule, bedtimes: [Span], meals: [Span]) -> List<Span> {
   claim are_apart(result)
-  claim every stretch in result { can_sleep_through(stretch, schedule, day, bedtimes, meals) }
+  claim every stretch in result { day.contains(stretch) and can_sleep_through(stretch, schedule, bedtimes, meals) }
   claim every span: Span {
-    if can_sleep_through(span, schedule, day, bedtimes, meals) {
+    if day.contains(span) and can_sleep_through(span, schedule, bedtimes, meals) {
       result.any(stretch => stretch.contains(span))
     }
   }

@@ -239,7 +239,7 @@ fn varied_member(edit rng: random.Rng, name: Name, today: Int, edges: [Int]) -> 
     night_length: usually(edit rng, 360, 720, [60, 480, 1440, 1440]),
     naps: List.filled_by(rng.below(3), _ => varied_job(edit rng, edges, false)),
     needs: pick(edit rng, [0, 420, 1440, 1440]),  // Sleep is only reported if it falls short.
-    shortest_sleep: usually(edit rng, 10, 90, [0, 1, 240]),
+    shortest_sleep: usually(edit rng, 10, 90, [0, 1, 240, 600]),
   }
 }
 
