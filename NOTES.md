@@ -30,7 +30,7 @@
 - Minutes are real minutes. On a night when the clocks change, a move keeps the time that the shift really lasts.
 - A move is only a suggestion. The other advice, including other days' moves, is for the shifts as they were entered. To see what a move does to suhoor and sleep, enter it as that day's shift.
 - Shifts and school runs may overlap as they're entered, as with a drop-off on the way to work, but a moved shift and its commutes may not. People go home between outings.
-- A date's sleep runs from the start of the night that ends on it to the start of the next night. It's broken by outings, and by meals for those who fast, whichever date the meals belong to. It's the most that they could get, with no time for chores or prayers.
+- A date's sleep runs from the start of the night that ends on it to the start of the next night. It's broken by outings, and by meals for those who fast, whichever date the meals belong to. A stretch that runs into the next date is measured whole against `shortest_minutes`, and each date gets its own part. It's the most that they could get, with no time for chores or prayers.
 - Someone who is away on a shift for at least half of their night may sleep for a night's length from when they get home.
 - Hours that end when they start last 24 hours.
 - A time that the clocks show twice means the first, and the plan prints the second as `01:10 (after the clocks go back)`. One that they skip means the moment of the jump, but is refused in the timetable.

@@ -265,14 +265,15 @@ fn meal_times(
   schedules: [Schedule],
 ) -> List<List<Span>> {
   // A date's sleep can be broken by the meals of other dates too, since each can last a day.
-  sleep_days = schedules.map(schedule => sleep.day_of(schedule.person.sleep, date, timetable.clock))
+  windows =
+    schedules.map(schedule => sleep.around_day(schedule.person.sleep, date, timetable.clock))
   var times = List.filled(schedules.size, List<Span>())
-  for day in days_after(date, -3).through(days_after(date, 3)) {
+  for day in days_after(date, -4).through(days_after(date, 4)) {
     if not month.has(day) { continue }
     fast = timetable.fast_on(day) else continue
     iftar = meals.iftar(fast, lengths)
     both_meals = Span { start: meals.suhoor_window(fast, lengths).start, end: iftar.end }
-    if not sleep_days.any(sleep_day => sleep_day.overlaps(both_meals)) { continue }
+    if not windows.any(window => window.overlaps(both_meals)) { continue }
 
     shared = meals.shared_suhoor(day, fast, lengths, schedules)
     for at, schedule in schedules {

@@ -10,6 +10,10 @@ import ./wall_clock { WallClock, days_after }
 // each last up to a day. So nothing further off than this can affect it.
 const reach_days = 8
 
+pub fn days_around(date: time.Date) -> List<time.Date> {
+  days_after(date, -reach_days).through(days_after(date, reach_days))
+}
+
 // The employer lets a shift move by whole steps, as long as it stays inside the window.
 pub data Limits { window: Span, step: PositiveMinutes }
 
@@ -123,7 +127,7 @@ pub fn Schedule.around(
     }
   }
 
-  days = days_after(date, -reach_days).through(days_after(date, reach_days))
+  days = days_around(date)
   var outings = List<Outing>()
   for at, day in days {
     invariant every done in days[..at] { has_all_on(outings, done, person, month, clock) }

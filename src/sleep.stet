@@ -1,15 +1,21 @@
 // How much sleep a person can get, around their outings and meals.
 import time
 import ./household { Sleep }
-import ./schedules { Duty, Schedule }
+import ./schedules { Duty, Schedule, days_around }
 import ./spans { Span, are_apart, is_covered, minutes_add_up }
-import ./wall_clock { Hours, WallClock, days_after, minutes_per_day }
+import ./wall_clock { Hours, WallClock, minutes_per_day }
 
 // Runs from the start of the night that ends on `date` until the start of the next. So each minute
 // counts toward just one date.
 pub fn day_of(sleep: Sleep, date: time.Date, clock: WallClock) -> Span {
   start = night_hours(sleep).start
   clock.span(date, Hours { start, end: start + minutes_per_day })
+}
+
+// Whether a stretch at the edge of a date is long enough to count depends on this much time.
+pub fn around_day(sleep: Sleep, date: time.Date, clock: WallClock) -> Span {
+  day = day_of(sleep, date, clock)
+  Span { start: day.start - sleep.shortest_minutes, end: day.end + sleep.shortest_minutes }
 }
 
 fn night_hours(sleep: Sleep) -> Hours {
@@ -28,12 +34,7 @@ pub fn total(schedule: Schedule, date: time.Date, meals: [Span], clock: WallCloc
 
   asleep = stretches(schedule, date, meals, clock)
   spec day = day_of(schedule.person.sleep, date, clock)
-  spec bedtimes = chances(schedule, date, clock)
   proof minutes_add_up(asleep, day.start, day.end)
-  prove every minute in day.start..day.end {
-    can_be_asleep(minute, schedule, bedtimes, meals) == is_covered(asleep, minute)
-  }
-
   asleep.sum(stretch => stretch.minutes())
 }
 
@@ -44,8 +45,7 @@ pub spec fn can_be_asleep(
   meals: [Span],
 ) -> Bool {
   any stretch: Span {
-    stretch.start <= minute < stretch.end
-      and can_sleep_through(stretch, schedule, bedtimes, meals)
+    stretch.start <= minute < stretch.end and can_sleep_through(stretch, schedule, bedtimes, meals)
   }
 }
 
@@ -76,37 +76,53 @@ pub fn stretches(
   claim are_apart(result)
   claim if day_of(schedule.person.sleep, date, clock) returns day
       and chances(schedule, date, clock) returns bedtimes {
-    (every stretch in result { day.contains(stretch) and can_sleep_through(stretch, schedule, bedtimes, meals) })
-      and every span: Span {
-        if day.contains(span) and can_sleep_through(span, schedule, bedtimes, meals) {
-          result.any(stretch => stretch.contains(span))
-        }
-      }
+    (every stretch in result { day.contains(stretch) }) and every minute in day.start..day.end {
+      is_covered(result, minute) == can_be_asleep(minute, schedule, bedtimes, meals)
+    }
   }
 
   day = day_of(schedule.person.sleep, date, clock)
-  stretches_in(day, schedule, chances(schedule, date, clock), meals)
+  window = around_day(schedule.person.sleep, date, clock)
+  bedtimes = chances(schedule, date, clock)
+  whole = stretches_in(window, schedule, bedtimes, meals)
+
+  // What the window holds of a longer stretch is still long enough.
+  prove every minute in day.start..day.end {
+    every span: Span {
+      if span.has(minute) and can_sleep_through(span, schedule, bedtimes, meals) {
+        is_covered(whole, minute)
+      }
+    }
+  } by {
+    spec part = Span { start: max(span.start, window.start), end: min(span.end, window.end) }
+    prove can_sleep_through(part, schedule, bedtimes, meals)
+  }
+
+  day.parts_of(whole)
 }
 
-fn stretches_in(day: Span, schedule: Schedule, bedtimes: [Span], meals: [Span]) -> List<Span> {
+fn stretches_in(window: Span, schedule: Schedule, bedtimes: [Span], meals: [Span]) -> List<Span> {
   claim are_apart(result)
-  claim every stretch in result { day.contains(stretch) and can_sleep_through(stretch, schedule, bedtimes, meals) }
+  claim every stretch in result { can_sleep_through(stretch, schedule, bedtimes, meals) }
   claim every span: Span {
-    if day.contains(span) and can_sleep_through(span, schedule, bedtimes, meals) {
+    if window.contains(span) and can_sleep_through(span, schedule, bedtimes, meals) {
       result.any(stretch => stretch.contains(span))
     }
   }
 
   away = schedule.outings.map(outing => outing.away())
-  free = day.without(away + day.without(bedtimes) + meals)
+  free = window.without(away + window.without(bedtimes) + meals)
 
   free.filter(stretch => stretch.minutes() >= schedule.person.sleep.shortest_minutes)
 }
 
-// Returns the times at which they could be in bed, if nothing kept them up.
+// Returns the times around `date` at which they could be in bed, if nothing kept them up.
 pub fn chances(schedule: Schedule, date: time.Date, clock: WallClock) -> List<Span> {
   sleep = schedule.person.sleep
-  night_chances(schedule, clock.span(date, night_hours(sleep))) + naps_around(date, sleep, clock)
+  days_around(date).flat_map(day => {
+    naps = sleep.naps.filter(nap => nap.falls_on(day)).map(nap => clock.span(day, nap.hours))
+    night_chances(schedule, clock.span(day, sleep.night)) + naps
+  })
 }
 
 spec fn takes_half(duty: Duty, night: Span) -> Bool {
@@ -142,10 +158,4 @@ fn night_chances(schedule: Schedule, night: Span) -> List<Span> {
   }
 
   nights
-}
-
-fn naps_around(date: time.Date, sleep: Sleep, clock: WallClock) -> List<Span> {
-  days_after(date, -2).through(days_after(date, 1)).flat_map(day => {
-    sleep.naps.filter(nap => nap.falls_on(day)).map(nap => clock.span(day, nap.hours))
-  })
 }

@@ -46,6 +46,17 @@ pub proof fn minutes_add_up(spans: [Span], start: Int, end: Int) {
   }
 }
 
+// Returns what each of `spans` has within this one, and leaves out those that have nothing.
+pub fn Span.parts_of(self, spans: [Span]) -> List<Span> {
+  claim every part in result { @contains(part) and spans.any(span => span.contains(part)) }
+  claim every minute in @start..@end { is_covered(result, minute) == is_covered(spans, minute) }
+  claim if are_apart(spans) { are_apart(result) }
+
+  spans
+    .filter(span => span.overlaps(self))
+    .map(span => Span { start: max(span.start, @start), end: min(span.end, @end) })
+}
+
 // Returns the stretches of this span that none of `busy` covers, in order, and each as long as it
 // can be. `busy` may be in any order, and its spans may overlap.
 pub fn Span.without(self, busy: [Span]) -> List<Span> {
