@@ -49,3 +49,9 @@ test "however the month falls, the lines whose condition is met are that month's
     }
   }
 }
+
+test "a date outside Ramadan says so" {
+  family = family_of([adult()])
+  day = planner.plan_day(family, steady_timetable(31), days_after(monday(), 30))
+  expect show([day], family) == "Wed 10 Mar 2027, not in Ramadan: dawn 05:30, sunset 17:00\n"
+}
