@@ -39,6 +39,13 @@ test "however the month falls, the lines whose condition is met are that month's
   for offset in [0, 1, 2, 3, 28, 29, 30, 31] {
     date = days_after(monday(), offset)
     printed = show([planner.plan_day(family, times, date)], family)
+    numbers = [2, 1, 0]
+      .filter(first => offsets.has(first))
+      .map(first => offset - first + 1)
+      .filter(number => number >= 1 and family.month_lengths.any(length => number <= length))
+      .map(number => "{number}")
+    place = if numbers.is_empty() { "not in Ramadan" } else { "day {numbers.join(" or ")}" }
+    expect printed.lines()[0].cut(':').0.ends_with(" 2027, {place}")
     expect not printed.contains("Certain:") or printed.lines()[1] == "  Certain:"
     for first_day in family.first_days {
       for length in family.month_lengths {
