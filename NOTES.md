@@ -16,6 +16,7 @@
 ## Other rules
 - "Certain" also covers the month's length, so advice for a thirtieth day isn't certain unless the family says that the month has 30.
 - A date that the timetable lacks is reported as missing and gets no advice. The other dates are still planned.
+- The command refuses a date that can't be in Ramadan. The library gives it no advice, and heads it "not in Ramadan".
 - Iftar begins at sunset. The shared suhoor is at the latest time in its window at which the most people who are fasting are home.
 - Being home for a meal means being home for all of it. Someone who arrives on the minute that it begins, or leaves on the minute that it ends, is home for it. People who aren't fasting are listed too.
 - Someone who misses the shared suhoor eats at the latest time that they can at home, or else in the latest full break at work, or else takes food along.

@@ -31,7 +31,13 @@ fn show_day(day: DayPlan, months: [Month], clock: WallClock) -> Text {
 
 fn heading(day: DayPlan, months: [Month], clock: WallClock) -> Text {
   numbers = Set.of(months.filter_map(month => month.day_number(day.date))).keys().sorted()
-  title = "{show_date("%a %-d %b %Y", day.date)}, day {numbers.map(n => "{n}").join(" or ")}"
+  place = if numbers.is_empty() {
+    "not in Ramadan"
+  } else {
+    "day {numbers.map(n => "{n}").join(" or ")}"
+  }
+
+  title = "{show_date("%a %-d %b %Y", day.date)}, {place}"
   fast = day.fast else return title
   "{title}: dawn {clock.show(fast.dawn)}, sunset {clock.show(fast.sunset)}"
 }
