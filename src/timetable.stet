@@ -47,7 +47,14 @@ spec fn Fast.nights_miss(self, other: Fast) -> Bool {
     or (@next_dawn is some(morning) and morning <= other.dawn)
 }
 
+// The times that limit its nights are a real sunset and a real dawn.
+spec fn Fast.has_true_nights(self, fasts: Map<time.Date, Fast>) -> Bool {
+  (@previous_sunset is none or any _, other in fasts { @previous_sunset == other.sunset })
+    and (@next_dawn is none or any _, other in fasts { @next_dawn == other.dawn })
+}
+
 pub type Timetable { pub readonly clock: WallClock, fasts: Map<time.Date, Fast> }
+  claim every _, fast in @fasts { fast.has_true_nights(@fasts) }
   claim every _, fast in @fasts {
     every _, other in @fasts { fast.nights_miss(other) }
   }
@@ -121,6 +128,7 @@ fn with_nights(daylight: Map<time.Date, Span>) -> Map<time.Date, Fast> {
     daylight.get(date) is some(span) and fast.dawn == span.start and fast.sunset == span.end
   }
 
+  claim every _, fast in result { fast.has_true_nights(result) }
   claim every _, fast in result {
     every _, other in result { fast.nights_miss(other) }
   }
