@@ -1,3 +1,5 @@
+import sim
+import tasks
 import ./samples { daily_shift, date, hours }
 
 const family = `
@@ -70,4 +72,14 @@ test "a mistake is refused, with where and why" {
   expect refusal(`"mon-fri"`, "").contains("can't be empty")
   expect refusal(`"days"`, `"commute_minutes": -5, "days"`).contains("0 to 1440")
   expect refusal(`"people"`, `"month_lengths": [31], "people"`).contains("29 to 30")
+}
+
+test "hours that the family's file couldn't hold can't be built either" {
+  sim.allow_panics(1)
+  (start, end) = each((0, 1441), (0, 12 * 1440), (1440, 1500), (-1, 60))
+  usual = daily_shift("09:00-17:00")
+  expect tasks.isolated(() => Shift {
+    ..usual,
+    hours: Hours { start, end },
+  }) fails tasks.StopReport { .. }
 }
