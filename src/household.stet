@@ -2,7 +2,7 @@
 import json { Json }
 import time
 import ./days { Days, selects }
-import ./wall_clock { Date, Hours, WallClock, minutes_per_day }
+import ./wall_clock { Date, EnteredHours, Hours, WallClock, minutes_per_day }
 
 pub type Minutes = Int where 0 <= it <= minutes_per_day
 pub type PositiveMinutes = Int where 1 <= it <= minutes_per_day
@@ -44,7 +44,7 @@ pub data Person {
 
 pub data Sleep {
   needs_minutes: Minutes = 7 * 60,
-  night: Hours = Hours { start: 22 * 60, end: (24 + 8) * 60 },  // When they could be in bed.
+  night: EnteredHours = Hours { start: 22 * 60, end: (24 + 8) * 60 },  // When they could be in bed.
   naps: List<Routine> = [],
   shortest_minutes: Minutes = 30,  // A shorter stretch doesn't count as sleep.
 }
@@ -52,12 +52,12 @@ pub data Sleep {
 pub data Shift {
   days: SomeDays,
   except: List<Days> = [],
-  hours: Hours,
-  shorter_hours: Hours? = none,
+  hours: EnteredHours,
+  shorter_hours: EnteredHours? = none,
   commute_minutes: Minutes = 0,
   commute_home_minutes: Minutes? = none,
-  may_move_within: Hours? = none,     // The employer's earliest start and latest end.
-  step_minutes: PositiveMinutes = 1,  // A move has to be a multiple of this.
+  may_move_within: EnteredHours? = none,  // The employer's earliest start and latest end.
+  step_minutes: PositiveMinutes = 1,      // A move has to be a multiple of this.
 }
   where (shorter_hours else hours).minutes() <= hours.minutes(),
     "shorter_hours is longer than hours",
@@ -65,7 +65,7 @@ pub data Shift {
     "the shift doesn't fit in may_move_within"
 
 // Something that happens at fixed hours.
-pub data Routine { days: SomeDays, except: List<Days> = [], hours: Hours }
+pub data Routine { days: SomeDays, except: List<Days> = [], hours: EnteredHours }
 
 // Reads JSON. A misspelled field is refused, since skipping it could hide a whole shift.
 pub fn Household.read(text: Str) -> Household { json.decode_strict<Household>(text) }
@@ -104,7 +104,7 @@ pub fn Shift.ramadan_hours(self) -> Hours {
   }
 
   shorter = @shorter_hours else return @hours
-  var best = shorter
+  var best: Hours = shorter
   for other in [shorter.days_later(-1), shorter.days_later(1)] {
     if @hours.shared_minutes(other) > @hours.shared_minutes(best) { best = other }
   }

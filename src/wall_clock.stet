@@ -38,7 +38,10 @@ pub ClockTime is FromText {
 
 // A daily period, such as 09:00-17:30 or 22:00-06:00, in minutes from the midnight that begins its
 // date.
-pub data Hours { start: Int, end: Int } where start < end
+pub data Hours { start: Int, end: Int } where start < end <= start + minutes_per_day
+
+// Hours as a family enters them, which start on the date that they're given for.
+pub type EnteredHours = Hours where 0 <= it.start < minutes_per_day
 
 Hours is Shown {
   fn text(self) -> Text {
