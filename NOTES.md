@@ -1,6 +1,9 @@
 # Notes
 
 ## Open questions about the spec
+- **Should a date be planned if the date next to it has no row?** It is, and rule 2 can then be broken on a very short night, since the missing sunset or dawn is unknown. In Reykjavik in June, with dawn at 01:50 and no row for the day before, someone who leaves at 00:20 is told of suhoor at 23:50, though that day's sun sets at about 00:03. The alternatives are a warning on such a date, or no advice for it.
+- **Should other projects be able to add the library?** Today only code in this project's src/ can call it, and `stet add` refuses the folder. The alternative is to make it a package, which moves the command and changes the name of what's built.
+- **May a break run from one shift into the next?** It doesn't. With 09:00-17:10 and then 17:10-23:00, a sunset at 17:07 gives a break of 3 minutes. The alternative is to treat shifts that touch as one.
 - **Which day are shorter hours on, if they share no time with the usual ones?** We take the day that the family listed. So if 19:00-23:00 on Monday becomes 00:30-03:30, that's early on Monday, and not the night after. The alternative is a field in which the family says which.
 
 ## Rules that must always hold
