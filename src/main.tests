@@ -305,3 +305,75 @@ test "someone who arrives on the minute of sunset is home for it" with scenarios
     ]
   })
 }
+
+test "a date is still planned if the rows next to it are missing, but with warnings"
+    with scenarios {
+  with_files(() => {
+    write_file("times", "date,dawn,sunset\n2016-06-21,01:50,24:03\n")
+    write_file(
+      "family",
+      `
+        {"time_zone": "Atlantic/Reykjavik", "first_days": ["2016-06-06", "2016-06-07"], "people": [
+          {"name": "Amina", "fasting": true, "shifts": [{"days": ["mon-fri"], "hours": "00:20-08:00"}]}
+        ]}
+        `,
+    )
+    expect run_command("family times --date 2016-06-21") == CommandResult {
+      stdout: """
+        Tue 21 Jun 2016, day 15 or 16: dawn 01:50, sunset 00:03
+          Certain:
+            The timetable has no row for the day before. Check that suhoor is after that day's sunset.
+            The timetable has no row for the day after. Check that iftar ends by that day's dawn.
+            Suhoor 23:50-00:20: everyone can be home.
+            Iftar 00:03-00:48: nobody can be home for all of it.
+            Amina is home for part of iftar, 00:03-00:20.
+
+        """,
+    }
+  })
+}
+
+test "a missing row is warned of only for the months that have its date" with scenarios {
+  with_files(() => {
+    write_file(
+      "times",
+      """
+        date,dawn,sunset
+        2027-02-09,05:46,17:05
+        2027-02-10,05:45,17:07
+        2027-03-08,04:51,17:53
+        2027-03-09,04:49,17:55
+        """,
+    )
+    write_file(
+      "family",
+      `
+        {"time_zone": "Europe/London", "first_days": ["2027-02-08", "2027-02-09"],
+         "month_lengths": [30], "people": [{"name": "Amina", "fasting": true}]}
+        `,
+    )
+    expect run_command("family times --date 2027-02-09") == CommandResult {
+      stdout: """
+        Tue 9 Feb 2027, day 1 or 2: dawn 05:46, sunset 17:05
+          Certain:
+            Suhoor 05:16-05:46: everyone can be home.
+            Iftar 17:05-17:50: everyone can be home.
+          If Ramadan starts on 8 Feb:
+            The timetable has no row for the day before. Check that suhoor is after that day's sunset.
+
+        """,
+    }
+
+    expect run_command("family times --date 2027-03-09") == CommandResult {
+      stdout: """
+        Tue 9 Mar 2027, day 29 or 30: dawn 04:49, sunset 17:55
+          Certain:
+            Suhoor 04:19-04:49: everyone can be home.
+            Iftar 17:55-18:40: everyone can be home.
+          If Ramadan starts on 9 Feb:
+            The timetable has no row for the day after. Check that iftar ends by that day's dawn.
+
+        """,
+    }
+  })
+}
