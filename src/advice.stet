@@ -17,7 +17,9 @@ import ./wall_clock { WallClock, days_after }
 pub data Sitting { meal: Meal, span: Span, home: List<Name>, away: List<Name> }
 
 pub type Advice =
-  | no_times  // The timetable has no row for this date.
+  | no_times         // The timetable has no row for this date.
+  | no_times_before  // It has none for the day of Ramadan before, so suhoor could be too early.
+  | no_times_after   // It has none for the day of Ramadan after, so iftar could end too late.
   | sitting(Sitting)
   | part_of_iftar(name: Name, home: Span)
   | own_suhoor(name: Name, span: Span)  // At home, at another time than the shared one.
@@ -45,6 +47,10 @@ pub fn advise(
   claim every advice in result {
     if advice.meal_time() is some(span) { timetable.has_no_fast_in(span) }
   }
+
+  // A fast that the timetable lacks could begin or end in this date's nights, so they're warned.
+  claim result.has(:no_times_before) == is_beside_a_gap(date, -1, month, timetable)
+  claim result.has(:no_times_after) == is_beside_a_gap(date, 1, month, timetable)
 
   claim if timetable.fast_on(date) is some(fast) {
     schedules = schedules_around(household, date, month, timetable.clock)

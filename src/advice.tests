@@ -1,6 +1,6 @@
 import ./household { Person, Sleep }
 import ./samples {
-  adult, daily, daily_shift, date, family_of, hours, monday, on_monday, ramadan, shown,
+  adult, daily, daily_shift, date, family_of, hours, london, monday, on_monday, ramadan, shown,
   steady_timetable,
 }
 
@@ -87,4 +87,25 @@ test "suhoor doesn't wake someone who isn't fasting" {
   child = Person { ..adult(), sleep: Sleep { needs_minutes: 600 } }
   expect monday_advice([child]).has(:short_sleep("Amina", 570, 600))
   expect monday_advice([Person { ..child, fasting: false }]).all(advice => advice is :sitting(_))
+}
+
+// The night lasts from 00:03 to 00:23, so suhoor and iftar both need cutting short.
+fn midsummer_timetable(dates: [time.Date]) -> Timetable {
+  rows = dates.map(day => "{day},00:23,24:03\n").join("")
+  Timetable.read("date,dawn,sunset\n{rows}", london()) catch _ { panic("the rows are valid") }
+}
+
+test "whichever rows are missing, a meal in a fast comes with a warning of it" {
+  today = days_after(monday(), each(0, 1, 2, 15, 27, 28, 29))
+  kept = [-2, -1, 1, 2].filter(_ => each(true, false)).map(days => days_after(today, days))
+  given = advise(family_of([adult()]), midsummer_timetable(kept + [today]), ramadan(), today)
+
+  truth = midsummer_timetable(ramadan().dates())
+  for (day, warning) in [(-1, Advice.no_times_before), (1, Advice.no_times_after)] {
+    is_broken = truth.fast_on(days_after(today, day)) is some(fast) and given.any(advice => {
+      advice is :sitting(meal) and meal.span.overlaps(Span { start: fast.dawn, end: fast.sunset })
+    })
+
+    expect given.has(warning) == is_broken
+  }
 }

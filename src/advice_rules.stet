@@ -6,13 +6,21 @@ pub spec fn Advice.meal_time(self) -> Span? {
   match self {
     :sitting(sitting) => sitting.span
     :part_of_iftar(_, span) | :own_suhoor(_, span) | :work_break(_, _, span) => span
-    :no_times | :take_food(_, _) | :move(_, _, _) | :no_move(_, _) | :short_sleep(_, _, _) => none
+    :no_times | :no_times_before | :no_times_after => none
+    :take_food(_, _) | :move(_, _, _) | :no_move(_, _) | :short_sleep(_, _, _) => none
   }
 }
 
 spec fn keeps_the_fast(advice: Advice, fast: Fast) -> Bool {
   span = advice.meal_time() else return true
   fast.allows_eating(span)
+}
+
+// This date and the one `days` later are both in the month, and only this one has a row.
+spec fn is_beside_a_gap(date: time.Date, days: Int, month: Month, timetable: Timetable) -> Bool {
+  month.has(date) and timetable.fast_on(date) is not none and any other: time.Date {
+    time.days_between(date, other) == days and month.has(other) and timetable.fast_on(other) is none
+  }
 }
 
 // A meal lists as home just those who have no outing during it, and lists the rest as away.

@@ -253,6 +253,8 @@ fn Ramadan.advice(self) -> Set<Advice> {
     @sitting(lives, true, shared.0, shared.1),
     @sitting(lives, false, at, end),
   ]
+  if @has(@today - 1) and not @world.rows.has(@today - 1) { found.push(:no_times_before) }
+  if @has(@today + 1) and not @world.rows.has(@today + 1) { found.push(:no_times_after) }
   for life in lives {
     member = life.member
     if @fasts(member, @today) {

@@ -87,6 +87,10 @@ fn show_case(case: Case) -> Text {
 fn sentence(advice: Advice, clock: WallClock) -> Text {
   match advice {
     :no_times => "The timetable has no row for this date. Add one to plan it."
+    :no_times_before =>
+      "The timetable has no row for the day before. Check that suhoor is after that day's sunset."
+    :no_times_after =>
+      "The timetable has no row for the day after. Check that iftar ends by that day's dawn."
     :sitting(sitting) => "{sitting.meal.title} {show_span(sitting.span, clock)}: {guests(sitting)}."
     :part_of_iftar(name, home) => "{name} is home for part of iftar, {show_span(home, clock)}."
     :own_suhoor(name, span) =>
