@@ -1,14 +1,13 @@
 # Notes
 
 ## Open questions about the spec
-- **Should a date be planned if the date next to it has no row?** It is, and rule 2 can then be broken on a very short night, since the missing sunset or dawn is unknown. In Reykjavik in June, with dawn at 01:50 and no row for the day before, someone who leaves at 00:20 is told of suhoor at 23:50, though that day's sun sets at about 00:03. The alternatives are a warning on such a date, or no advice for it.
 - **Should other projects be able to add the library?** Today only code in this project's src/ can call it, and `stet add` refuses the folder. The alternative is to make it a package, which moves the command and changes the name of what's built.
 - **May a break run from one shift into the next?** It doesn't. With 09:00-17:10 and then 17:10-23:00, a sunset at 17:07 gives a break of 3 minutes. The alternative is to treat shifts that touch as one.
 - **Which day are shorter hours on, if they share no time with the usual ones?** We take the day that the family listed. So if 19:00-23:00 on Monday becomes 00:30-03:30, that's early on Monday, and not the night after. The alternative is a field in which the family says which.
 
 ## Rules that must always hold
 1. Dawn and sunset are exactly what our timetable says. They're never worked out, rounded or guessed.
-2. We're never told to eat between dawn and sunset.
+2. We're never told to eat between a dawn and a sunset that our timetable gives, and we're warned wherever it lacks the day of Ramadan before or after.
 3. Nobody is counted as home for a meal, or as asleep, while at work, commuting or on a school run.
 4. A suggested move keeps the shift's required minutes, stays within the employer's limits, and doesn't run into another shift or a school run.
 5. If I'm told that a move has me home at sunset, it either has me back by sunset or keeps me from leaving for that shift until iftar is over, and no smaller permitted move would do either. If I'm out at sunset and there is such a move, I'm told.

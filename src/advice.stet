@@ -93,9 +93,26 @@ pub fn advise(
   schedules = schedules_around(household, date, month, timetable.clock)
   iftar = meals.iftar(fast, household.meals)
   shared = meals.shared_suhoor(date, fast, household.meals, schedules)
-  suhoor_advice(date, fast, shared, household.meals, schedules)
+  warnings(date, month, timetable)
+    + suhoor_advice(date, fast, shared, household.meals, schedules)
     + iftar_advice(date, fast, iftar, household.meals, schedules)
     + sleep_advice(date, month, timetable, household.meals, schedules)
+}
+
+fn warnings(date: time.Date, month: Month, timetable: Timetable) -> List<Advice> {
+  proved require month.has(date) and timetable.fast_on(date) is not none
+  claim every advice in result { advice.is_warning() }
+  claim result.has(:no_times_before) == is_beside_a_gap(date, -1, month, timetable)
+  claim result.has(:no_times_after) == is_beside_a_gap(date, 1, month, timetable)
+
+  var advice = List<Advice>()
+  if lacks_row(days_after(date, -1), month, timetable) { advice.push(:no_times_before) }
+  if lacks_row(days_after(date, 1), month, timetable) { advice.push(:no_times_after) }
+  advice
+}
+
+fn lacks_row(date: time.Date, month: Month, timetable: Timetable) -> Bool {
+  month.has(date) and timetable.fast_on(date) is none
 }
 
 fn schedules_around(
@@ -127,7 +144,7 @@ fn suhoor_advice(
   schedules: [Schedule],
 ) -> List<Advice> {
   proved require fast.allows_eating(shared)
-  claim every advice in result { keeps_the_fast(advice, fast) }
+  claim every advice in result { keeps_the_fast(advice, fast) and not advice.is_warning() }
   claim every advice in result { has_the_right_goal(advice, schedules, fast) }
   claim every advice in result { is_right_about_home(advice, schedules) }
   claim every advice in result { advice is not :move(_, _, _) | :no_move(_, _) }
@@ -156,7 +173,7 @@ fn iftar_advice(
   schedules: [Schedule],
 ) -> List<Advice> {
   require fast.sunset == iftar.start < iftar.end <= (fast.next_dawn else iftar.end)
-  claim every advice in result { keeps_the_fast(advice, fast) }
+  claim every advice in result { keeps_the_fast(advice, fast) and not advice.is_warning() }
   claim every advice in result { has_the_right_goal(advice, schedules, fast) }
   claim every advice in result { is_right_about_home(advice, schedules) }
   claim covers_iftar(result, schedules, iftar)
@@ -184,7 +201,7 @@ fn evening_advice(
   schedule: Schedule,
 ) -> List<Advice> {
   require fast.sunset == iftar.start < iftar.end <= (fast.next_dawn else iftar.end)
-  claim every advice in result { keeps_the_fast(advice, fast) }
+  claim every advice in result { keeps_the_fast(advice, fast) and not advice.is_warning() }
   claim every advice in result { has_the_right_goal(advice, [schedule], fast) }
   claim every advice in result {
     advice is not :sitting(_) and is_right_about_home(advice, [schedule])

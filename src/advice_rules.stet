@@ -16,6 +16,8 @@ spec fn keeps_the_fast(advice: Advice, fast: Fast) -> Bool {
   fast.allows_eating(span)
 }
 
+spec fn Advice.is_warning(self) -> Bool { self is :no_times_before | :no_times_after }
+
 // This date and the one `days` later are both in the month, and only this one has a row.
 spec fn is_beside_a_gap(date: time.Date, days: Int, month: Month, timetable: Timetable) -> Bool {
   month.has(date) and timetable.fast_on(date) is not none and any other: time.Date {

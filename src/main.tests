@@ -36,6 +36,7 @@ test "the plan says what's certain, and what the rest depends on" with scenarios
 
       Tue 9 Feb 2027, day 1 or 2: dawn 05:36, sunset 17:04
         Certain:
+          The timetable has no row for the day after. Check that iftar ends by that day's dawn.
           Suhoor 05:06-05:36: everyone can be home.
           Iftar 17:04-17:49: Amina and Idris can be home, but not Yusuf.
           Yusuf is home for part of iftar, 17:30-17:49.
@@ -126,6 +127,7 @@ test "suhoor and sleep advice is printed, on a night when the clocks go forward"
       stdout: """
         Sun 30 Mar 2025, day 30: dawn 05:00, sunset 19:30
           Certain:
+            The timetable has no row for the day before. Check that suhoor is after that day's sunset.
             Suhoor 04:30-05:00: Amina and Yusuf can be home, but not Maryam, Bilal or Hana.
             Maryam can have suhoor at home separately, 03:30-04:00.
             Bilal needs a break at work for suhoor, 04:45-05:00.
@@ -150,8 +152,12 @@ test "a move keeps the minutes that a shift really lasts when the clocks change"
         ]}
         `,
     )
-    expect run_command("family times --date 2025-03-29").stdout
-      .ends_with("Amina could be home at sunset by working 19:15-02:15, 45 min later.\n")
+    expect run_command("family times --date 2025-03-29").stdout.ends_with("""
+          Amina could be home at sunset by working 19:15-02:15, 45 min later.
+        If Ramadan starts on 1 Mar and has 30 days:
+          The timetable has no row for the day after. Check that iftar ends by that day's dawn.
+
+      """)
   })
 }
 

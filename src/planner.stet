@@ -61,6 +61,8 @@ pub fn plan_day(household: Household, timetable: Timetable, date: time.Date) -> 
   // Nobody is asked to give up minutes, or to work hours that their employer hasn't allowed.
   claim every note in result.notes {
     every month in note.holds_for { keeps_terms(note.advice, household, month, timetable.clock) }
+  } by {
+    prove advise(household, timetable, month, date).has(note.advice)
   }
 
   // Whichever way the moon is sighted, certain advice is what the family would have been told.

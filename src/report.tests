@@ -2,6 +2,7 @@ import ./advice { advise }
 import ./household { Shift }
 import ./planner
 import ./samples { adult, daily_shift, family_of, hours, london, monday, steady_timetable }
+import ./timetable { Timetable }
 import ./wall_clock { days_after }
 
 // Reads a label as the family would, once they know how the month has fallen.
@@ -61,4 +62,23 @@ test "a date outside Ramadan says so" {
   family = family_of([adult()])
   day = planner.plan_day(family, steady_timetable(31), days_after(monday(), 30))
   expect show([day], family) == "Wed 10 Mar 2027, not in Ramadan: dawn 05:30, sunset 17:00\n"
+}
+
+test "warnings of missing rows come first in their group, whichever months give them" {
+  offsets: List<Int> = each([0], [0, 1], [1, 0], [2, 0, 1], [1, 2, 0])
+  family = Household {
+    ..family_of([adult()]),
+    first_days: offsets.map(days => days_after(monday(), days)),
+  }
+
+  date = days_after(monday(), each(0, 1, 2, 28, 29))
+  times = Timetable.read("date,dawn,sunset\n{date},05:30,17:00", london())
+  printed = show([planner.plan_day(family, times, date)], family)
+
+  warnings = [Advice.no_times_before, :no_times_after].map(advice => sentence(advice, london()))
+  for group in printed.lines()[1..].split_where(line => not line.starts_with("    ")) {
+    lines = group.map(line => copy line.trim())
+    given = warnings.filter(warning => lines.has(warning))
+    expect lines[..given.size] == given
+  }
 }

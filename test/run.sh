@@ -35,4 +35,6 @@ tail -n +2 "$example/timetable.csv" | cut -d, -f2,3 | diff - times
 } > large.json
 "$PROGRAM" large.json "$example/timetable.csv" > large
 [ "$(grep -c ' 2027, day ' large)" = 32 ]
-[ "$(grep -c 'The timetable has no row' large)" = 1 ]
+[ "$(grep -c 'The timetable has no row for this date' large)" = 1 ]
+[ "$(grep -c 'The timetable has no row for the day before' large)" = 1 ]
+[ "$(grep -c 'The timetable has no row for the day after' large)" = 0 ]
