@@ -36,3 +36,12 @@ test "someone who is on the road at sunset, or just after it, takes food" {
   expect iftar_of(adult([daily_shift("17:30-23:00", 25)])) == :take_food
   expect iftar_of(adult([], [daily("16:45-17:10")])) == :take_food
 }
+
+test "a stretch at work ends at a gap of one minute, even one that a commute fills" {
+  commute = each(0, 30)
+  evening = [daily_shift("09:00-17:05", commute), daily_shift("17:06-23:00")]
+  expect iftar_of(adult(evening)) == :work_break(on_monday("17:00-17:05"))
+
+  night = [daily_shift("22:00-05:20", commute), daily_shift("05:21-08:00")]
+  expect suhoor_of(adult(night)) == :work_break(on_monday("05:05-05:20"))
+}

@@ -204,9 +204,9 @@ test "bad input is refused, with the reason" with scenarios {
   })
 }
 
-// Returns what Amina is told after the two meals' lines, on a day whose iftar is 17:07-17:52.
-// `fields` is the rest of her entry in the family's file.
-fn evening_advice(fields: Str) -> List<Text> {
+// Returns the advice for a Wednesday whose dawn is at 05:45 and whose sunset is at 17:07. `people`
+// are the entries in the family's file.
+fn wednesday_advice(people: [Text]) -> List<Text> {
   write_file(
     "times",
     """
@@ -220,21 +220,31 @@ fn evening_advice(fields: Str) -> List<Text> {
     "family",
     """
       \{"time_zone": "Europe/London", "first_days": ["2027-02-08", "2027-02-09"],
-       "people": [\{"name": "Amina", {fields}}]}
+       "people": [{people.join(", ")}]}
       """,
   )
 
   plan = run_command("family times --date 2027-02-10")
   expect plan.exit_code == 0
   lines = plan.stdout.lines()
-  expect lines[..4] == [
-    "Wed 10 Feb 2027, day 2 or 3: dawn 05:45, sunset 17:07",
-    "  Certain:",
-    "    Suhoor 05:15-05:45: everyone can be home.",
-    "    Iftar 17:07-17:52: nobody can be home for all of it.",
+  expect lines[..2] == ["Wed 10 Feb 2027, day 2 or 3: dawn 05:45, sunset 17:07", "  Certain:"]
+  lines[2..].map(line => line.trim_prefix("    "))
+}
+
+// Returns what's said after the two meals' lines, if everyone is home for suhoor but not for iftar.
+fn evening_advice_for(people: [Text]) -> List<Text> {
+  lines = wednesday_advice(people)
+  expect lines[..2] == [
+    "Suhoor 05:15-05:45: everyone can be home.",
+    "Iftar 17:07-17:52: nobody can be home for all of it.",
   ]
 
-  lines[4..].map(line => line.trim_prefix("    "))
+  copy lines[2..]
+}
+
+// `fields` is the rest of Amina's entry in the family's file.
+fn evening_advice(fields: Str) -> List<Text> {
+  evening_advice_for(["\{\"name\": \"Amina\", {fields}}"])
 }
 
 fn movable_shift(hours: Str, limits: Str, step: Int = 1) -> Text {
@@ -381,5 +391,40 @@ test "a missing row is warned of only for the months that have its date" with sc
 
         """,
     }
+  })
+}
+
+fn worker(name: Str, shifts: [Text]) -> Text {
+  "\{\"name\": \"{name}\", {fasting_with(shifts.join(", "))}}"
+}
+
+fn fixed_shift(hours: Str, days: Str = "mon-fri") -> Text {
+  "\{\"days\": [\"{days}\"], \"hours\": \"{hours}\"}"
+}
+
+test "a break for iftar runs on through shifts that touch or overlap" with scenarios {
+  with_files(() => {
+    expect evening_advice_for([
+      worker("Amina", [fixed_shift("09:00-17:10"), fixed_shift("17:10-23:00")]),
+      worker(
+        "Yusuf",
+        ["17:12-23:00", "09:00-17:09", "17:08-17:12"].map(hours => fixed_shift(hours)),
+      ),
+    ])
+      == [
+        "Amina needs a break at work for iftar, 17:07-17:22.",
+        "Yusuf needs a break at work for iftar, 17:07-17:22.",
+      ]
+  })
+}
+
+test "so does a break for suhoor, whichever days the shifts start on" with scenarios {
+  with_files(() => {
+    shifts = [fixed_shift("22:00-05:35", "tue"), fixed_shift("05:35-08:00", "wed")]
+    expect wednesday_advice([worker("Amina", shifts)]) == [
+      "Suhoor 05:15-05:45: nobody can be home for all of it.",
+      "Amina needs a break at work for suhoor, 05:30-05:45.",
+      "Iftar 17:07-17:52: everyone can be home.",
+    ]
   })
 }
