@@ -60,7 +60,7 @@ spec fn covers_stays(given: [Advice], schedule: Schedule, iftar: Span) -> Bool {
   }
 }
 
-// Only someone who is fasting is given a break, and it's during one of their shifts.
+// Only someone who is fasting is given a break, and they're at work for all of it.
 spec fn is_right_about_breaks(advice: Advice, schedules: [Schedule], date: time.Date) -> Bool {
   :work_break(name, _, span) = advice else return true
   schedules.any(schedule => {

@@ -7,7 +7,8 @@ import ./timetable { Fast }
 
 pub type Provision = at_home(Span) | work_break(Span) | take_food
 
-// It's outside the fast, a meal at home is while they're at home, and a break is within a shift.
+// It's outside the fast, a meal at home is while they're at home, and a break while they're at
+// work.
 spec fn is_sound(provision: Provision, schedule: Schedule, fast: Fast) -> Bool {
   match provision {
     :at_home(span) => fast.allows_eating(span) and schedule.has_no_outing_in(span)
@@ -33,6 +34,20 @@ pub fn for_suhoor(schedule: Schedule, fast: Fast, lengths: MealLengths, shared: 
           and slot.end <= own.end
       }
     }
+  }
+
+  // A break is never short, and nobody is given an earlier one, or none, while they're still at
+  // work.
+  claim if result is not :at_home(_) and meals.suhoor_window(fast, lengths) returns window {
+    minutes = min(lengths.break_minutes, window.end - window.start)
+    (if result is :work_break(own) { window.contains(own) and own.end - own.start == minutes })
+      and every slot: Span {
+        if window.contains(slot)
+            and slot.end - slot.start == minutes
+            and schedule.is_at_work_for(slot) {
+          result is :work_break(own) and slot.end <= own.end
+        }
+      }
   }
 
   if schedule.is_home_for(shared) { return :at_home(shared) }
@@ -79,14 +94,12 @@ pub fn for_iftar(schedule: Schedule, fast: Fast, lengths: MealLengths) -> Provis
     == schedule.is_at_work_at(fast.sunset)
   claim if result is :at_home(_) { schedule.is_home_at(fast.sunset) }
 
-  // It lasts as long as the family says, unless dawn comes first or no shift has room for more.
+  // It lasts as long as the family says, unless dawn comes first or they leave work.
   claim if result is :work_break(span) {
     span.minutes() <= lengths.break_minutes
       and (span.minutes() == lengths.break_minutes
         or fast.next_dawn == span.end
-        or every outing in schedule.outings {
-          if outing is :shift(duty) and duty.work.has(fast.sunset) { duty.work.end <= span.end }
-        })
+        or not schedule.is_at_work_at(span.end))
   }
 
   working = schedule.duties().filter(duty => duty.work.has(fast.sunset))

@@ -90,6 +90,8 @@ fn Ramadan.home(self, trips: [Trip]) -> Home {
   Home { stays: runs(first, last, minute => not is_out[minute - first]) }
 }
 
+fn Life.is_working(self, minute: Int) -> Bool { @trips.any(trip => trip.is_working(minute)) }
+
 fn Home.has(self, start: Int, end: Int) -> Bool {
   start == end or @stays.any(((arrives, leaves)) => arrives <= start and end <= leaves)
 }
@@ -138,7 +140,7 @@ fn Ramadan.suhoor_advice(self, life: Life, shared: (Int, Int)) -> Advice? {
   }
 
   for (start, end) in @world.suhoor_times(@today, @world.work_break) {
-    if life.trips.any(trip => trip.is_working(start) and trip.is_working(end - 1)) {
+    if minutes(start, end).all(minute => life.is_working(minute)) {
       return :work_break(name, :suhoor, @span(start, end))
     }
   }
@@ -148,11 +150,9 @@ fn Ramadan.suhoor_advice(self, life: Life, shared: (Int, Int)) -> Advice? {
 
 fn Ramadan.iftar_advice(self, life: Life) -> Advice? {
   at = @world.sunset(@today)
-  for last in reverse at..@world.after_sunset(@today, @world.work_break) {
-    if life.trips.any(trip => trip.is_working(at) and trip.is_working(last)) {
-      return :work_break(life.member.name, :iftar, @span(at, last + 1))
-    }
-  }
+  whole_end = @world.after_sunset(@today, @world.work_break)
+  end = minutes(at, whole_end).first_where(minute => not life.is_working(minute)) else whole_end
+  if at < end { return :work_break(life.member.name, :iftar, @span(at, end)) }
 
   first_bite = @world.after_sunset(@today, min(@world.work_break, @world.iftar))
   if life.home.has(at, first_bite) { none } else { :take_food(life.member.name, :iftar) }
@@ -315,5 +315,12 @@ test "they match it for any meals, nights and naps, at both ends of the month" (
   var rng = random.new(seed)
   for today in [0, 1, 2, 15, 27, 28, 29, 30] {
     compare_with_model(worlds.varied(edit rng, today), today)
+  }
+}
+
+test "they match it when one shift hands over to the next during a break" (seed: u64) {
+  var rng = random.new(seed)
+  for today in [1, 15] {
+    compare_with_model(worlds.with_handovers(edit rng, today), today)
   }
 }

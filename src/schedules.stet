@@ -196,8 +196,9 @@ pub spec fn Schedule.is_at_work_at(self, minute: Int) -> Bool {
   }
 }
 
+// Each minute is in one of their shifts, though not always the same one.
 pub spec fn Schedule.is_at_work_for(self, span: Span) -> Bool {
-  any outing in @outings { outing is :shift(duty) and duty.work.contains(span) }
+  every minute in span.start..span.end { @is_at_work_at(minute) }
 }
 
 pub fn Schedule.is_home_for(self, span: Span) -> Bool {

@@ -281,3 +281,43 @@ pub fn varied(edit rng: random.Rng, today: Int) -> World {
 
   world
 }
+
+// Shifts in any order, each of which starts about when another ends. The first ends near `edge`.
+fn handovers(edit rng: random.Rng, edge: Int, break_minutes: Int) -> List<Job> {
+  var jobs = List<Job>(), start = edge - 300 + rng.below(3)
+  count = 1 + rng.below(5)
+  for at in 0..count {
+    is_long = at == 0 or (at == count - 1 and rng.below(2) == 0)
+    length = if is_long { 300 } else { 1 + rng.below(break_minutes.ceil_div(2)) }
+    jobs.push(Job {
+      is_shift: true,
+      day_off: rng.below(7),
+      start: start.floor_mod(1440),
+      length,
+      shorter_length: length,
+      commute: pick(edit rng, [0, 0, 1, 30]),
+      commute_home: pick(edit rng, [0, 0, 1, 30]),
+      is_fixed: rng.below(2) == 0,
+      room_before: rng.below(200),
+      room_after: rng.below(200),
+    })
+
+    start += length + pick(edit rng, [-2, 0, 0, 0, 1, 5])
+  }
+
+  rng.shuffle(edit jobs)
+  jobs
+}
+
+// A varied world in which everyone's shifts hand over during a break for suhoor or for iftar.
+pub fn with_handovers(edit rng: random.Rng, today: Int) -> World {
+  var world = varied(edit rng, today)
+  (dawn, sunset) = world.rows.get(today) else return world
+  break_minutes = world.work_break
+  for edit member in world.members {
+    edge = pick(edit rng, [dawn - break_minutes, sunset, sunset])
+    member.jobs = handovers(edit rng, edge, break_minutes)
+  }
+
+  world
+}
