@@ -2,7 +2,6 @@
 
 ## Open questions about the spec
 - **Should other projects be able to add the library?** Today only code in this project's src/ can call it, and `stet add` refuses the folder. The alternative is to make it a package, which moves the command and changes the name of what's built.
-- **May a break run from one shift into the next?** It doesn't. With 09:00-17:10 and then 17:10-23:00, a sunset at 17:07 gives a break of 3 minutes. The alternative is to treat shifts that touch as one.
 - **Which day are shorter hours on, if they share no time with the usual ones?** We take the day that the family listed. So if 19:00-23:00 on Monday becomes 00:30-03:30, that's early on Monday, and not the night after. The alternative is a field in which the family says which.
 
 ## Rules that must always hold
@@ -14,6 +13,7 @@
 6. If I'm already home at sunset, I'm never told to move a shift to be home at sunset.
 7. If I'm told that a move has me home for all of iftar, it does, and no smaller permitted move would. If I'm home at sunset but miss some of iftar, and there is such a move, I'm told.
 8. Advice is marked certain only if it holds for every possible starting date, and advice that holds for just one of them is still shown.
+9. Every minute of my break is in one of my shifts, and my break for iftar is cut short only by dawn or by my really leaving work.
 
 ## Other rules
 - "Certain" also covers the month's length, so advice for a thirtieth day isn't certain unless the family says that the month has 30.
@@ -22,7 +22,8 @@
 - Iftar begins at sunset. The shared suhoor is at the latest time in its window at which the most people who are fasting are home.
 - Being home for a meal means being home for all of it. Someone who arrives on the minute that it begins, or leaves on the minute that it ends, is home for it. People who aren't fasting are listed too.
 - Someone who misses the shared suhoor eats at the latest time that they can at home, or else in the latest full break at work, or else takes food along.
-- A break for iftar ends with the shift at the latest, or with the one that ends last if several overlap at sunset. Someone who isn't at work at sunset takes food along unless they're home for a break's length from sunset.
+- For breaks, at iftar and at suhoor alike, a person's shifts that touch or overlap count as one stretch at work, whichever days they start on. A gap of even a minute ends it, and a commute isn't part of it. Moves and sleep take each shift by itself.
+- Someone who isn't at work at sunset takes food along unless they're home for a break's length from sunset.
 - A night that's shorter than a meal or its window cuts it short. If the timetable lacks the date on the other side of it, the nearest date that it has sets the limit.
 - Shorter hours apply to each shift that starts on a date in Ramadan, whether or not the person fasts. They set the minutes that a move has to keep, and `may_move_within` has to hold them.
 - Shorter hours start on the listed day, unless they'd share more time with the usual hours on the day before or after. So 00:00-06:00 shortens the same night as 22:00-06:00.

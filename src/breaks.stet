@@ -56,9 +56,8 @@ pub fn for_suhoor(schedule: Schedule, fast: Fast, lengths: MealLengths, shared: 
     return :at_home(slot)
   }
 
-  shifts = schedule.duties().map(duty => duty.work)
-  slot =
-    latest_slot(shifts, window, min(lengths.break_minutes, window.minutes())) else return :take_food
+  minutes = min(lengths.break_minutes, window.minutes())
+  slot = latest_slot(schedule.at_work_during(window), window, minutes) else return :take_food
   :work_break(slot)
 }
 
@@ -102,10 +101,9 @@ pub fn for_iftar(schedule: Schedule, fast: Fast, lengths: MealLengths) -> Provis
         or not schedule.is_at_work_at(span.end))
   }
 
-  working = schedule.duties().filter(duty => duty.work.has(fast.sunset))
-  if working.max_by(duty => duty.work.end) is some(duty) {
-    minutes = min(lengths.break_minutes, duty.work.end - fast.sunset)
-    return :work_break(meals.from_sunset(fast, minutes))
+  working = schedule.at_work_during(meals.from_sunset(fast, lengths.break_minutes))
+  if working.first_where(stretch => stretch.has(fast.sunset)) is some(stretch) {
+    return :work_break(stretch)
   }
 
   first_bite = meals.from_sunset(fast, min(lengths.break_minutes, lengths.iftar_minutes))

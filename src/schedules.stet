@@ -3,7 +3,7 @@ import time
 import ./days { Days }
 import ./household { Minutes, Person, PositiveMinutes, Shift }
 import ./months { Month }
-import ./spans { Span, are_apart }
+import ./spans { Span, are_apart, is_covered }
 import ./wall_clock { WallClock, days_after }
 
 // A date's advice looks at the meals on either side, and a meal, a shift, a commute and a move can
@@ -221,4 +221,21 @@ pub fn Schedule.home_during(self, span: Span) -> List<Span> {
   claim are_apart(result)
 
   span.without(@outings.map(outing => outing.away()))
+}
+
+// Returns the stretches of `span` that they spend at work, in order. Shifts that touch or overlap
+// make one stretch, and a commute isn't part of it.
+pub fn Schedule.at_work_during(self, span: Span) -> List<Span> {
+  claim every stretch in result { span.contains(stretch) and @is_at_work_for(stretch) }
+
+  // No time at work is dropped, or split between two stretches.
+  claim every stint: Span {
+    if stint.start < stint.end and span.contains(stint) and @is_at_work_for(stint) {
+      result.any(stretch => stretch.contains(stint))
+    }
+  }
+
+  shifts = @duties().map(duty => duty.work)
+  prove every minute: Int { is_covered(shifts, minute) == @is_at_work_at(minute) }
+  span.covered_by(shifts)
 }

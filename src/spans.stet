@@ -98,6 +98,25 @@ pub fn Span.without(self, busy: [Span]) -> List<Span> {
   stretches
 }
 
+// Returns the stretches of this span that `spans` cover, in order. Spans that touch or overlap make
+// one stretch.
+pub fn Span.covered_by(self, spans: [Span]) -> List<Span> {
+  claim every stretch in result {
+    @contains(stretch) and every minute in stretch.start..stretch.end { is_covered(spans, minute) }
+  }
+
+  claim every run: Span {
+    if run.start < run.end
+        and @contains(run)
+        and every minute in run.start..run.end { is_covered(spans, minute) } {
+      result.any(stretch => stretch.contains(run))
+    }
+  }
+
+  gaps = @without(@parts_of(spans))
+  @without(gaps)
+}
+
 fn all_around(stretches: [Span], taken: Span) -> List<Span> {
   claim every part in result {
     stretches.any(stretch => stretch.contains(part)) and not taken.overlaps(part)
