@@ -109,3 +109,17 @@ test "whichever rows are missing, a meal in a fast comes with a warning of it" {
     expect given.has(warning) == is_broken
   }
 }
+
+test "minutes after the next dawn aren't lost from a break" {
+  // A break of 30 minutes from 00:03 would pass dawn, which is at 00:23.
+  times = midsummer_timetable(ramadan().dates())
+  shift = daily_shift("18:00-00:10")
+  for (run, needs_food) in [("00:22-01:00", true), ("00:23-01:00", false)] {
+    family = Household {
+      ..family_of([adult([shift], [daily(run)])]),
+      meals: MealLengths { break_minutes: 30 },
+    }
+
+    expect advise(family, times, ramadan(), monday()).has(:take_food("Amina", :iftar)) == needs_food
+  }
+}

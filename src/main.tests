@@ -398,8 +398,8 @@ fn worker(name: Str, shifts: [Text]) -> Text {
   "\{\"name\": \"{name}\", {fasting_with(shifts.join(", "))}}"
 }
 
-fn fixed_shift(hours: Str, days: Str = "mon-fri") -> Text {
-  "\{\"days\": [\"{days}\"], \"hours\": \"{hours}\"}"
+fn fixed_shift(hours: Str, days: Str = "mon-fri", commute: Int = 0) -> Text {
+  "\{\"days\": [\"{days}\"], \"hours\": \"{hours}\", \"commute_minutes\": {commute}}"
 }
 
 test "a break for iftar runs on through shifts that touch or overlap" with scenarios {
@@ -425,6 +425,35 @@ test "so does a break for suhoor, whichever days the shifts start on" with scena
       "Suhoor 05:15-05:45: nobody can be home for all of it.",
       "Amina needs a break at work for suhoor, 05:30-05:45.",
       "Iftar 17:07-17:52: everyone can be home.",
+    ]
+  })
+}
+
+test "someone whose break is cut short takes food, unless they're home for the rest"
+    with scenarios {
+  with_files(() => {
+    expect evening_advice_for([
+      worker("Amina", [fixed_shift("09:00-17:08", commute: 60)]),
+      worker("Yusuf", [fixed_shift("09:00-17:08")]),
+      worker("Idris", [fixed_shift("09:00-17:22", commute: 60)]),
+    ])
+      == [
+        "Amina needs a break at work for iftar, 17:07-17:08.",
+        "Amina should take food along for iftar.",
+        "Yusuf needs a break at work for iftar, 17:07-17:08.",
+        "Yusuf is home for part of iftar, 17:08-17:52.",
+        "Idris needs a break at work for iftar, 17:07-17:22.",
+      ]
+  })
+}
+
+test "a minute at home between two shifts doesn't make up for a short break" with scenarios {
+  with_files(() => {
+    shifts = [fixed_shift("09:00-17:10"), fixed_shift("17:11-23:00")]
+    expect evening_advice_for([worker("Idris", shifts)]) == [
+      "Idris needs a break at work for iftar, 17:07-17:10.",
+      "Idris should take food along for iftar.",
+      "Idris is home for part of iftar, 17:10-17:11.",
     ]
   })
 }
