@@ -80,9 +80,16 @@ pub fn advise(
       meals.shared_suhoor(date, fast, household.meals, schedules),
     )
       and (every schedule in schedules {
-        not schedule.person.fasts_on(date) or covers_sunset(result, schedule, fast.sunset)
+        not schedule.person.fasts_on(date) or covers_sunset(result, schedule, fast, household.meals)
       })
       and every advice in result { is_right_about_breaks(advice, schedules, date) }
+  }
+
+  claim if month.has(date) and timetable.fast_on(date) is some(fast) {
+    schedules = schedules_around(household, date, month, timetable.clock)
+    every advice in result {
+      is_right_about_food(advice, schedules, fast, household.meals)
+    }
   }
 
   // Nobody is asked to give up minutes, or to work hours that their employer hasn't allowed.
@@ -149,6 +156,7 @@ fn suhoor_advice(
   claim every advice in result { is_right_about_home(advice, schedules) }
   claim every advice in result { advice is not :move(_, _, _) | :no_move(_, _) }
   claim every advice in result { is_right_about_breaks(advice, schedules, date) }
+  claim every advice in result { is_right_about_food(advice, schedules, fast, lengths) }
   claim feeds_at_suhoor(result, schedules, date, shared)
 
   var advice: List<Advice> = [:sitting(seat(:suhoor, shared, schedules))]
@@ -181,8 +189,9 @@ fn iftar_advice(
   claim every advice in result { is_permitted(advice, schedules) }
   claim every schedule in schedules { covers_moves(result, schedule, iftar) }
   claim every advice in result { is_right_about_breaks(advice, schedules, date) }
+  claim every advice in result { is_right_about_food(advice, schedules, fast, lengths) }
   claim every schedule in schedules {
-    not schedule.person.fasts_on(date) or covers_sunset(result, schedule, fast.sunset)
+    not schedule.person.fasts_on(date) or covers_sunset(result, schedule, fast, lengths)
   }
 
   var advice: List<Advice> = [:sitting(seat(:iftar, iftar, schedules))]
@@ -212,7 +221,8 @@ fn evening_advice(
   claim every advice in result { is_permitted(advice, [schedule]) }
   claim covers_moves(result, schedule, iftar)
   claim every advice in result { is_right_about_breaks(advice, [schedule], date) }
-  claim not schedule.person.fasts_on(date) or covers_sunset(result, schedule, fast.sunset)
+  claim every advice in result { is_right_about_food(advice, [schedule], fast, lengths) }
+  claim not schedule.person.fasts_on(date) or covers_sunset(result, schedule, fast, lengths)
 
   name = schedule.person.name
   var advice = List<Advice>()

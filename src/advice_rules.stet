@@ -79,19 +79,37 @@ spec fn covers_suhoor(given: [Advice], schedule: Schedule, shared: Span) -> Bool
   })
 }
 
-// If they're at work at sunset they get a break from that minute, and if they're on the road
-// they're told to take food.
-spec fn covers_sunset(given: [Advice], schedule: Schedule, sunset: Int) -> Bool {
-  if schedule.is_at_work_at(sunset) {
-    given.any(
+// If they're at work at sunset they get a break from that minute. They're told to take food if that
+// leaves them short, or if they're on the road at sunset.
+spec fn covers_sunset(
+  given: [Advice],
+  schedule: Schedule,
+  fast: Fast,
+  lengths: MealLengths,
+) -> Bool {
+  has_food =
+    given.any(advice => advice is :take_food(name, :iftar) and name == schedule.person.name)
+  if not schedule.is_at_work_at(fast.sunset) { return schedule.is_home_at(fast.sunset) or has_food }
+  (has_food or not breaks.is_left_short(schedule, fast, lengths))
+    and given.any(
       advice => advice is :work_break(name, :iftar, span)
         and name == schedule.person.name
-        and span.start == sunset < span.end
+        and breaks.is_full_length(span, schedule, fast, lengths)
     )
-  } else {
-    schedule.is_home_at(sunset)
-      or given.any(advice => advice is :take_food(name, :iftar) and name == schedule.person.name)
-  }
+}
+
+// Someone who is at work at sunset is told to take food only if their break leaves them short.
+spec fn is_right_about_food(
+  advice: Advice,
+  schedules: [Schedule],
+  fast: Fast,
+  lengths: MealLengths,
+) -> Bool {
+  :take_food(name, :iftar) = advice else return true
+  schedules.any(schedule => {
+    schedule.person.name == name
+      and (not schedule.is_at_work_at(fast.sunset) or breaks.is_left_short(schedule, fast, lengths))
+  })
 }
 
 spec fn feeds_at_suhoor(

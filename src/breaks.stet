@@ -84,6 +84,36 @@ fn latest_slot(stretches: [Span], window: Span, minutes: Int) -> Span? {
     .max_by(slot => slot.end)
 }
 
+// When a break from sunset would end, if leaving work didn't cut it short.
+pub spec fn whole_break_end(fast: Fast, lengths: MealLengths) -> Int {
+  usual_end = fast.sunset + lengths.break_minutes
+  dawn = fast.next_dawn else return usual_end
+  min(usual_end, dawn)
+}
+
+// The break runs from sunset for as long as the family says, unless dawn comes first or they leave
+// work.
+pub spec fn is_full_length(
+  span: Span,
+  schedule: Schedule,
+  fast: Fast,
+  lengths: MealLengths,
+) -> Bool {
+  end = whole_break_end(fast, lengths)
+  fast.sunset == span.start < span.end <= end
+    and (span.end == end or not schedule.is_at_work_at(span.end))
+}
+
+// They leave work before a whole break would be over, and aren't home for all the rest of it.
+pub spec fn is_left_short(schedule: Schedule, fast: Fast, lengths: MealLengths) -> Bool {
+  opaque
+
+  end = whole_break_end(fast, lengths)
+  any left in fast.sunset..end {
+    not schedule.is_at_work_at(left) and any minute in left..end { not schedule.is_home_at(minute) }
+  }
+}
+
 // Says where they break the fast, which can't wait for the rest of the family.
 pub fn for_iftar(schedule: Schedule, fast: Fast, lengths: MealLengths) -> Provision {
   claim is_sound(result, schedule, fast)
@@ -93,13 +123,7 @@ pub fn for_iftar(schedule: Schedule, fast: Fast, lengths: MealLengths) -> Provis
     == schedule.is_at_work_at(fast.sunset)
   claim if result is :at_home(_) { schedule.is_home_at(fast.sunset) }
 
-  // It lasts as long as the family says, unless dawn comes first or they leave work.
-  claim if result is :work_break(span) {
-    span.minutes() <= lengths.break_minutes
-      and (span.minutes() == lengths.break_minutes
-        or fast.next_dawn == span.end
-        or not schedule.is_at_work_at(span.end))
-  }
+  claim if result is :work_break(span) { is_full_length(span, schedule, fast, lengths) }
 
   working = schedule.at_work_during(meals.from_sunset(fast, lengths.break_minutes))
   if working.first_where(stretch => stretch.has(fast.sunset)) is some(stretch) {

@@ -148,14 +148,18 @@ fn Ramadan.suhoor_advice(self, life: Life, shared: (Int, Int)) -> Advice? {
   :take_food(name, :suhoor)
 }
 
-fn Ramadan.iftar_advice(self, life: Life) -> Advice? {
+fn Ramadan.iftar_advice(self, life: Life) -> List<Advice?> {
+  name = life.member.name
   at = @world.sunset(@today)
   whole_end = @world.after_sunset(@today, @world.work_break)
   end = minutes(at, whole_end).first_where(minute => not life.is_working(minute)) else whole_end
-  if at < end { return :work_break(life.member.name, :iftar, @span(at, end)) }
+  if at < end {
+    food: Advice? = if life.home.has(end, whole_end) { none } else { :take_food(name, :iftar) }
+    return [:work_break(name, :iftar, @span(at, end)), food]
+  }
 
   first_bite = @world.after_sunset(@today, min(@world.work_break, @world.iftar))
-  if life.home.has(at, first_bite) { none } else { :take_food(life.member.name, :iftar) }
+  if life.home.has(at, first_bite) { [] } else { [:take_food(name, :iftar)] }
 }
 
 fn Ramadan.move_advice(self, life: Life, at: Int, end: Int) -> Advice? {
@@ -259,7 +263,7 @@ fn Ramadan.advice(self) -> Set<Advice> {
     member = life.member
     if @fasts(member, @today) {
       found.push(@suhoor_advice(life, shared))
-      found.push(@iftar_advice(life))
+      found += @iftar_advice(life)
     }
 
     for stay in runs(at, end, minute => life.home.has(minute, minute + 1)) {
