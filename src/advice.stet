@@ -229,7 +229,12 @@ fn evening_advice(
   if schedule.person.fasts_on(date) {
     match breaks.for_iftar(schedule, fast, lengths) {
       :at_home(_) => {}
-      :work_break(span) => advice.push(:work_break(name, :iftar, span))
+      :work_break(span) => {
+        advice.push(:work_break(name, :iftar, span))
+        if breaks.needs_food_after(span, schedule, fast, lengths) {
+          advice.push(:take_food(name, :iftar))
+        }
+      }
       :take_food => advice.push(:take_food(name, :iftar))
     }
   }

@@ -133,3 +133,18 @@ pub fn for_iftar(schedule: Schedule, fast: Fast, lengths: MealLengths) -> Provis
   first_bite = meals.from_sunset(fast, min(lengths.break_minutes, lengths.iftar_minutes))
   if schedule.is_home_for(first_bite) { :at_home(first_bite) } else { :take_food }
 }
+
+// Says whether they're out for any of the minutes that leaving work takes from this break.
+pub fn needs_food_after(
+  work_break: Span,
+  schedule: Schedule,
+  fast: Fast,
+  lengths: MealLengths,
+) -> Bool {
+  proved require schedule.is_at_work_for(work_break)
+    and is_full_length(work_break, schedule, fast, lengths)
+  claim result == is_left_short(schedule, fast, lengths)
+
+  lost = Span { start: work_break.end, end: meals.from_sunset(fast, lengths.break_minutes).end }
+  not schedule.is_home_for(lost)
+}

@@ -21,6 +21,10 @@ END
 sed -n 's/.*: dawn \(.*\), sunset /\1,/p' month > times
 tail -n +2 "$example/timetable.csv" | cut -d, -f2,3 | diff - times
 
+# Yusuf leaves work at 18:00, which cuts his break short only at the end of the month.
+awk '/, day / { date = $2 " " $3 } /Yusuf should take food along for iftar/ { print date }' month > food
+printf '8 Mar\n9 Mar\n' | diff - food
+
 # The widest windows, with 200 people and three possible first days.
 {
   echo '{"time_zone": "Europe/London", "first_days": ["2027-02-07", "2027-02-08", "2027-02-09"],'
