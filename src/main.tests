@@ -457,3 +457,20 @@ test "a minute at home between two shifts doesn't make up for a short break" wit
     ]
   })
 }
+
+test "if a fixed and a movable shift leave together, either may be listed first" with scenarios {
+  with_files(() => {
+    fixed = fixed_shift("09:00-18:00")
+    movable = `{"days": ["mon-fri"], "hours": "09:00-17:30", "may_move_within": "07:00-19:00"}`
+    expect evening_advice_for([
+      worker("Amina", [fixed, movable]),
+      worker("Yusuf", [movable, fixed]),
+    ])
+      == [
+        "Amina needs a break at work for iftar, 17:07-17:22.",
+        "No permitted shift move would have Amina home for iftar.",
+        "Yusuf needs a break at work for iftar, 17:07-17:22.",
+        "No permitted shift move would have Yusuf home for iftar.",
+      ]
+  })
+}
