@@ -136,14 +136,17 @@ spec fn has_the_right_goal(advice: Advice, schedules: [Schedule], fast: Fast) ->
   }
 }
 
-// A move is the best one that the person can make, and they're told that none helps only if so.
+// A move is the best one that the person can make. They're told that none helps only if that's so,
+// and they're owed an answer.
 spec fn is_right_about_moves(advice: Advice, schedules: [Schedule], iftar: Span) -> Bool {
   match advice {
     :move(name, goal, move) => schedules.any(schedule => {
       schedule.person.name == name and moves.is_best_move(schedule, iftar, goal, move)
     })
     :no_move(name, goal) => schedules.any(schedule => {
-      schedule.person.name == name and moves.no_move_helps(schedule, iftar, goal)
+      schedule.person.name == name
+        and moves.no_move_helps(schedule, iftar, goal)
+        and moves.is_owed_an_answer(schedule, iftar)
     })
     else => true
   }

@@ -166,9 +166,9 @@ fn Ramadan.move_advice(self, life: Life, at: Int, end: Int) -> Advice? {
   late = life.trips.filter(each => each.job.is_shift and each.is_out_during(at, end))
   movable = late.filter(each => not each.job.is_fixed)
   is_home_at_sunset = life.home.has(at, at + 1)
-  trip = try if is_home_at_sunset { movable.first() } else { late.min_by(each => each.leaves()) }
+  trip = try movable.min_by(each => each.leaves())
   job = trip.job
-  if job.is_fixed { return none }
+  if not is_home_at_sunset and late.any(each => each.leaves() < trip.leaves()) { return none }
 
   var others = life.trips
   _ = others.remove(others.find(trip) else panic("it's one of them"))
@@ -313,6 +313,11 @@ test "they match it when outings crowd around iftar" (seed: u64) {
   var rng = random.new(seed)
   world = worlds.february(edit rng, worlds.evening_job)
   for today in 0..3 { compare_with_model(world, today) }
+}
+
+test "they match it when outings leave on the same minute" (seed: u64) {
+  var rng = random.new(seed)
+  compare_with_model(worlds.february(edit rng, worlds.afternoon_job), 1)
 }
 
 test "they match it for any meals, nights and naps, at both ends of the month" (seed: u64) {

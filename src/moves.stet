@@ -81,8 +81,8 @@ pub spec fn no_move_helps(schedule: Schedule, iftar: Span, goal: Goal) -> Bool {
 
 spec fn can_move(outing: Outing) -> Bool { outing is :shift(duty) and duty.limits is not none }
 
-// A shift that can move is in the way of iftar. If they're out at sunset, it's also ahead of any
-// fixed shift that is.
+// A shift that can move is in the way of iftar. If they're out at sunset, it also takes them out
+// no later than any fixed shift that is.
 pub spec fn is_owed_an_answer(schedule: Schedule, iftar: Span) -> Bool {
   opaque
 
@@ -94,7 +94,7 @@ pub spec fn is_owed_an_answer(schedule: Schedule, iftar: Span) -> Bool {
         if other is :shift(fixed)
             and fixed.limits is none
             and not other.misses(iftar.start, iftar.end) {
-          duty.work.start - duty.commute_out < fixed.work.start - fixed.commute_out
+          duty.work.start - duty.commute_out <= fixed.work.start - fixed.commute_out
         }
       })
   }
@@ -158,7 +158,8 @@ pub fn suggest(schedule: Schedule, iftar: Span) -> Suggestion {
     }
   }
 
-  claim if is_owed_an_answer(schedule, iftar) { result is not :nothing_to_move }
+  // Whether they're told anything depends on what their shifts are, and not on their order.
+  claim (result is not :nothing_to_move) == is_owed_an_answer(schedule, iftar)
 
   // Nothing is said about moves unless a shift that can move is in the way.
   claim result is :nothing_to_move

@@ -1,8 +1,10 @@
+import random
 import sim
 import tasks
 import ./household { Person, Shift }
 import ./samples { adult, daily_shift, date, family_of, hours, monday, steady_timetable }
 import ./wall_clock { WallClock }
+import ./worlds { World }
 
 fn monday_or_tuesday(person: Person) -> Household {
   Household { ..family_of([person]), first_days: [date("2027-02-09"), monday()] }
@@ -47,4 +49,25 @@ test "a timetable that was read in another zone than the family's is refused" {
   expect tasks.isolated(() => plan_day(family, in_london, monday()).date) fails tasks.StopReport {
     ..,
   }
+}
+
+fn expect_same_in_any_order(world: World, edit rng: random.Rng) {
+  family = Household.read(world.family_json())
+  times = Timetable.read(world.timetable_csv(), family.time_zone)
+  notes = plan_day(family, times, world.date(1)).notes
+
+  var reordered = family
+  for edit person in reordered.people { person.shifts.reverse() }
+  expect plan_day(reordered, times, world.date(1)).notes == notes
+
+  for edit person in reordered.people { rng.shuffle(edit person.shifts) }
+  expect plan_day(reordered, times, world.date(1)).notes == notes
+}
+
+test "the order in which someone lists their shifts never changes the plan" (seed: u64) {
+  var rng = random.new(seed)
+  expect_same_in_any_order(worlds.february(edit rng, worlds.afternoon_job), edit rng)
+  expect_same_in_any_order(worlds.february(edit rng, worlds.evening_job), edit rng)
+  expect_same_in_any_order(worlds.varied(edit rng, 1), edit rng)
+  expect_same_in_any_order(worlds.with_handovers(edit rng, 1), edit rng)
 }

@@ -182,6 +182,12 @@ pub fn evening_job(edit rng: random.Rng) -> Job {
   }
 }
 
+// A job that leaves at 14:00 or a minute later, so that a person's jobs often leave together.
+pub fn afternoon_job(edit rng: random.Rng) -> Job {
+  job = Job { ..random_job(edit rng), is_fixed: rng.below(2) == 0 }
+  Job { ..job, start: 14 * 60 + rng.below(3) / 2 + job.commute }
+}
+
 // Five days from Monday 8 February 2027, with the usual meals and nights.
 pub fn february(edit rng: random.Rng, draw_job: fn(edit random.Rng) -> Job) -> World {
   var members = List<Member>()
