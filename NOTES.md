@@ -14,6 +14,7 @@
 7. If I'm told that a move has me home for all of iftar, it does, and no smaller permitted move would. If I'm home at sunset but miss some of iftar, and there is such a move, I'm told.
 8. Advice is marked certain only if it holds for every possible starting date, and advice that holds for just one of them is still shown.
 9. Every minute of my break is in one of my shifts, and my break for iftar is cut short only by dawn or by my really leaving work.
+10. The order in which I list my shifts never changes the plan.
 
 ## Other rules
 - "Certain" also covers the month's length, so advice for a thirtieth day isn't certain unless the family says that the month has 30.
@@ -29,7 +30,7 @@
 - Shorter hours apply to each shift that starts on a date in Ramadan, whether or not the person fasts. They set the minutes that a move has to keep, and `may_move_within` has to hold them.
 - Shorter hours start on the listed day, unless they'd share more time with the usual hours on the day before or after. So 00:00-06:00 shortens the same night as 22:00-06:00.
 - Someone who arrives on the minute of sunset is home at sunset, and someone who leaves on it isn't.
-- For someone who is out at sunset, a move is tried for the first shift that overlaps their iftar, commutes included. Nothing is said if that shift is fixed.
+- For someone who is out at sunset, a move is tried for the first shift that overlaps their iftar, commutes included. Nothing is said if that shift is fixed. If a fixed and a movable one take them out on the same minute, the movable one counts as first.
 - Someone who is home at sunset, and has a movable shift that overlaps their iftar, is told either of a move for all of iftar or that there's none. There's none if a school run or another shift also falls in iftar, even a fixed one that comes first.
 - Moves are suggested whether or not the person fasts. A shift may move earlier or later, and of two moves of the same size, the earlier wins.
 - Minutes are real minutes. On a night when the clocks change, a move keeps the time that the shift really lasts.

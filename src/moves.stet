@@ -172,10 +172,11 @@ pub fn suggest(schedule: Schedule, iftar: Span) -> Suggestion {
 
   goal: Goal = if schedule.is_home_for(Goal.sunset.span(iftar)) { :all_of_iftar } else { :sunset }
 
-  // Someone who is home at sunset gets an answer even if a fixed shift takes them out first.
+  // Someone who is home at sunset gets an answer even if a fixed shift takes them out first. Of
+  // two shifts that take them out on the same minute, a movable one counts as first.
   duty = schedule.duties()
       .filter(each => each.away().overlaps(iftar) and (goal == :sunset or each.limits is not none))
-      .min_by(each => each.away().start)
+      .min_by(each => (each.away().start, each.limits is none))
     else return :nothing_to_move
   limits = duty.limits else return :nothing_to_move
 
