@@ -1,8 +1,7 @@
 # Notes
 
 ## Open questions about the spec
-- **Should other projects be able to add the library?** Today only code in this project's src/ can call it, and `stet add` refuses the folder. The alternative is to make it a package, which moves the command and changes the name of what's built.
-- **Which day are shorter hours on, if they share no time with the usual ones?** We take the day that the family listed. So if 19:00-23:00 on Monday becomes 00:30-03:30, that's early on Monday, and not the night after. The alternative is a field in which the family says which.
+None.
 
 ## Rules that must always hold
 1. Dawn and sunset are exactly what our timetable says. They're never worked out, rounded or guessed.
