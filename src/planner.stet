@@ -62,7 +62,7 @@ pub fn plan_day(household: Household, timetable: Timetable, date: time.Date) -> 
   claim every note in result.notes {
     every month in note.holds_for { keeps_terms(note.advice, household, month, timetable.clock) }
   } by {
-    prove advise(household, timetable, month, date).has(note.advice)
+    given_advice_keeps_terms(note.advice, household, timetable, month, date)
   }
 
   // Whichever way the moon is sighted, certain advice is what the family would have been told.
@@ -123,6 +123,20 @@ pub fn plan_day(household: Household, timetable: Timetable, date: time.Date) -> 
   }
 
   DayPlan { date, fast: timetable.fast_on(date), notes: compare(outcomes) }
+}
+
+// Picks out this one of `advise`'s many claims, which keeps the search in `plan_day` short.
+proof fn given_advice_keeps_terms(
+  advice: Advice,
+  household: Household,
+  timetable: Timetable,
+  month: Month,
+  date: time.Date,
+) {
+  require timetable.clock.is_same_zone(household.time_zone)
+  claim if advise(household, timetable, month, date).has(advice) {
+    keeps_terms(advice, household, month, timetable.clock)
+  }
 }
 
 data Outcome { month: Month, advice: List<Advice> }
