@@ -1,7 +1,8 @@
 # Notes
 
 ## Open questions about the spec
-None.
+1. Should a request name the sleep that it costs just outside Ramadan? A later shift on the last day can cost sleep on Eid. The ticket says that no such date is hidden, but also that costs cover the dates in Ramadan, and its fifth case leaves out 10 March when that's Eid. We follow the case.
+2. Should two of a person's requests be checked against each other? Each takes their other shifts as entered, as the ticket says. So if both are granted, the two moved shifts could clash, or cost more together than either says.
 
 ## Rules that must always hold
 1. Dawn and sunset are exactly what our timetable says. They're never worked out, rounded or guessed.
@@ -14,11 +15,13 @@ None.
 8. Advice is marked certain only if it holds for every possible starting date, and advice that holds for just one of them is still shown.
 9. Every minute of my break is in one of my shifts, and my break for iftar is cut short only by dawn or by my really leaving work.
 10. The order in which I list my shifts never changes the plan.
+11. If a request is granted, I'm home for all of iftar on each day that it moves, and lose no other iftar. Each moved shift keeps its minutes and my employer's limits, and runs into nothing.
+12. A request never hides a date in Ramadan on which it costs me suhoor at home or sleep that I need.
 
 ## Other rules
 - "Certain" also covers the month's length, so advice for a thirtieth day isn't certain unless the family says that the month has 30.
-- A date that the timetable lacks is reported as missing and gets no advice. The other dates are still planned.
-- The command refuses a date that can't be in Ramadan. The library gives it no advice, and heads it "not in Ramadan".
+- A date that the timetable lacks is reported as missing and gets no advice. The other dates are still planned. A request is refused instead, even if `--date` asks for another week.
+- The command refuses a date that can't be in Ramadan. The library gives it no advice, and heads it "not in Ramadan". For requests, the library takes that date's week like any other.
 - Iftar begins at sunset. The shared suhoor is at the latest time in its window at which the most people who are fasting are home.
 - Being home for a meal means being home for all of it. Someone who arrives on the minute that it begins, or leaves on the minute that it ends, is home for it. People who aren't fasting are listed too.
 - Someone who misses the shared suhoor eats at the latest time that they can at home, or else in the latest full break at work, or else takes food along.
@@ -34,6 +37,11 @@ None.
 - Moves are suggested whether or not the person fasts. A shift may move earlier or later, and of two moves of the same size, the earlier wins.
 - Minutes are real minutes. On a night when the clocks change, a move keeps the time that the shift really lasts.
 - A move is only a suggestion. The other advice, including other days' moves, is for the shifts as they were entered. To see what a move does to suhoor and sleep, enter it as that day's shift.
+- A request is one move for all of a shift's late days, and each possible month has its own days to move. A first day or a length that's listed twice counts once.
+- For a request, a person's other outings include the same shift on its other days, as entered. The other iftars are those of the same possible month, whether or not they fast on those dates.
+- With `--date`, a request's costs still cover every date in Ramadan, so a Sunday's move can cost sleep in the next week.
+- Requests and their groups are ordered by the dates in their lines, and not by the first days in their conditions. A tie goes by the bytes of the printed text.
+- The name in `--request` has to be spelled exactly as in the family's file.
 - Shifts and school runs may overlap as they're entered, as with a drop-off on the way to work, but a moved shift and its commutes may not. People go home between outings.
 - A date's sleep runs from the start of the night that ends on it to the start of the next night. It's broken by outings, and by meals for those who fast, whichever date the meals belong to. A stretch that runs into the next date is measured whole against `shortest_minutes`, and each date gets its own part. It's the most that they could get, with no time for chores or prayers.
 - Someone who is away on a shift for at least half of their night may sleep for a night's length from when they get home.
