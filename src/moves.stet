@@ -278,7 +278,7 @@ fn smallest_move(duty: Duty, limits: Limits, others: [Span], iftar: Span, goal: 
   none
 }
 
-fn try_move(
+pub fn try_move(
   offset: Int,
   duty: Duty,
   limits: Limits,

@@ -154,7 +154,7 @@ fn outings_on(day: time.Date, person: Person, month: Month, clock: WallClock) ->
   outings
 }
 
-fn duty_on(date: time.Date, shift: Shift, month: Month, clock: WallClock) -> Duty {
+pub fn duty_on(date: time.Date, shift: Shift, month: Month, clock: WallClock) -> Duty {
   claim if shift.starts_on(date) { result.is_as_entered(shift, date, month, clock) }
 
   hours = if month.has(date) { shift.ramadan_hours() } else { shift.hours }
