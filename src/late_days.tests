@@ -1,12 +1,8 @@
 import ./household { Routine }
 import ./samples {
-  adult, daily, daily_shift, days, family_of, hours, london, monday, ramadan, steady_timetable,
+  adult, daily, days, family_of, flexible, hours, london, monday, ramadan, steady_timetable,
 }
 import ./wall_clock { days_after }
-
-fn flexible(usual: Str, within_hours: Str, step: Int = 1, commute: Int = 30) -> Shift {
-  Shift { ..daily_shift(usual, commute), may_move_within: hours(within_hours), step_minutes: step }
-}
 
 // Returns the first shift's late days. Iftar is at 17:00-17:45 unless `times` says otherwise.
 fn late(shifts: [Shift], runs: [Routine] = [], times: Timetable? = none) -> List<LateDay> {

@@ -1,9 +1,5 @@
 import ./household { Routine, Shift }
-import ./samples { adult, daily, daily_shift, hours, on_monday, schedule_of }
-
-fn flexible(usual: Str, within_hours: Str, step: Int = 1) -> Shift {
-  Shift { ..daily_shift(usual, 30), may_move_within: hours(within_hours), step_minutes: step }
-}
+import ./samples { adult, daily, daily_shift, flexible, hours, on_monday, schedule_of }
 
 fn suggested(shifts: [Shift], school_runs: [Routine] = []) -> Suggestion {
   suggest(schedule_of(adult(shifts, school_runs)), on_monday("17:02-17:47"))

@@ -30,7 +30,7 @@ pub fn plan(household: Household, timetable: Timetable) -> List<DayPlan> {
   possible_dates(household).map(date => plan_day(household, timetable, date))
 }
 
-fn possible_dates(household: Household) -> List<time.Date> {
+pub fn possible_dates(household: Household) -> List<time.Date> {
   claim every date: time.Date {
     result.has(date) == possible_months(household).any(month => month.has(date))
   }

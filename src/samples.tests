@@ -29,6 +29,11 @@ pub fn daily_shift(text: Str, commute: Int = 0) -> Shift {
   Shift { days: [days("mon-sun")], hours: hours(text), commute_minutes: commute }
 }
 
+// A daily shift that may move, with half an hour's commute.
+pub fn flexible(usual: Str, within_hours: Str, step: Int = 1) -> Shift {
+  Shift { ..daily_shift(usual, 30), may_move_within: hours(within_hours), step_minutes: step }
+}
+
 pub fn daily(text: Str) -> Routine { Routine { days: [days("mon-sun")], hours: hours(text) } }
 
 pub fn adult(shifts: [Shift] = [], school_runs: [Routine] = []) -> Person {

@@ -1,0 +1,105 @@
+import sim
+import tasks
+import ./household { Routine }
+import ./samples {
+  adult, daily, daily_shift, date, days, family_of, flexible, hours, monday, steady_timetable,
+}
+import ./wall_clock { WallClock }
+
+fn monday_or_tuesday(shifts: [Shift], runs: [Routine] = []) -> Household {
+  Household { ..family_of([adult(shifts, runs)]), first_days: [monday(), date("2027-02-09")] }
+}
+
+// Iftar is at 17:00-17:45 on every day.
+fn only_request(family: Household, week_of: time.Date? = none) -> Request {
+  [request] = for_person(family, steady_timetable(31), "Amina", week_of) else panic("not just one")
+  request
+}
+
+// Gives each date's month and day, with a question mark if it isn't certain.
+fn Request.dates(self, effect: Effect) -> List<Text> {
+  @notes
+    .filter(note => note.effect == effect)
+    .map(note => "{note.date}"[5..] + if note.is_certain { "" } else { "?" })
+    .sorted()
+}
+
+fn on(listed: Str, shift: Shift) -> Shift { Shift { ..shift, days: [days(listed)] } }
+
+test "each shift with late days gets one request, fasting or not" {
+  late = flexible("09:00-17:00", "07:00-19:00")
+  early = flexible("09:00-16:00", "07:00-19:00")
+  shifts = [
+    on("mon", late),
+    on("tue", early),
+    on("wed", daily_shift("09:00-18:00")),
+    on("thu", late),
+  ]
+  var family = monday_or_tuesday(shifts)
+  family.people[0].fasting = each(true, false)
+  found = for_person(family, steady_timetable(31), "Amina")
+  expect found.map(request => request.shift) == [shifts[0], shifts[3]]
+  expect found.all(request => request.offset == -30)
+  expect found[0].dates(:moved) == ["02-08?", "02-15", "02-22", "03-01", "03-08"]
+}
+
+test "a day can be moved in one possible month and blocked in another" {
+  // Monday's night shift is shorter only if Monday is in Ramadan.
+  nights = Shift { ..on("mon", daily_shift("22:00-08:15")), shorter_hours: hours("22:00-06:00") }
+  family = monday_or_tuesday([nights, on("tue", flexible("09:00-17:00", "07:00-19:00"))])
+  notes = only_request(family, monday()).notes.filter(note => note.effect is :moved | :blocked)
+  expect notes.map(note => (note.effect, note.holds_for.map(month => month.first_day.day)))
+    == [(:moved, [8, 8]), (:blocked, [9, 9])]
+}
+
+test "if no move helps, a day is blocked only if some move would suit it alone" {
+  runs = [daily("17:30-18:00")]
+  blocked = only_request(monday_or_tuesday([flexible("09:00-17:00", "08:30-19:00")], runs))
+  expect blocked.offset is none and blocked.notes.all(note => note.effect == :blocked)
+  stuck = only_request(monday_or_tuesday([flexible("09:00-17:00", "08:31-19:00")], runs))
+  expect stuck.offset is none and stuck.notes.all(note => note.effect == :still_late)
+}
+
+test "days are added up over the possible months, and a month that's listed twice counts once" {
+  // Only a later move suits 8 February, and only an earlier one suits 10 March.
+  shift = Shift {
+    ..flexible("16:30-17:30", "12:00-23:00"),
+    days: [days("2027-02-08"), days("2027-03-10")],
+  }
+
+  runs = [
+    Routine { ..daily("12:00-16:00"), days: [days("mon")] },
+    Routine { ..daily("18:30-23:00"), days: [days("wed")] },
+  ]
+  family = monday_or_tuesday([shift], runs)
+  expect only_request(family).offset == 105
+
+  tied = Household { ..family, month_lengths: [30] }
+  expect only_request(tied).offset == -60
+  expect only_request(Household { ..tied, first_days: [monday()] + tied.first_days }).offset == -60
+}
+
+test "a week runs from Monday to Sunday" {
+  family = monday_or_tuesday([flexible("09:00-17:00", "07:00-19:00")])
+  expect only_request(family, date(each("2027-02-15", "2027-02-18", "2027-02-21"))).dates(:moved)
+    == ["02-15", "02-16", "02-17", "02-18", "02-19", "02-20", "02-21"]
+  expect for_person(family, steady_timetable(31), "Amina", date("9999-12-31")).is_empty()
+}
+
+test "an unknown name is refused, and so is a timetable with a gap in any week" {
+  family = monday_or_tuesday([])
+  expect for_person(family, steady_timetable(31), "amina") fails Refusal.unknown_name("amina")
+  expect for_person(family, steady_timetable(29), "Amina", monday()) fails Refusal.missing_row(
+    time.Date { year: 2027, month: 3, day: 9 }
+  )
+}
+
+test "a timetable that was read in another zone than the family's is refused" {
+  sim.allow_panics(1)
+  paris = WallClock.read("Europe/Paris") else panic("no such zone")
+  family = Household { ..monday_or_tuesday([]), time_zone: paris }
+  in_london = steady_timetable(31)
+  expect tasks.isolated(() => for_person(family, in_london, "Amina").size) fails tasks.StopReport {
+    ..,
+  }
+}
