@@ -1,4 +1,5 @@
-// The command that drives the library: ramadan-planner FAMILY TIMETABLE [--date DATE]
+// The command that drives the library:
+// ramadan-planner FAMILY TIMETABLE [--date DATE] [--request NAME]
 import cli
 import io
 import system
@@ -6,17 +7,19 @@ import time
 import ./household { Household }
 import ./planner
 import ./report
+import ./requests
 import ./timetable { Timetable }
 
 // Lays a family's shifts and school runs over its Ramadan timetable.
 data Options {
   family: cli.File,     // the household, as JSON
   timetable: cli.File,  // the mosque's timetable, as CSV with the columns date, dawn and sunset
-  date: time.Date?,     // plan just this date
+  date: time.Date?,     // plan just this date, or with --request, ask for just its week
+  request: Text?,       // print the changes of hours that this person could ask for, not the plan
 }
 
 Options is cli.Cli {
-  family as "FAMILY", timetable as "TIMETABLE", date as "--date DATE"
+  family as "FAMILY", timetable as "TIMETABLE", date as "--date DATE", request as "--request NAME"
 }
 
 data BadInput { message: Text }
@@ -25,7 +28,7 @@ fn read_text(file: cli.File) -> Text {
   io.read_text(file.path()) catch e { fail BadInput { message: e.unquoted() } }
 }
 
-fn plan_text(options: Options) -> Text {
+fn output_text(options: Options) -> Text {
   family_text = read_text(options.family)
   household = Household.read(family_text) catch e { fail BadInput { message: "family: {e}" } }
   timetable_text = read_text(options.timetable)
@@ -33,18 +36,40 @@ fn plan_text(options: Options) -> Text {
     fail BadInput { message: "timetable: {e}" }
   }
 
-  date = options.date else return report.show(planner.plan(household, timetable), household)
-  day = planner.plan_day(household, timetable, date)
-  if day.notes.is_empty() {
+  if options.date is some(date) and not planner.possible_dates(household).has(date) {
     fail BadInput { message: "{date} isn't in Ramadan for any of the family's first_days" }
   }
 
-  report.show([day], household)
+  if options.request is some(name) {
+    return requests_text(household, timetable, name, options.date)
+  }
+
+  date = options.date else return report.show(planner.plan(household, timetable), household)
+  report.show([planner.plan_day(household, timetable, date)], household)
+}
+
+fn requests_text(
+  household: Household,
+  timetable: Timetable,
+  name: Str,
+  week_of: time.Date?,
+) -> Text {
+  found = requests.for_person(household, timetable, name, week_of) catch e {
+    fail BadInput {
+      message: match e {
+        :unknown_name(_) => "nobody in the family is called {name}"
+        :missing_row(date) =>
+          "timetable: {date}: a request needs a row for each date that could be in Ramadan"
+      },
+    }
+  }
+
+  report.show_requests(found, name, household)
 }
 
 fn main() -> u8 {
   options = cli.read<Options>("ramadan-planner") catch e { return cli.report(e) }
-  text = plan_text(options) catch e {
+  text = output_text(options) catch e {
     return io.report(2, "ramadan-planner: {system.unquoted_line(e.message)}")
   }
 

@@ -474,3 +474,111 @@ test "if a fixed and a movable shift leave together, either may be listed first"
       ]
   })
 }
+
+const example_family: Str = embed "../example/family.json"
+const example_times: Str = embed "../example/timetable.csv"
+
+fn with_example(scene: fn()) {
+  scenarios.run(
+    main,
+    autostart: false,
+    files: [("family", example_family), ("times", example_times)],
+    scene,
+  )
+}
+
+// Makes Amina the whole family. `fields` is the rest of her entry.
+fn write_amina(fields: Str) {
+  write_file(
+    "family",
+    """
+      \{"time_zone": "Europe/London", "first_days": ["2027-02-08", "2027-02-09"],
+       "people": [\{"name": "Amina", "fasting": true, {fields}}]}
+      """,
+  )
+}
+
+fn printed(lines: Str) -> CommandResult { CommandResult { stdout: "{lines}\n" } }
+
+test "a request is one change of hours, for the month or for a date's week" with scenarios {
+  with_example(() => {
+    expect run_command("family times --request Amina") == printed("""
+      Amina's 09:45-16:45 shift: ask to work 09:15-16:15, 30 min earlier.
+        Certain:
+          Days to move, to be home for all of iftar: 9 Feb to 12 Feb, 15 Feb to 17 Feb.
+        If Ramadan starts on 8 Feb:
+          Days to move, to be home for all of iftar: 8 Feb.
+      """)
+
+    expect run_command("family times --request Amina --date 2027-02-18") == printed("""
+      Amina's 09:45-16:45 shift: ask to work 09:30-16:30, 15 min earlier.
+        Certain:
+          Days to move, to be home for all of iftar: 15 Feb to 17 Feb.
+      """)
+
+    expect run_command("family times --request Yusuf")
+      == printed("Yusuf has no change of hours to ask for.")
+  })
+}
+
+test "a request says which late days are blocked, and which would still be late" with scenarios {
+  with_example(() => {
+    write_amina(`
+      "shifts": [{"days": ["mon-fri"], "hours": "10:00-18:00", "commute_minutes": 20,
+        "may_move_within": "09:00-18:00", "step_minutes": 30}],
+      "school_runs": [{"days": ["fri"], "hours": "08:20-08:50"}]
+      `)
+    expect run_command("family times --request Amina") == printed("""
+      Amina's 10:00-18:00 shift: ask to work 09:00-17:00, 1 h earlier.
+        Certain:
+          Days to move, to be home for all of iftar: 18 Feb, 22 Feb to 25 Feb, 1 Mar to 4 Mar, 8 Mar.
+          Blocked by another shift or a school run: 19 Feb, 26 Feb, 5 Mar.
+          Would still miss some of iftar: 9 Feb to 12 Feb, 15 Feb to 17 Feb.
+        If Ramadan starts on 8 Feb:
+          Would still miss some of iftar: 8 Feb.
+        If Ramadan starts on 8 Feb and has 30 days, or starts on 9 Feb:
+          Days to move, to be home for all of iftar: 9 Mar.
+        If Ramadan starts on 9 Feb and has 30 days:
+          Days to move, to be home for all of iftar: 10 Mar.
+      """)
+  })
+}
+
+test "requests are ordered by their earliest date, and then by their text" with scenarios {
+  with_example(() => {
+    var shifts: List<Text> = [
+      `{"days": ["2027-02-11"], "hours": "08:00-18:00", "may_move_within": "08:00-18:00"}`,
+      `{"days": ["2027-02-10"], "hours": "17:00-24:00", "may_move_within": "17:00-02:00"}`,
+      `{"days": ["2027-02-10"], "hours": "09:00-18:00", "may_move_within": "09:00-18:00"}`,
+    ]
+    if each(true, false) { shifts.reverse() }
+    write_amina("\"shifts\": [{shifts.join(", ")}]")
+    expect run_command("family times --request Amina") == printed("""
+      Amina's 09:00-18:00 shift: no permitted move would help.
+        Certain:
+          Would still miss some of iftar: 10 Feb.
+
+      Amina's 17:00-00:00 shift: no permitted move would help.
+        Certain:
+          Blocked by another shift or a school run: 10 Feb.
+
+      Amina's 08:00-18:00 shift: no permitted move would help.
+        Certain:
+          Would still miss some of iftar: 11 Feb.
+      """)
+  })
+}
+
+test "a request is refused for a stranger, a date outside Ramadan or a missing row" with scenarios {
+  with_example(() => {
+    expect run_command("family times --request Zainab")
+      == refused("nobody in the family is called Zainab")
+    expect run_command("family times --request Amina --date 2027-03-11")
+      == refused("2027-03-11 isn't in Ramadan for any of the family's first_days")
+
+    write_file("times", example_times.replace("2027-03-10,04:50,17:56\n", ""))
+    expect run_command("family times --request Amina") == refused(
+      "timetable: 2027-03-10: a request needs a row for each date that could be in Ramadan"
+    )
+  })
+}

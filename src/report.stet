@@ -1,4 +1,6 @@
 // A plan as text for the family to read.
+part request_report
+
 import printf
 import time
 import zone
@@ -7,8 +9,9 @@ import ./household { Household, MonthLength, Name }
 import ./months { Month, possible_months }
 import ./moves { Move }
 import ./planner { DayPlan }
+import ./requests { Effect, Note, Request }
 import ./spans { Span }
-import ./wall_clock { Date, WallClock }
+import ./wall_clock { Date, Hours, WallClock }
 
 pub fn show(days: [DayPlan], household: Household) -> Text {
   months = possible_months(household)
@@ -79,7 +82,7 @@ fn condition(holds_for: [Month], months: [Month]) -> Text {
 }
 
 fn show_case(case: Case) -> Text {
-  start = "starts on {show_date("%-d %b", case.first_day)}"
+  start = "starts on {short_date(case.first_day)}"
   length = case.length else return start
   "{start} and has {length} days"
 }
@@ -115,8 +118,12 @@ fn guests(sitting: Sitting) -> Text {
 }
 
 fn show_move(move: Move, clock: WallClock) -> Text {
-  direction = if move.offset < 0 { "earlier" } else { "later" }
-  "working {show_span(move.work, clock)}, {show_minutes(move.offset.abs())} {direction}"
+  "working {show_span(move.work, clock)}, {show_offset(move.offset)}"
+}
+
+fn show_offset(offset: Int) -> Text {
+  direction = if offset < 0 { "earlier" } else { "later" }
+  "{show_minutes(offset.abs())} {direction}"
 }
 
 fn show_minutes(minutes: Int) -> Text {
@@ -137,3 +144,5 @@ fn show_span(span: Span, clock: WallClock) -> Text {
 }
 
 fn show_date(pattern: Str, date: time.Date) -> Text { zone.format(pattern, date.start_of_day()) }
+
+fn short_date(date: time.Date) -> Text { show_date("%-d %b", date) }

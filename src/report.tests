@@ -1,7 +1,10 @@
 import ./advice { advise }
 import ./household { Shift }
 import ./planner
-import ./samples { adult, daily_shift, family_of, hours, london, monday, steady_timetable }
+import ./requests
+import ./samples {
+  adult, daily_shift, family_of, flexible, hours, london, monday, steady_timetable,
+}
 import ./timetable { Timetable }
 import ./wall_clock { days_after }
 
@@ -81,4 +84,11 @@ test "warnings of missing rows come first in their group, whichever months give 
     given = warnings.filter(warning => lines.has(warning))
     expect lines[..given.size] == given
   }
+}
+
+test "a name in a request can't send control codes to the terminal" {
+  family = family_of([adult([flexible("09:00-17:00", "07:00-19:00")])])
+  found = requests.for_person(family, steady_timetable(30), "Amina")
+  expect show_requests(found, "A\u{1b}", family).starts_with("A\u{fffd}'s 09:00-17:00 shift")
+  expect show_requests([], "A\u{1b}", family) == "A\u{fffd} has no change of hours to ask for.\n"
 }
