@@ -122,7 +122,7 @@ fn lacks_row(date: time.Date, month: Month, timetable: Timetable) -> Bool {
   month.has(date) and timetable.fast_on(date) is none
 }
 
-fn schedules_around(
+pub fn schedules_around(
   household: Household,
   date: time.Date,
   month: Month,
@@ -295,7 +295,7 @@ fn shortfall(schedule: Schedule, date: time.Date, eating: [Span], clock: WallClo
 }
 
 // Returns, for each person, the meals that could break their sleep for this date.
-fn meal_times(
+pub fn meal_times(
   date: time.Date,
   month: Month,
   timetable: Timetable,

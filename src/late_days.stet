@@ -56,9 +56,8 @@ pub fn LateDay.suits_alone(self, offset: Int?) -> Bool {
 }
 
 fn LateDay.suits_among(self, others: [Span], offset: Int) -> Bool {
-  move = moves.try_move(offset, @duty, @limits, others, @iftar, :all_of_iftar) else return false
-  away = Duty { ..@duty, work: move.work }.away()
-  not @iftars.any(iftar => iftar.overlaps(away))
+  moves.try_move(offset, @duty, @limits, others, @iftar, :all_of_iftar) is not none
+    and not @iftars.any(iftar => iftar.overlaps(@duty.moved_by(offset).away()))
 }
 
 // Returns each move that stays inside the employer's hours.

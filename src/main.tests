@@ -582,3 +582,57 @@ test "a request is refused for a stranger, a date outside Ramadan or a missing r
     )
   })
 }
+
+test "an early start says what it costs in suhoor and sleep" with scenarios {
+  with_example(() => {
+    write_amina(`
+      "shifts": [{"days": ["mon-wed"], "hours": "07:00-19:00", "commute_minutes": 40,
+        "may_move_within": "03:00-20:00", "step_minutes": 15}]
+      `)
+    expect run_command("family times --request Amina") == printed("""
+      Amina's 07:00-19:00 shift: ask to work 04:15-16:15, 2 h 45 min earlier.
+        Certain:
+          Days to move, to be home for all of iftar: 9 Feb to 10 Feb, 15 Feb to 17 Feb, 22 Feb to 24 Feb, 1 Mar to 3 Mar, 8 Mar.
+          Loses suhoor at home: 9 Feb to 10 Feb, 15 Feb to 17 Feb, 22 Feb to 24 Feb, 1 Mar to 2 Mar.
+          Loses needed sleep, up to 1 h 55 min a day: 9 Feb to 10 Feb, 15 Feb to 17 Feb, 22 Feb to 24 Feb, 1 Mar to 3 Mar, 8 Mar.
+        If Ramadan starts on 8 Feb:
+          Days to move, to be home for all of iftar: 8 Feb.
+          Loses suhoor at home: 8 Feb.
+          Loses needed sleep, up to 1 h 25 min a day: 8 Feb.
+        If Ramadan starts on 8 Feb and has 30 days, or starts on 9 Feb:
+          Days to move, to be home for all of iftar: 9 Mar.
+          Loses needed sleep, up to 1 h 55 min a day: 9 Mar.
+        If Ramadan starts on 9 Feb and has 30 days:
+          Days to move, to be home for all of iftar: 10 Mar.
+          Loses needed sleep, up to 1 h 55 min a day: 10 Mar.
+      """)
+  })
+}
+
+test "a late finish costs sleep on the next date, and each shift has its request" with scenarios {
+  with_example(() => {
+    write_amina(`
+      "shifts": [
+        {"days": ["sat"], "hours": "10:00-18:00", "may_move_within": "09:45-18:30"},
+        {"days": ["tue"], "hours": "17:30-21:30", "commute_minutes": 15,
+         "may_move_within": "17:00-23:00", "step_minutes": 5}],
+      "school_runs": [{"days": ["2027-03-06"], "hours": "17:45-18:15"}],
+      "sleep": {"needs_minutes": 540}
+      `)
+    expect run_command("family times --request Amina") == printed("""
+      Amina's 17:30-21:30 shift: ask to work 18:55-22:55, 1 h 25 min later.
+        Certain:
+          Days to move, to be home for all of iftar: 9 Feb, 16 Feb, 23 Feb, 2 Mar.
+          Loses needed sleep, up to 40 min a day: 10 Feb, 17 Feb, 24 Feb, 3 Mar.
+        If Ramadan starts on 8 Feb and has 30 days, or starts on 9 Feb:
+          Days to move, to be home for all of iftar: 9 Mar.
+        If Ramadan starts on 9 Feb and has 30 days:
+          Loses needed sleep, up to 40 min a day: 10 Mar.
+
+      Amina's 10:00-18:00 shift: no permitted move would help.
+        Certain:
+          Blocked by another shift or a school run: 6 Mar.
+          Would still miss some of iftar: 13 Feb, 20 Feb, 27 Feb.
+      """)
+  })
+}

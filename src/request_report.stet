@@ -39,17 +39,22 @@ fn show_group(notes: [Note], months: [Month]) -> Text {
   for effect in Effect.all {
     line = notes.filter(note => note.effect == effect)
     if line.is_empty() { continue }
-    text.add("    {line_title(effect)}: {show_dates(line.map(note => note.date))}.\n")
+    text.add("    {line_title(effect, line)}: {show_dates(line.map(note => note.date))}.\n")
   }
 
   text
 }
 
-fn line_title(effect: Effect) -> Text {
+fn line_title(effect: Effect, line: [Note]) -> Text {
   match effect {
     :moved => "Days to move, to be home for all of iftar"
     :blocked => "Blocked by another shift or a school run"
     :still_late => "Would still miss some of iftar"
+    :loses_suhoor => "Loses suhoor at home"
+    :loses_sleep => {
+      most = line.map(note => note.lost_sleep_minutes).max() else panic("a line has a date")
+      "Loses needed sleep, up to {show_minutes(most)} a day"
+    }
   }
 }
 

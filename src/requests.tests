@@ -1,6 +1,6 @@
 import sim
 import tasks
-import ./household { Routine }
+import ./household { Person, Routine, Sleep }
 import ./samples {
   adult, daily, daily_shift, date, days, family_of, flexible, hours, monday, steady_timetable,
 }
@@ -84,6 +84,41 @@ test "a week runs from Monday to Sunday" {
   expect only_request(family, date(each("2027-02-15", "2027-02-18", "2027-02-21"))).dates(:moved)
     == ["02-15", "02-16", "02-17", "02-18", "02-19", "02-20", "02-21"]
   expect for_person(family, steady_timetable(31), "Amina", date("9999-12-31")).is_empty()
+}
+
+fn Request.lost_sleep(self) -> List<Int> {
+  @notes.filter(note => note.effect == :loses_sleep).map(note => note.lost_sleep_minutes)
+}
+
+test "a Sunday's move can cost sleep in the next week" {
+  var family = monday_or_tuesday([on("sun", flexible("17:30-21:30", "17:00-23:00"))])
+  family.people[0].sleep.needs_minutes = 540
+  request = only_request(family, date("2027-02-10"))
+  expect request.dates(:moved) == ["02-14"] and request.dates(:loses_sleep) == ["02-15"]
+
+  // She's back 45 minutes after bedtime, but had half an hour to spare.
+  expect request.lost_sleep() == [15]
+}
+
+test "suhoor is lost only on a day that they fast, and only if no time at home is left" {
+  // The window for suhoor opens at 03:30, and she'd leave at 03:59, or at 04:00.
+  var family = monday_or_tuesday([on("tue-wed", flexible("06:59-19:00", "03:00-19:00"))])
+  family.people[0].not_fasting_on = [days("tue")]
+  expect only_request(family, monday()).dates(:loses_suhoor) == ["02-10"]
+
+  family.people[0].shifts[0].hours = hours("07:00-19:00")
+  expect only_request(family, monday()).dates(:loses_suhoor).is_empty()
+}
+
+test "the sleep that's lost depends on when the family would then share suhoor" {
+  // She leaves at 06:00 now, and would leave at 05:15. She could be in bed until 05:00.
+  sleep = Sleep { night: hours("22:00-05:00") }
+  amina = Person { ..adult([on("wed", flexible("06:30-17:15", "03:00-19:00"))]), sleep }
+  expect only_request(family_of([amina]), monday()).lost_sleep() == [15]
+
+  // Yusuf has the family eat at 04:00 either way.
+  yusuf = Person { ..adult([daily_shift("04:30-12:00")]), name: "Yusuf" }
+  expect only_request(family_of([yusuf, amina]), monday()).lost_sleep().is_empty()
 }
 
 test "an unknown name is refused, and so is a timetable with a gap in any week" {

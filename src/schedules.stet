@@ -29,6 +29,10 @@ pub fn Duty.away(self) -> Span {
   Span { start: @work.start - @commute_out, end: @work.end + @commute_home }
 }
 
+pub fn Duty.moved_by(self, offset: Int) -> Duty {
+  Duty { ..self, work: Span { start: @work.start + offset, end: @work.end + offset } }
+}
+
 pub fn Outing.away(self) -> Span {
   match self {
     :shift(duty) => duty.away()
@@ -165,6 +169,21 @@ pub fn duty_on(date: time.Date, shift: Shift, month: Month, clock: WallClock) ->
     limits: shift.move_limits()
       .map(limits => Limits { window: clock.span(date, limits), step: shift.step_minutes }),
   }
+}
+
+// Returns their outings once each of the `moved` shifts has moved by `offset`.
+pub fn Schedule.with_moved(self, moved: [Duty], offset: Int) -> Schedule {
+  from self
+
+  outings = @outings.map(outing => {
+    if outing is :shift(duty) and moved.has(duty) {
+      Outing.shift(duty.moved_by(offset))
+    } else {
+      outing
+    }
+  })
+
+  Schedule { person: @person, outings }
 }
 
 pub fn Schedule.duties(self) -> List<Duty> {
