@@ -11,19 +11,19 @@ import ./timetable { Timetable }
 import ./worlds { Job, Member, World }
 
 // One way that the month falls in a world. The model looks only at the days around `today`.
-data Ramadan { world: read World, first: Int, length: Int, today: Int }
+pub data Ramadan { world: read World, first: Int, length: Int, today: Int }
 
 // A job on one day.
-data Trip { job: Job, day: Int, start: Int, end: Int }
+pub data Trip { job: Job, day: Int, start: Int, end: Int }
 
 // The unbroken runs of minutes that someone spends at home.
-data Home { stays: List<(Int, Int)> }
+pub data Home { stays: List<(Int, Int)> }
 
-data Life { member: Member, trips: List<Trip>, home: Home }
+pub data Life { member: Member, trips: List<Trip>, home: Home }
 
-fn Ramadan.has(self, day: Int) -> Bool { @first <= day < @first + @length }
+pub fn Ramadan.has(self, day: Int) -> Bool { @first <= day < @first + @length }
 
-fn Ramadan.fasts(self, member: Member, day: Int) -> Bool {
+pub fn Ramadan.fasts(self, member: Member, day: Int) -> Bool {
   @has(day) and member.is_fasting and member.excused_day != day
 }
 
@@ -32,7 +32,7 @@ fn Ramadan.span(self, start: Int, end: Int) -> Span {
   Span { start: midnight + start, end: midnight + end }
 }
 
-fn minutes(start: Int, end: Int) -> List<Int> { List.filled_by(end - start, at => start + at) }
+pub fn minutes(start: Int, end: Int) -> List<Int> { List.filled_by(end - start, at => start + at) }
 
 // Returns each unbroken run of the minutes that pass, as its start and its end.
 fn runs(start: Int, end: Int, passes: fn(Int) -> Bool) -> List<(Int, Int)> {
@@ -46,12 +46,12 @@ fn runs(start: Int, end: Int, passes: fn(Int) -> Bool) -> List<(Int, Int)> {
   found
 }
 
-fn Trip.leaves(self) -> Int { @start - @job.commute }
-fn Trip.back(self) -> Int { @end + @job.commute_home }
+pub fn Trip.leaves(self) -> Int { @start - @job.commute }
+pub fn Trip.back(self) -> Int { @end + @job.commute_home }
 fn Trip.is_out(self, minute: Int) -> Bool { @leaves() <= minute < @back() }
 fn Trip.is_working(self, minute: Int) -> Bool { @job.is_shift and @start <= minute < @end }
 
-fn Trip.is_out_during(self, start: Int, end: Int) -> Bool {
+pub fn Trip.is_out_during(self, start: Int, end: Int) -> Bool {
   for minute in max(start, @leaves())..end {
     if @is_out(minute) { return true }
     if minute >= @back() { break }
@@ -61,7 +61,7 @@ fn Trip.is_out_during(self, start: Int, end: Int) -> Bool {
 }
 
 // This reaches further than the planner does.
-fn Ramadan.trips(self, jobs: [Job]) -> List<Trip> {
+pub fn Ramadan.trips(self, jobs: [Job]) -> List<Trip> {
   var trips = List<Trip>()
   for job in jobs {
     shorter_start = job.shorter_start()
@@ -77,7 +77,7 @@ fn Ramadan.trips(self, jobs: [Job]) -> List<Trip> {
   trips
 }
 
-fn Ramadan.home(self, trips: [Trip]) -> Home {
+pub fn Ramadan.home(self, trips: [Trip]) -> Home {
   first = (@today - 6) * 1440
   last = (@today + 7) * 1440
   var is_out = List.filled(last - first, false)
@@ -92,14 +92,8 @@ fn Ramadan.home(self, trips: [Trip]) -> Home {
 
 fn Life.is_working(self, minute: Int) -> Bool { @trips.any(trip => trip.is_working(minute)) }
 
-fn Home.has(self, start: Int, end: Int) -> Bool {
+pub fn Home.has(self, start: Int, end: Int) -> Bool {
   start == end or @stays.any(((arrives, leaves)) => arrives <= start and end <= leaves)
-}
-
-// Returns the end of a meal that begins at sunset.
-fn World.after_sunset(self, day: Int, length: Int) -> Int {
-  dawns = @rows.keys().filter(other => other > day).map(other => @dawn(other))
-  (dawns + [@sunset(day) + length]).min() else panic("there's one at least")
 }
 
 // Returns the times at which a suhoor could be eaten, the latest first.
@@ -110,14 +104,14 @@ fn World.suhoor_times(self, day: Int, length: Int) -> List<(Int, Int)> {
   minutes(opens, @dawn(day) - lasts + 1).reversed().map(start => (start, start + lasts))
 }
 
-fn Ramadan.shared_suhoor(self, lives: [Life], day: Int) -> (Int, Int) {
+pub fn Ramadan.shared_suhoor(self, lives: [Life], day: Int) -> (Int, Int) {
   fasters = lives.filter(life => @fasts(life.member, day))
   @world.suhoor_times(day, @world.suhoor)
       .max_by(((start, end)) => (fasters.count(life => life.home.has(start, end)), start))
     else panic("the window isn't empty")
 }
 
-fn Ramadan.home_suhoor(self, life: Life, day: Int, shared: (Int, Int)) -> (Int, Int)? {
+pub fn Ramadan.home_suhoor(self, life: Life, day: Int, shared: (Int, Int)) -> (Int, Int)? {
   if life.home.has(shared.0, shared.1) { return shared }
   @world.suhoor_times(day, @world.suhoor).first_where(((start, end)) => life.home.has(start, end))
 }
@@ -211,7 +205,7 @@ fn Ramadan.bedtimes(self, life: Life) -> List<(Int, Int)> {
   chances
 }
 
-fn Ramadan.sleep_minutes(self, life: Life, suhoors: Map<Int, (Int, Int)>) -> Int {
+pub fn Ramadan.sleep_minutes(self, life: Life, suhoors: Map<Int, (Int, Int)>) -> Int {
   member = life.member
   day = if member.bedtime + member.night_length > 1440 { @today - 1 } else { @today }
   bedtime = @world.minute(day, member.bedtime)

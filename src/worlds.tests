@@ -92,6 +92,12 @@ pub fn World.minute(self, day: Int, time_of_day: Int) -> Int {
 pub fn World.dawn(self, day: Int) -> Int { @minute(day, @rows[day].0) }
 pub fn World.sunset(self, day: Int) -> Int { @minute(day, @rows[day].1) }
 
+// Returns the end of a meal that begins at sunset.
+pub fn World.after_sunset(self, day: Int, length: Int) -> Int {
+  dawns = @rows.keys().filter(other => other > day).map(other => @dawn(other))
+  (dawns + [@sunset(day) + length]).min() else panic("there's one at least")
+}
+
 fn clock_text(minutes: Int) -> Text { "{(minutes / 60).zero_pad(2)}:{(minutes % 60).zero_pad(2)}" }
 
 fn hours_text(start: Int, end: Int) -> Text {
@@ -325,5 +331,64 @@ pub fn with_handovers(edit rng: random.Rng, today: Int) -> World {
     member.jobs = handovers(edit rng, edge, break_minutes)
   }
 
+  world
+}
+
+// A movable shift that overlaps an iftar at `sunset`, on the road or at work.
+fn late_job(edit rng: random.Rng, sunset: Int, iftar: Int) -> Job {
+  var job = varied_job(edit rng, [sunset], true)
+  spare = 1440 - job.shorter_length
+  job.is_fixed = false
+  job.room_before = min(usually(edit rng, 30, 400, [0, 1440]), spare)
+  job.room_after = min(usually(edit rng, 30, 400, [0, 1440]), spare - job.room_before)
+  overlap = usually(edit rng, 1, 180, [1, 30])
+  ends_late = sunset + overlap - job.commute_home - job.shorter_length
+  starts_early = sunset + iftar - overlap + job.commute
+  job.start = (pick(edit rng, [ends_late, starts_early]) - job.shorter_delay).floor_mod(1440)
+  job
+}
+
+// A shift that leaves at `leaves` once it has moved to end at `sunset`.
+fn long_job(edit rng: random.Rng, leaves: Int, sunset: Int) -> Job {
+  length = (sunset - leaves).clamp(1, 1200)
+  Job {
+    is_shift: true,
+    day_off: rng.below(7),
+    start: (sunset - length + 1 + rng.below(120)).floor_mod(1440),
+    length,
+    shorter_length: length,
+    room_before: 200,
+  }
+}
+
+// A varied world with a row for each day that could be in Ramadan, whose days lengthen or shorten.
+// Yusuf has a shift that's often late, and the clocks may change near `today`.
+pub fn whole_month(edit rng: random.Rng, today: Int) -> World {
+  var world = varied(edit rng, today)
+  dawn = usually(edit rng, 200, 420, [200, 650])
+  sunset = usually(edit rng, 900, 1300, [790, 1400])
+  drift = pick(edit rng, [-2, 0, 1, 2])
+  days = List.filled_by(31 + rng.below(2), day => day)
+  world.rows = Map.of(days, day => (day, (dawn - drift * day, sunset + drift * day + rng.below(2))))
+
+  edges = [dawn, dawn - world.suhoor, dawn - world.suhoor_window, sunset, sunset + world.iftar]
+  for edit member in world.members {
+    member.jobs = List.filled_by(rng.below(3), _ => varied_job(edit rng, edges, rng.below(2) > 0))
+  }
+
+  // Moved for iftar, a long shift leaves about when the earliest suhoor would end.
+  (dawn_today, sunset_today) = (dawn - drift * today, sunset + drift * today)
+  earliest_end = dawn_today - world.suhoor_window + world.suhoor
+  edit yusuf = world.members[1]
+  yusuf.jobs.truncate(rng.below(3))  // Too many others would seldom leave it room to move.
+  yusuf.jobs.push(
+    if rng.below(3) == 0 {
+      long_job(edit rng, earliest_end + rng.below(5) - 2, sunset_today)
+    } else {
+      late_job(edit rng, sunset_today, world.iftar)
+    }
+  )
+
+  rng.shuffle(edit yusuf.jobs)
   world
 }
