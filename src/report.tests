@@ -92,3 +92,41 @@ test "a name in a request can't send control codes to the terminal" {
   expect show_requests(found, "A\u{1b}", family).starts_with("A\u{fffd}'s 09:00-17:00 shift")
   expect show_requests([], "A\u{1b}", family) == "A\u{fffd} has no change of hours to ask for.\n"
 }
+
+// There are four possible months, and `day` is counted from `monday`.
+fn note_on(day: Int, effect: Effect, months: [Month], lost_sleep_minutes: Int = 0) -> Note {
+  Note {
+    effect,
+    date: days_after(monday(), day),
+    holds_for: months,
+    is_certain: months.size == 4,
+    lost_sleep_minutes,
+  }
+}
+
+test "groups are ordered by their earliest date and then their text, each with its own amount" {
+  family = Household { ..family_of([adult()]), first_days: [monday(), days_after(monday(), 1)] }
+  months = possible_months(family)
+  notes = [
+    note_on(1, :loses_suhoor, months[2..]),
+    note_on(1, :loses_sleep, months[..2], 20),
+    note_on(3, :loses_sleep, months[..2], 10),
+    note_on(2, :loses_sleep, months[..2], 70),
+    note_on(0, :loses_sleep, months[1..2], 15),
+    note_on(9, :moved, months),
+  ]
+
+  request = Request { shift: daily_shift("16:00-23:30"), offset: 120, notes }
+  expect show_requests([request], "Amina", family) == """
+    Amina's 16:00-23:30 shift: ask to work 18:00-01:30, 2 h later.
+      Certain:
+        Days to move, to be home for all of iftar: 17 Feb.
+      If Ramadan starts on 8 Feb and has 30 days:
+        Loses needed sleep, up to 15 min a day: 8 Feb.
+      If Ramadan starts on 8 Feb:
+        Loses needed sleep, up to 1 h 10 min a day: 9 Feb to 11 Feb.
+      If Ramadan starts on 9 Feb:
+        Loses suhoor at home: 9 Feb.
+
+    """
+}

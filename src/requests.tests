@@ -1,10 +1,14 @@
+import random
 import sim
 import tasks
+import ./advice { Advice, advise }
 import ./household { Person, Routine, Sleep }
 import ./samples {
   adult, daily, daily_shift, date, days, family_of, flexible, hours, monday, steady_timetable,
 }
-import ./wall_clock { WallClock }
+import ./schedules { Schedule, duty_on }
+import ./wall_clock { Hours, WallClock, days_after }
+import ./worlds { World }
 
 fn monday_or_tuesday(shifts: [Shift], runs: [Routine] = []) -> Household {
   Household { ..family_of([adult(shifts, runs)]), first_days: [monday(), date("2027-02-09")] }
@@ -136,5 +140,86 @@ test "a timetable that was read in another zone than the family's is refused" {
   in_london = steady_timetable(31)
   expect tasks.isolated(() => for_person(family, in_london, "Amina").size) fails tasks.StopReport {
     ..,
+  }
+}
+
+fn Request.note(self, effect: Effect, day: time.Date, month: Month) -> Note? {
+  @notes.first_where(
+    note => note.effect == effect and note.date == day and note.holds_for.has(month)
+  )
+}
+
+// The shift as the family would enter it for this one day, once it's been moved.
+fn as_granted(shift: Shift, day: time.Date, offset: Int) -> Shift {
+  usual = shift.ramadan_hours()
+  days_later = (usual.start + offset).floor_div(1440)
+  Shift {
+    days: [days("{days_after(day, days_later)}")],
+    hours: Hours { start: usual.start + offset, end: usual.end + offset }.days_later(-days_later),
+    commute_minutes: shift.commute_minutes,
+    commute_home_minutes: shift.commute_home_minutes,
+  }
+}
+
+// What the plan tells Yusuf about one date.
+data Told { has_iftar: Bool, has_suhoor: Bool, minutes_short: Int }
+
+fn told(plan: [Advice]) -> Told {
+  Told {
+    has_iftar: plan.any(
+      advice => advice is :sitting(meal) and meal.meal == :iftar and meal.home.has("Yusuf")
+    ),
+    has_suhoor: not plan.any(
+      advice => advice is :work_break("Yusuf", :suhoor, _) | :take_food("Yusuf", :suhoor)
+    ),
+    minutes_short: plan.sum(advice => if advice is :short_sleep("Yusuf", slept, needs) {
+      needs - slept
+    } else {
+      0
+    }),
+  }
+}
+
+test "the plan with the moved days entered has what a request promised, and no other cost" (
+  seed: u64,
+) {
+  var rng = random.new(seed)
+
+  // Hours that are entered can't say which of two equal readings they mean, so the clocks stay.
+  world = World { ..worlds.whole_month(edit rng, [1, 15, 29][rng.below(3)]), change: :stay }
+  family = Household.read(world.family_json())
+  times = Timetable.read(world.timetable_csv(), family.time_zone)
+  month = possible_months(family)[rng.below(4)]
+
+  for request in for_person(family, times, "Yusuf") {
+    offset = request.offset else continue
+    moved = month.dates().filter(day => request.note(:moved, day, month) is not none)
+    var granted = copy family
+    edit shifts = granted.people[1].shifts
+    at = shifts.find(request.shift) else panic("it's one of his")
+    shifts[at].except += moved.map(day => days("{day}"))
+    shifts += moved.map(day => as_granted(request.shift, day, offset))
+
+    for day in month.dates() {
+      now = told(advise(family, times, month, day))
+      then = told(advise(granted, times, month, day))
+      expect then.has_iftar or not (now.has_iftar or moved.has(day))
+      expect (request.note(:loses_suhoor, day, month) is not none)
+        == (now.has_suhoor and not then.has_suhoor)
+
+      growth = then.minutes_short - now.minutes_short
+      expect if request.note(:loses_sleep, day, month) is some(note) {
+        0 < growth <= note.lost_sleep_minutes
+      } else {
+        growth <= 0
+      }
+    }
+
+    // A moved shift overlaps only itself, even among the other days that moved.
+    for day in moved {
+      away = duty_on(day, request.shift, month, times.clock).moved_by(offset).away()
+      outings = Schedule.around(granted.people[1], day, month, times.clock).outings
+      expect outings.count(outing => outing.away().overlaps(away)) == 1
+    }
   }
 }
