@@ -67,10 +67,16 @@ fn LateDay.offsets(self) -> List<Int> {
   List.filled_by(latest - earliest + 1, at => earliest + at)
 }
 
+fn LateDay.suiting_offsets(self) -> List<Int> {
+  // This only saves time, for someone who has many shifts in one iftar.
+  if @others.any(other => other.overlaps(@iftar)) { return [] }
+  @offsets().filter(offset => @suits(offset))
+}
+
 // Returns the move that suits the most days, or none if no move suits any. Of equals, the smaller
 // wins, and then the earlier.
 pub fn best_offset(days: [LateDay]) -> Int? {
-  suiting = days.flat_map(day => day.offsets().filter(offset => day.suits(offset)))
+  suiting = days.flat_map(day => day.suiting_offsets())
   Set.of(suiting)
     .keys()
     .min_by(offset => (-days.count(day => day.suits(offset)), offset.abs(), offset))
