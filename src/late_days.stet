@@ -4,7 +4,7 @@ import ./household { Household, Person, Shift }
 import ./meals
 import ./months { Month }
 import ./moves
-import ./schedules { Duty, Limits, Schedule, duty_on }
+import ./schedules { Duty, Limits, Outing, Schedule, duty_on, is_chosen }
 import ./spans { Span }
 import ./timetable { Timetable }
 
@@ -19,6 +19,58 @@ pub data LateDay {
   others: List<Span>,  // When their other outings, as entered, take them from home.
 }
 
+// The duty is `shift` on this date, and the iftars are the ones in the plan.
+pub spec fn LateDay.is_as_entered(
+  self,
+  household: Household,
+  timetable: Timetable,
+  shift: Shift,
+) -> Bool {
+  @month.has(@date)
+    and @duty.is_as_entered(shift, @date, @month, timetable.clock)
+    and @duty.limits == @limits
+    and is_iftar_on(@iftar, @date, household, timetable)
+    and are_iftars_of(@iftars, @month, household, timetable)
+}
+
+spec fn are_iftars_of(
+  iftars: [Span],
+  month: Month,
+  household: Household,
+  timetable: Timetable,
+) -> Bool {
+  (every iftar in iftars {
+    any date: time.Date {
+      month.has(date) and is_iftar_on(iftar, date, household, timetable)
+    }
+  })
+    and every date: time.Date {
+      if month.has(date) {
+        any iftar in iftars { is_iftar_on(iftar, date, household, timetable) }
+      }
+    }
+}
+
+pub spec fn is_iftar_on(
+  span: Span,
+  date: time.Date,
+  household: Household,
+  timetable: Timetable,
+) -> Bool {
+  fast = timetable.fast_on(date) else return false
+  usual_end = fast.sunset + household.meals.iftar_minutes
+  span.start == fast.sunset and span.end == min(usual_end, fast.next_dawn else usual_end)
+}
+
+// `others` is for all of these outings but one, which is the duty.
+pub spec fn LateDay.is_among(self, outings: [Outing]) -> Bool {
+  any at, outing in outings {
+    outing == :shift(@duty) and @others.size == outings.size - 1 and every i, other in @others {
+      other == outings[if i < at { i } else { i + 1 }].away()
+    }
+  }
+}
+
 // Returns none unless this is a late day for `shift`, which is one of the person's.
 pub fn LateDay.find(
   household: Household,
@@ -28,6 +80,21 @@ pub fn LateDay.find(
   month: Month,
   date: time.Date,
 ) -> LateDay? {
+  claim (result is not none)
+    == (month.has(date)
+      and is_chosen(date, shift.days, shift.except)
+      and shift.may_move_within is not none
+      and duty_on(date, shift, month, timetable.clock)
+        .away()
+        .overlaps(iftar_on(date, household, timetable)))
+  claim if result is some(day) {
+    day.month == month and day.date == date and day.is_as_entered(household, timetable, shift)
+  }
+
+  claim if result is some(day) {
+    day.is_among(Schedule.around(person, date, month, timetable.clock).outings)
+  }
+
   if not month.has(date) or not shift.starts_on(date) { return none }
   duty = duty_on(date, shift, month, timetable.clock)
   limits = try duty.limits
@@ -37,47 +104,131 @@ pub fn LateDay.find(
   outings = Schedule.around(person, date, month, timetable.clock).outings
   var others = outings.map(outing => outing.away())
   _ = others.remove(outings.find(:shift(duty)) else panic("the shift is one of the person's"))
-  iftars = month.dates().map(day => iftar_on(day, household, timetable))
+  iftars = iftars_of(month, household, timetable)
   LateDay { month, date, duty, limits, iftar, iftars, others }
 }
 
+fn iftars_of(month: Month, household: Household, timetable: Timetable) -> List<Span> {
+  claim are_iftars_of(result, month, household, timetable)
+
+  month.dates().map(date => iftar_on(date, household, timetable))
+}
+
 fn iftar_on(date: time.Date, household: Household, timetable: Timetable) -> Span {
+  claim is_iftar_on(result, date, household, timetable)
+
   fast = timetable.fast_on(date) else panic("the timetable has each date of the month")
   meals.iftar(fast, household.meals)
 }
 
+// The employer permits the move, and the moved shift, commutes included, is in none of the iftars.
+pub spec fn LateDay.would_suit_alone(self, offset: Int) -> Bool {
+  leaves = @duty.work.start + offset - @duty.commute_out
+  back = @duty.work.end + offset + @duty.commute_home
+  @limits.window.start <= @duty.work.start + offset
+    and @duty.work.end + offset <= @limits.window.end
+    and offset % @limits.step == 0
+    and (back <= @iftar.start or @iftar.end <= leaves)
+    and every iftar in @iftars { min(back, iftar.end) <= max(leaves, iftar.start) }
+}
+
+// None of these outings is in this day's iftar, or in the way of the moved shift.
+spec fn LateDay.is_clear_of(self, others: [Span], offset: Int) -> Bool {
+  leaves = @duty.work.start + offset - @duty.commute_out
+  back = @duty.work.end + offset + @duty.commute_home
+  every other in others {
+    min(other.end, @iftar.end) <= max(other.start, @iftar.start)
+      and min(other.end, back) <= max(other.start, leaves)
+  }
+}
+
+pub spec fn LateDay.would_suit(self, offset: Int) -> Bool {
+  @would_suit_alone(offset) and @is_clear_of(@others, offset)
+}
+
 // The move is permitted, has them home for all of this iftar, and overlaps no other.
-pub fn LateDay.suits(self, offset: Int) -> Bool { @suits_among(@others, offset) }
+pub fn LateDay.suits(self, offset: Int) -> Bool {
+  claim result == @would_suit(offset)
+
+  @suits_among(@others, offset)
+}
 
 // Says whether this move, or any move if it's none, would suit the day with no other outings.
 pub fn LateDay.suits_alone(self, offset: Int?) -> Bool {
+  claim if offset is some(asked) { result == @would_suit_alone(asked) }
+  claim if offset is none {
+    result == any other: Int { @would_suit_alone(other) }
+  }
+
   if offset is some(asked) { return @suits_among([], asked) }
   @offsets().any(other => @suits_among([], other))
 }
 
 fn LateDay.suits_among(self, others: [Span], offset: Int) -> Bool {
+  claim result == (@would_suit_alone(offset) and @is_clear_of(others, offset))
+
   moves.try_move(offset, @duty, @limits, others, @iftar, :all_of_iftar) is not none
     and not @iftars.any(iftar => iftar.overlaps(@duty.moved_by(offset).away()))
 }
 
 // Returns each move that stays inside the employer's hours.
 fn LateDay.offsets(self) -> List<Int> {
+  claim every offset: Int {
+    if @would_suit_alone(offset) { result.has(offset) }
+  }
+
   earliest = @limits.window.start - @duty.work.start
   latest = @limits.window.end - @duty.work.end
   List.filled_by(latest - earliest + 1, at => earliest + at)
 }
 
 fn LateDay.suiting_offsets(self) -> List<Int> {
+  claim every offset: Int { result.has(offset) == @would_suit(offset) }
+
   // This only saves time, for someone who has many shifts in one iftar.
   if @others.any(other => other.overlaps(@iftar)) { return [] }
   @offsets().filter(offset => @suits(offset))
 }
 
+spec fn suited(days: [LateDay], offset: Int) -> Int { days.count(day => day.would_suit(offset)) }
+
+// It suits some day. Any other move suits fewer, or as many and is larger, or as large and later.
+pub spec fn is_best_offset(best: Int?, days: [LateDay]) -> Bool {
+  opaque
+
+  offset = best else return every other: Int {
+    every day in days { not day.would_suit(other) }
+  }
+
+  (any day in days { day.would_suit(offset) }) and every other: Int {
+    suited(days, other) < suited(days, offset)
+      or (suited(days, other) == suited(days, offset) and moves.is_no_worse(offset, other))
+  }
+}
+
 // Returns the move that suits the most days, or none if no move suits any. Of equals, the smaller
 // wins, and then the earlier.
 pub fn best_offset(days: [LateDay]) -> Int? {
-  suiting = days.flat_map(day => day.suiting_offsets())
-  Set.of(suiting)
-    .keys()
-    .min_by(offset => (-days.count(day => day.suits(offset)), offset.abs(), offset))
+  claim is_best_offset(result, days)
+
+  candidates = Set.of(days.flat_map(day => day.suiting_offsets())).keys()
+  prove every offset in candidates {
+    any day in days { day.would_suit(offset) }
+  }
+
+  prove every day in days {
+    every offset: Int {
+      if day.would_suit(offset) { candidates.has(offset) }
+    }
+  }
+
+  prove every offset: Int { (suited(days, offset) > 0) == candidates.has(offset) }
+
+  candidates.min_by(offset => rank(offset, days))
+}
+
+fn rank(offset: Int, days: [LateDay]) -> (Int, Int, Int) {
+  claim result.0 == -suited(days, offset) and result.1 == offset.abs() and result.2 == offset
+
+  (-days.count(day => day.suits(offset)), offset.abs(), offset)
 }

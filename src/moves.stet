@@ -69,7 +69,7 @@ pub spec fn is_best_move(schedule: Schedule, iftar: Span, goal: Goal, move: Move
   }
 }
 
-spec fn is_no_worse(offset: Int, other: Int) -> Bool {
+pub spec fn is_no_worse(offset: Int, other: Int) -> Bool {
   offset.abs() < other.abs() or (offset.abs() == other.abs() and offset <= other)
 }
 
