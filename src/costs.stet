@@ -1,19 +1,61 @@
-// What granting a request costs someone in suhoor and sleep, on one date of one possible month.
+// What granting a request costs someone in suhoor and sleep.
 import time
 import ./advice { meal_times, schedules_around }
 import ./breaks
 import ./household { Household, MealLengths }
+import ./late_days { LateDay, moved_duties }
 import ./meals
 import ./months { Month }
 import ./schedules { Duty, Schedule }
 import ./sleep
 import ./timetable { Timetable }
 
-pub data Cost { loses_suhoor: Bool, lost_sleep_minutes: Int }
+// The cost on one date of one possible month, which may be nothing.
+pub data Cost { month: Month, date: time.Date, loses_suhoor: Bool, lost_sleep_minutes: Int }
+
+// Looks at every date of each month, since a move can cost something on a date that isn't moved.
+// `days` are late days of person `at`. If there's no move to ask for, there's no cost.
+pub fn find_all(
+  months: [Month],
+  household: Household,
+  timetable: Timetable,
+  at: Int,
+  days: [LateDay],
+  offset: Int?,
+) -> List<Cost> {
+  claim every cost in result {
+    offset is some(asked)
+      and months.has(cost.month)
+      and cost.month.has(cost.date)
+      and cost == on(
+        cost.date,
+        cost.month,
+        household,
+        timetable,
+        at,
+        moved_duties(days, cost.month, asked),
+        asked,
+      )
+  }
+
+  claim if offset is not none {
+    every month in months {
+      every date in month.dates() {
+        result.any(cost => cost.month == month and cost.date == date)
+      }
+    }
+  }
+
+  asked = offset else return []
+  months.flat_map(month => {
+    moved = moved_duties(days, month, asked)
+    month.dates().map(date => on(date, month, household, timetable, at, moved, asked))
+  })
+}
 
 // Compares the plan as entered with the plan once the `moved` shifts of person `at` have all moved
 // by `offset`. The whole family is planned again, since the shared suhoor may move too.
-pub fn on(
+fn on(
   date: time.Date,
   month: Month,
   household: Household,
@@ -22,6 +64,8 @@ pub fn on(
   moved: [Duty],
   offset: Int,
 ) -> Cost {
+  claim result.month == month and result.date == date
+
   entered = schedules_around(household, date, month, timetable.clock)
   var granted = copy entered
   granted[at] = entered[at].with_moved(moved, offset)
@@ -30,6 +74,8 @@ pub fn on(
   short_now = minutes_short(date, month, timetable, lengths, entered, at)
   short_then = minutes_short(date, month, timetable, lengths, granted, at)
   Cost {
+    month,
+    date,
     loses_suhoor: household.people[at].fasts_on(date)
       and has_suhoor_at_home(date, timetable, lengths, entered, at)
       and not has_suhoor_at_home(date, timetable, lengths, granted, at),

@@ -71,6 +71,70 @@ pub spec fn LateDay.is_among(self, outings: [Outing]) -> Bool {
   }
 }
 
+// Returns the shift's late days in each of these months, or just those in the week of `week_of`.
+pub fn find_all(
+  months: [Month],
+  week_of: time.Date?,
+  household: Household,
+  timetable: Timetable,
+  person: Person,
+  shift: Shift,
+) -> List<LateDay> {
+  claim every day in result {
+    months.has(day.month)
+      and is_in_week(day.date, week_of)
+      and identical(LateDay.find(household, timetable, person, shift, day.month, day.date), day)
+  }
+
+  claim every month in months {
+    every date in month.dates() {
+      if is_in_week(date, week_of)
+          and LateDay.find(household, timetable, person, shift, month, date) is some(day) {
+        result.has(day)
+      }
+    }
+  }
+
+  var days = List<LateDay>()
+  for month in months {
+    days += find_in(month, week_of, household, timetable, person, shift)
+  }
+
+  days
+}
+
+fn find_in(
+  month: Month,
+  week_of: time.Date?,
+  household: Household,
+  timetable: Timetable,
+  person: Person,
+  shift: Shift,
+) -> List<LateDay> {
+  claim every day in result {
+    day.month == month
+      and is_in_week(day.date, week_of)
+      and identical(LateDay.find(household, timetable, person, shift, day.month, day.date), day)
+  }
+
+  claim every date in month.dates() {
+    if is_in_week(date, week_of)
+        and LateDay.find(household, timetable, person, shift, month, date) is some(day) {
+      result.has(day)
+    }
+  }
+
+  month.dates()
+    .filter(date => is_in_week(date, week_of))
+    .filter_map(date => LateDay.find(household, timetable, person, shift, month, date))
+}
+
+// Weeks run from Monday to Sunday. Every date counts if no week is given.
+fn is_in_week(date: time.Date, week_of: time.Date?) -> Bool {
+  other = week_of else return true
+  time.days_between(other, date) == date.weekday() - other.weekday()
+}
+
 // Returns none unless this is a late day for `shift`, which is one of the person's.
 pub fn LateDay.find(
   household: Household,
@@ -231,4 +295,15 @@ fn rank(offset: Int, days: [LateDay]) -> (Int, Int, Int) {
   claim result.0 == -suited(days, offset) and result.1 == offset.abs() and result.2 == offset
 
   (-days.count(day => day.suits(offset)), offset.abs(), offset)
+}
+
+// Returns the shifts that a request for this move would move, if Ramadan is this month.
+pub fn moved_duties(days: [LateDay], month: Month, offset: Int) -> List<Duty> {
+  claim every duty: Duty {
+    result.has(duty) == any day in days {
+      day.month == month and day.would_suit(offset) and day.duty == duty
+    }
+  }
+
+  days.filter(day => day.month == month and day.suits(offset)).map(day => day.duty)
 }

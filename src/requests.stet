@@ -1,9 +1,11 @@
 // The library's call for what someone could ask their employer: one change of hours for each shift
 // that keeps them from iftar.
+part request_rules
+
 import time
 import ./costs { Cost }
 import ./household { Household, Shift }
-import ./late_days { LateDay, best_offset }
+import ./late_days { LateDay, best_offset, is_best_offset }
 import ./months { Month, possible_months }
 import ./planner
 import ./timetable { Timetable }
@@ -41,6 +43,21 @@ pub fn for_person(
   week_of: time.Date? = none,
 ) -> List<Request> {
   require timetable.clock.is_same_zone(household.time_zone), "the timetable is in another zone"
+  claim fails
+    == (not household.people.any(person => person.name == name) or any date: time.Date {
+      possible_months(household).any(month => month.has(date)) and timetable.fast_on(date) is none
+    })
+
+  // The requests are those of this person's shifts, and none is left out.
+  claim if succeeds {
+    any at, person in household.people {
+      person.name == name
+        and identical(
+          result,
+          person.shifts.filter_map(shift => for_shift(household, timetable, at, shift, week_of)),
+        )
+    }
+  }
 
   at = household.people.find_where(each => each.name == name) else fail Refusal.unknown_name(name)
   for date in planner.possible_dates(household) {
@@ -59,67 +76,99 @@ fn for_shift(
   shift: Shift,
   week_of: time.Date?,
 ) -> Request? {
-  // A month that the family lists twice mustn't count for more.
-  months = Set.of(possible_months(household)).keys()
-  person = household.people[at]
-  days = months.flat_map(month => {
-    month.dates()
-      .filter(date => is_in_week(date, week_of))
-      .filter_map(date => LateDay.find(household, timetable, person, shift, month, date))
-  })
-
-  if days.is_empty() { return none }
-  offset = best_offset(days)
-  var findings =
-    days.map(day => Finding { effect: effect_on(day, offset), date: day.date, month: day.month })
-  if offset is some(asked) {
-    findings += months.flat_map(month => costs_in(month, household, timetable, at, days, asked))
+  spec possible = distinct_months(household)
+  spec late =
+    late_days.find_all(possible, week_of, household, timetable, household.people[at], shift)
+  claim (result is none) == late.is_empty()
+  claim if result is some(request) {
+    identical(request.shift, shift)
+      and is_best_offset(request.offset, late)
+      and tells_of_days(request.notes, late, request.offset, possible)
+      and tells_of_costs(
+        request.notes,
+        costs.find_all(possible, household, timetable, at, late, request.offset),
+        possible,
+      )
+      and marks_certainty(request.notes, possible)
   }
 
-  Request { shift, offset, notes: compare(findings, months) }
+  months = distinct_months(household)
+  days = late_days.find_all(months, week_of, household, timetable, household.people[at], shift)
+  if days.is_empty() { return none }
+  offset = best_offset(days)
+  all_costs = costs.find_all(months, household, timetable, at, days, offset)
+  Request { shift, offset, notes: notes_for(days, offset, all_costs, months) }
 }
 
-// Weeks run from Monday to Sunday. Every date counts if no week is given.
-fn is_in_week(date: time.Date, week_of: time.Date?) -> Bool {
-  other = week_of else return true
-  time.days_between(other, date) == date.weekday() - other.weekday()
-}
+// A month that the family lists twice mustn't count for more.
+fn distinct_months(household: Household) -> List<Month> {
+  claim every month: Month { result.has(month) == possible_months(household).has(month) }
+  claim every at, month in result { not result[..at].has(month) }
 
-fn effect_on(day: LateDay, offset: Int?) -> Effect {
-  if offset is some(asked) and day.suits(asked) { return :moved }
-  if day.suits_alone(offset) { :blocked } else { :still_late }
+  Set.of(possible_months(household)).keys()
 }
 
 // An effect on a date in one possible month.
 data Finding { effect: Effect, date: time.Date, month: Month, lost_sleep_minutes: Int = 0 }
 
-// Looks at every date of the month, since a move can cost something on a date that isn't moved.
-fn costs_in(
-  month: Month,
-  household: Household,
-  timetable: Timetable,
-  at: Int,
-  days: [LateDay],
-  offset: Int,
-) -> List<Finding> {
-  moved = days.filter(day => day.month == month and day.suits(offset)).map(day => day.duty)
-  var findings = List<Finding>()
-  for date in month.dates() {
-    Cost { loses_suhoor, lost_sleep_minutes } =
-      costs.on(date, month, household, timetable, at, moved, offset)
-    if loses_suhoor {
-      findings.push(Finding { effect: :loses_suhoor, date, month })
-    }
+fn notes_for(days: [LateDay], offset: Int?, all_costs: [Cost], months: [Month]) -> List<Note> {
+  claim tells_of_days(result, days, offset, months)
+  claim tells_of_costs(result, all_costs, months)
+  claim marks_certainty(result, months)
 
-    if lost_sleep_minutes > 0 {
-      findings.push(Finding { effect: :loses_sleep, date, month, lost_sleep_minutes })
+  late =
+    days.map(day => Finding { effect: effect_on(day, offset), date: day.date, month: day.month })
+  suhoor = all_costs
+    .filter(cost => cost.loses_suhoor)
+    .map(cost => Finding { effect: :loses_suhoor, date: cost.date, month: cost.month })
+  sleep = all_costs.filter(cost => cost.lost_sleep_minutes > 0).map(cost => Finding {
+    effect: :loses_sleep,
+    date: cost.date,
+    month: cost.month,
+    lost_sleep_minutes: cost.lost_sleep_minutes,
+  })
+
+  findings = late + suhoor + sleep
+  prove every date: time.Date, month: Month {
+    is_found(findings, :loses_suhoor, date, month) == any cost in all_costs {
+      cost.month == month and cost.date == date and cost.loses_suhoor
     }
   }
 
-  findings
+  prove every date: time.Date, month: Month {
+    is_found(findings, :loses_sleep, date, month) == any cost in all_costs {
+      cost.month == month and cost.date == date and cost.lost_sleep_minutes > 0
+    }
+  }
+
+  compare(findings, months)
+}
+
+fn effect_on(day: LateDay, offset: Int?) -> Effect {
+  claim every effect: Effect { (result == effect) == has_effect(day, offset, effect) }
+  claim result is :moved | :blocked | :still_late
+
+  if offset is some(asked) and day.suits(asked) { return :moved }
+  if day.suits_alone(offset) { :blocked } else { :still_late }
 }
 
 fn compare(findings: [Finding], months: [Month]) -> List<Note> {
+  claim every month in months {
+    every date: time.Date, effect: Effect {
+      says(result, effect, date, month) == is_found(findings, effect, date, month)
+    }
+  }
+
+  claim marks_certainty(result, months)
+
+  claim every note in result {
+    every finding in findings {
+      if finding.date == note.date and finding.effect == note.effect {
+        finding.lost_sleep_minutes <= note.lost_sleep_minutes
+      }
+    }
+  }
+
   Set.of(findings.map(finding => (finding.date, finding.effect))).keys().map(((date, effect)) => {
     alike = findings.filter(finding => finding.date == date and finding.effect == effect)
     holds_for = months.filter(month => alike.any(finding => finding.month == month))

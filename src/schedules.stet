@@ -33,6 +33,14 @@ pub fn Duty.moved_by(self, offset: Int) -> Duty {
   Duty { ..self, work: Span { start: @work.start + offset, end: @work.end + offset } }
 }
 
+// It starts `offset` minutes after `before`, lasts as long, and has the same commutes.
+pub spec fn Duty.is_moved_from(self, before: Duty, offset: Int) -> Bool {
+  @work.start == before.work.start + offset
+    and @work.end == before.work.end + offset
+    and @commute_out == before.commute_out
+    and @commute_home == before.commute_home
+}
+
 pub fn Outing.away(self) -> Span {
   match self {
     :shift(duty) => duty.away()
@@ -174,6 +182,14 @@ pub fn duty_on(date: time.Date, shift: Shift, month: Month, clock: WallClock) ->
 // Returns their outings once each of the `moved` shifts has moved by `offset`.
 pub fn Schedule.with_moved(self, moved: [Duty], offset: Int) -> Schedule {
   from self
+  claim identical(result.person, @person) and result.outings.size == @outings.size
+  claim every at, outing in @outings {
+    if outing is :shift(duty) and moved.has(duty) {
+      result.outings[at] is :shift(after) and after.is_moved_from(duty, offset)
+    } else {
+      result.outings[at] == outing
+    }
+  }
 
   outings = @outings.map(outing => {
     if outing is :shift(duty) and moved.has(duty) {
