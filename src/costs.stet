@@ -3,11 +3,12 @@ import time
 import ./advice { meal_times, schedules_around }
 import ./breaks
 import ./household { Household, MealLengths }
-import ./late_days { LateDay, moved_duties }
+import ./late_days { LateDay, granted }
 import ./meals
 import ./months { Month }
-import ./schedules { Duty, Schedule }
+import ./schedules { Schedule }
 import ./sleep
+import ./spans { Span }
 import ./timetable { Timetable }
 
 // The cost on one date of one possible month, which may be nothing.
@@ -27,15 +28,7 @@ pub fn find_all(
     offset is some(asked)
       and months.has(cost.month)
       and cost.month.has(cost.date)
-      and cost == on(
-        cost.date,
-        cost.month,
-        household,
-        timetable,
-        at,
-        moved_duties(days, cost.month, asked),
-        asked,
-      )
+      and cost == on(cost.date, cost.month, household, timetable, at, days, asked)
   }
 
   claim if offset is not none {
@@ -48,38 +41,57 @@ pub fn find_all(
 
   asked = offset else return []
   months.flat_map(month => {
-    moved = moved_duties(days, month, asked)
-    month.dates().map(date => on(date, month, household, timetable, at, moved, asked))
+    month.dates().map(date => on(date, month, household, timetable, at, days, asked))
   })
 }
 
-// Compares the plan as entered with the plan once the `moved` shifts of person `at` have all moved
-// by `offset`. The whole family is planned again, since the shared suhoor may move too.
+// Compares the plan as entered with the plan once all the days that the move suits have been moved.
+// The whole family is planned again, since the shared suhoor may move too.
 fn on(
   date: time.Date,
   month: Month,
   household: Household,
   timetable: Timetable,
   at: Int,
-  moved: [Duty],
+  days: [LateDay],
   offset: Int,
 ) -> Cost {
   claim result.month == month and result.date == date
 
+  // Suhoor is lost exactly if there's time for a whole one at home now, and none then.
+  claim if timetable.fast_on(date) is some(fast) {
+    now = Schedule.around(household.people[at], date, month, timetable.clock)
+    window = meals.suhoor_window(fast, household.meals)
+    result.loses_suhoor
+      == (household.people[at].fasts_on(date)
+        and can_eat_at_home(now, window, household.meals)
+        and not can_eat_at_home(granted(now, days, month, offset), window, household.meals))
+  }
+
   entered = schedules_around(household, date, month, timetable.clock)
-  var granted = copy entered
-  granted[at] = entered[at].with_moved(moved, offset)
+  var moved = copy entered
+  moved[at] = granted(entered[at], days, month, offset)
 
   lengths = household.meals
   short_now = minutes_short(date, month, timetable, lengths, entered, at)
-  short_then = minutes_short(date, month, timetable, lengths, granted, at)
+  short_then = minutes_short(date, month, timetable, lengths, moved, at)
   Cost {
     month,
     date,
     loses_suhoor: household.people[at].fasts_on(date)
       and has_suhoor_at_home(date, timetable, lengths, entered, at)
-      and not has_suhoor_at_home(date, timetable, lengths, granted, at),
+      and not has_suhoor_at_home(date, timetable, lengths, moved, at),
     lost_sleep_minutes: max(short_then - short_now, 0),
+  }
+}
+
+spec fn can_eat_at_home(schedule: Schedule, window: Span, lengths: MealLengths) -> Bool {
+  opaque
+
+  any slot: Span {
+    window.contains(slot)
+      and slot.end - slot.start == min(lengths.suhoor_minutes, window.end - window.start)
+      and schedule.has_no_outing_in(slot)
   }
 }
 
@@ -90,6 +102,10 @@ fn has_suhoor_at_home(
   schedules: [Schedule],
   at: Int,
 ) -> Bool {
+  claim if timetable.fast_on(date) is some(fast) {
+    result == can_eat_at_home(schedules[at], meals.suhoor_window(fast, lengths), lengths)
+  }
+
   fast = timetable.fast_on(date) else panic("the timetable has each date of the month")
   shared = meals.shared_suhoor(date, fast, lengths, schedules)
   breaks.for_suhoor(schedules[at], fast, lengths, shared) is :at_home(_)

@@ -64,10 +64,20 @@ pub spec fn is_iftar_on(
 
 // `others` is for all of these outings but one, which is the duty.
 pub spec fn LateDay.is_among(self, outings: [Outing]) -> Bool {
+  opaque
+
   any at, outing in outings {
-    outing == :shift(@duty) and @others.size == outings.size - 1 and every i, other in @others {
-      other == outings[if i < at { i } else { i + 1 }].away()
+    outing == :shift(@duty) and @others.size == outings.size - 1 and every i, other in outings {
+      i == at or is_time_away(@others[if i < at { i } else { i - 1 }], other)
     }
+  }
+}
+
+spec fn is_time_away(span: Span, outing: Outing) -> Bool {
+  match outing {
+    :shift(duty) => span.start == duty.work.start - duty.commute_out
+      and span.end == duty.work.end + duty.commute_home
+    :school_run(run) => span == run
   }
 }
 
@@ -84,6 +94,11 @@ pub fn find_all(
     months.has(day.month)
       and is_in_week(day.date, week_of)
       and identical(LateDay.find(household, timetable, person, shift, day.month, day.date), day)
+  }
+
+  claim every day in result {
+    day.is_as_entered(household, timetable, shift)
+      and day.is_among(Schedule.around(person, day.date, day.month, timetable.clock).outings)
   }
 
   claim every month in months {
@@ -297,8 +312,46 @@ fn rank(offset: Int, days: [LateDay]) -> (Int, Int, Int) {
   (-days.count(day => day.suits(offset)), offset.abs(), offset)
 }
 
-// Returns the shifts that a request for this move would move, if Ramadan is this month.
-pub fn moved_duties(days: [LateDay], month: Month, offset: Int) -> List<Duty> {
+// Returns their outings once each of this month's days that the move suits has been moved.
+pub fn granted(entered: Schedule, days: [LateDay], month: Month, offset: Int) -> Schedule {
+  from entered
+  claim identical(result.person, entered.person) and result.outings.size == entered.outings.size
+  claim every at, outing in entered.outings {
+    if outing is :shift(duty) and any day in days {
+      day.month == month and day.would_suit(offset) and day.duty == duty
+    } {
+      result.outings[at] is :shift(after) and after.is_moved_from(duty, offset)
+    } else {
+      result.outings[at] == outing
+    }
+  }
+
+  // They're home for one of the month's iftars if they were before, or if its day is moved.
+  claim every iftar: Span {
+    if (every day in days { day.month != month or day.iftars.has(iftar) })
+        and (entered.has_no_outing_in(iftar) or any day in days {
+          day.month == month
+            and day.would_suit(offset)
+            and day.iftar == iftar
+            and day.is_among(entered.outings)
+        }) {
+      result.has_no_outing_in(iftar)
+    }
+  }
+
+  moved = moved_duties(days, month, offset)
+  prove every day in days {
+    if day.month == month and day.would_suit(offset) and day.is_among(entered.outings) {
+      moved.has(day.duty) and every outing in entered.outings {
+        outing == :shift(day.duty) or outing.misses(day.iftar.start, day.iftar.end)
+      }
+    }
+  }
+
+  entered.with_moved(moved, offset)
+}
+
+fn moved_duties(days: [LateDay], month: Month, offset: Int) -> List<Duty> {
   claim every duty: Duty {
     result.has(duty) == any day in days {
       day.month == month and day.would_suit(offset) and day.duty == duty

@@ -5,9 +5,11 @@ part request_rules
 import time
 import ./costs { Cost }
 import ./household { Household, Shift }
-import ./late_days { LateDay, best_offset, is_best_offset }
+import ./late_days { LateDay, best_offset, is_best_offset, granted, is_iftar_on }
 import ./months { Month, possible_months }
 import ./planner
+import ./schedules { Schedule }
+import ./spans { Span }
 import ./timetable { Timetable }
 
 pub data Request {
@@ -92,12 +94,48 @@ fn for_shift(
       and marks_certainty(request.notes, possible)
   }
 
+  // If it's granted, they're home for all of iftar on each day that it moves, and lose no other.
+  claim if result is some(request) and request.offset is some(offset) {
+    every month in possible {
+      every date: time.Date, iftar: Span {
+        if Schedule.around(household.people[at], date, month, timetable.clock) returns entered
+            and granted(entered, late, month, offset) returns moved {
+          if month.has(date)
+              and is_iftar_on(iftar, date, household, timetable)
+              and (says(request.notes, :moved, date, month) or entered.has_no_outing_in(iftar)) {
+            moved.has_no_outing_in(iftar)
+          }
+        }
+      }
+    }
+  }
+
   months = distinct_months(household)
   days = late_days.find_all(months, week_of, household, timetable, household.people[at], shift)
   if days.is_empty() { return none }
   offset = best_offset(days)
   all_costs = costs.find_all(months, household, timetable, at, days, offset)
-  Request { shift, offset, notes: notes_for(days, offset, all_costs, months) }
+  notes = notes_for(days, offset, all_costs, months)
+
+  prove every day in days {
+    every date: time.Date, iftar: Span {
+      if day.month.has(date) and is_iftar_on(iftar, date, household, timetable) {
+        day.iftars.has(iftar) and (day.date != date or day.iftar == iftar)
+      }
+    }
+  }
+
+  prove every month in months {
+    every date: time.Date {
+      if offset is some(asked) and says(notes, :moved, date, month) {
+        any day in days {
+          day.month == month and day.date == date and day.would_suit(asked)
+        }
+      }
+    }
+  }
+
+  Request { shift, offset, notes }
 }
 
 // A month that the family lists twice mustn't count for more.
