@@ -339,16 +339,7 @@ pub fn granted(entered: Schedule, days: [LateDay], month: Month, offset: Int) ->
     }
   }
 
-  moved = moved_duties(days, month, offset)
-  prove every day in days {
-    if day.month == month and day.would_suit(offset) and day.is_among(entered.outings) {
-      moved.has(day.duty) and every outing in entered.outings {
-        outing == :shift(day.duty) or outing.misses(day.iftar.start, day.iftar.end)
-      }
-    }
-  }
-
-  entered.with_moved(moved, offset)
+  entered.with_moved(moved_duties(days, month, offset), offset)
 }
 
 fn moved_duties(days: [LateDay], month: Month, offset: Int) -> List<Duty> {
