@@ -636,3 +636,33 @@ test "a late finish costs sleep on the next date, and each shift has its request
       """)
   })
 }
+
+test "a request moves by real minutes, and its heading is for a day with no clock change"
+    with scenarios {
+  with_example(() => {
+    var rows = "date,dawn,sunset\n"
+    for day in 0..30 {
+      rows.add("{days_after(date("2025-03-01"), day)},04:00,18:30\n")
+    }
+
+    write_file("times", rows)
+
+    // The clocks go forward on the night of 29 March, when this move would end at 02:15.
+    write_file(
+      "family",
+      `
+        {"time_zone": "Europe/London", "first_days": ["2025-03-01"], "people": [
+          {"name": "Amina", "fasting": false, "shifts": [{"days": ["2025-03-22", "2025-03-29"],
+           "hours": "18:30-00:30", "may_move_within": "18:00-02:14"}]}
+        ]}
+        `,
+    )
+    expect run_command("family times --request Amina") == printed("""
+      Amina's 18:30-00:30 shift: ask to work 19:15-01:15, 45 min later.
+        Certain:
+          Days to move, to be home for all of iftar: 22 Mar.
+          Would still miss some of iftar: 29 Mar.
+          Loses needed sleep, up to 15 min a day: 23 Mar.
+      """)
+  })
+}

@@ -42,3 +42,15 @@ printf '8 Mar\n9 Mar\n' | diff - food
 [ "$(grep -c 'The timetable has no row for this date' large)" = 1 ]
 [ "$(grep -c 'The timetable has no row for the day before' large)" = 1 ]
 [ "$(grep -c 'The timetable has no row for the day after' large)" = 0 ]
+
+# A request needs every date, and this family's Ramadan could start the day before the timetable.
+status=0
+"$PROGRAM" large.json "$example/timetable.csv" --request 'Person 15' > request 2> why || status=$?
+[ "$status" = 2 ]
+[ ! -s request ]
+grep -q 2027-02-07 why
+
+# Once it's there, the whole family is planned again for each date. Iftar lasts until dawn.
+{ cat "$example/timetable.csv"; echo 2027-02-07,05:50,17:01; } > longer.csv
+"$PROGRAM" large.json longer.csv --request 'Person 15' > request
+[ "$(head -n 1 request)" = "Person 15's 15:00-23:00 shift: ask to work 06:45-14:45, 8 h 15 min earlier." ]
