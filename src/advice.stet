@@ -29,6 +29,15 @@ pub type Advice =
   | no_move(name: Name, goal: Goal)  // The shift may move, but no permitted move would help.
   | short_sleep(name: Name, minutes: Int, needs_minutes: Int)
 
+// Returns none if the advice is for the whole family.
+pub fn Advice.owner(self) -> Str? {
+  match self {
+    :no_times | :no_times_before | :no_times_after | :sitting(_) => none
+    :part_of_iftar(name, _) | :own_suhoor(name, _) | :work_break(name, _, _) => name
+    :take_food(name, _) | :move(name, _, _) | :no_move(name, _) | :short_sleep(name, _, _) => name
+  }
+}
+
 // Returns nothing for a date outside the month.
 pub fn advise(
   household: Household,

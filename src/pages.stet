@@ -1,0 +1,32 @@
+// The library's call for one person's part of the family's plan.
+import time
+import ./household { Household }
+import ./planner { DayPlan, Note }
+import ./timetable { Timetable }
+
+pub data UnknownName { name: Text }
+
+// Returns the dates that have advice for them alone, with that advice and the family's meals. If
+// `only` is given, no other date is looked at.
+pub fn for_person(
+  household: Household,
+  timetable: Timetable,
+  name: Str,
+  only: time.Date? = none,
+) -> List<DayPlan> {
+  require timetable.clock.is_same_zone(household.time_zone), "the timetable is in another zone"
+
+  if not household.people.any(person => person.name == name) { fail UnknownName { name } }
+  days: List<DayPlan> = match only {
+    some(date) => [planner.plan_day(household, timetable, date)]
+    none => planner.plan(household, timetable)
+  }
+
+  days
+    .filter(day => day.notes.any(note => note.advice.owner() == name))
+    .map(day => DayPlan { ..day, notes: notes_for(name, day.notes) })
+}
+
+fn notes_for(name: Str, notes: [Note]) -> List<Note> {
+  notes.filter(note => note.advice.owner() == name or note.advice is :sitting(_))
+}
