@@ -1,10 +1,11 @@
 // The command that drives the library:
-// ramadan-planner FAMILY TIMETABLE [--date DATE] [--request NAME]
+// ramadan-planner FAMILY TIMETABLE [--date DATE] [--request NAME | --person NAME]
 import cli
 import io
 import system
 import time
 import ./household { Household }
+import ./pages
 import ./planner
 import ./report
 import ./requests
@@ -16,10 +17,15 @@ data Options {
   timetable: cli.File,  // the mosque's timetable, as CSV with the columns date, dawn and sunset
   date: time.Date?,     // plan just this date, or with --request, ask for just its week
   request: Text?,       // print the changes of hours that this person could ask for, not the plan
-}
+  person: Text?,        // print just this person's part of the plan
+} where request is none or person is none, "--person can't be used with --request"
 
 Options is cli.Cli {
-  family as "FAMILY", timetable as "TIMETABLE", date as "--date DATE", request as "--request NAME"
+  family as "FAMILY",
+  timetable as "TIMETABLE",
+  date as "--date DATE",
+  request as "--request NAME",
+  person as "--person NAME"
 }
 
 data BadInput { message: Text }
@@ -44,6 +50,8 @@ fn output_text(options: Options) -> Text {
     return requests_text(household, timetable, name, options.date)
   }
 
+  if options.person is some(name) { return page_text(household, timetable, name, options.date) }
+
   date = options.date else return report.show(planner.plan(household, timetable), household)
   report.show([planner.plan_day(household, timetable, date)], household)
 }
@@ -57,7 +65,7 @@ fn requests_text(
   found = requests.for_person(household, timetable, name, week_of) catch e {
     fail BadInput {
       message: match e {
-        :unknown_name(_) => "nobody in the family is called {name}"
+        :unknown_name(_) => unknown_name_message(name)
         :missing_row(date) =>
           "timetable: {date}: a request needs a row for each date that could be in Ramadan"
       },
@@ -66,6 +74,16 @@ fn requests_text(
 
   report.show_requests(found, name, household)
 }
+
+fn page_text(household: Household, timetable: Timetable, name: Str, only: time.Date?) -> Text {
+  days = pages.for_person(household, timetable, name, only) catch _ {
+    fail BadInput { message: unknown_name_message(name) }
+  }
+
+  report.show_page(days, name, household)
+}
+
+fn unknown_name_message(name: Str) -> Text { "nobody in the family is called {name}" }
 
 fn main() -> u8 {
   options = cli.read<Options>("ramadan-planner") catch e { return cli.report(e) }

@@ -487,15 +487,20 @@ fn with_example(scene: fn()) {
   )
 }
 
-// Makes Amina the whole family. `fields` is the rest of her entry.
-fn write_amina(fields: Str) {
+// `people` are the entries in the family's file.
+fn write_people(people: Str) {
   write_file(
     "family",
     """
       \{"time_zone": "Europe/London", "first_days": ["2027-02-08", "2027-02-09"],
-       "people": [\{"name": "Amina", "fasting": true, {fields}}]}
+       "people": [{people}]}
       """,
   )
+}
+
+// Makes Amina the whole family. `fields` is the rest of her entry.
+fn write_amina(fields: Str) {
+  write_people("\{\"name\": \"Amina\", \"fasting\": true, {fields}}")
 }
 
 fn printed(lines: Str) -> CommandResult { CommandResult { stdout: "{lines}\n" } }
@@ -664,5 +669,111 @@ test "a request moves by real minutes, and its heading is for a day with no cloc
           Would still miss some of iftar: 29 Mar.
           Loses needed sleep, up to 15 min a day: 23 Mar.
       """)
+  })
+}
+
+test "a page has someone's own lines, and the whole family's meals" with scenarios {
+  with_example(() => {
+    expect run_command("family times --person Yusuf --date 2027-02-12") == printed("""
+      Fri 12 Feb 2027, day 4 or 5: dawn 05:41, sunset 17:10
+        Certain:
+          Suhoor 05:11-05:41: Amina and Idris can be home, but not Yusuf.
+          Yusuf needs a break at work for suhoor, 05:26-05:41.
+          Iftar 17:10-17:55: Yusuf and Idris can be home, but not Amina.
+      """)
+
+    expect run_command("family times --person Yusuf --date 2027-02-13")
+      == printed("Yusuf has nothing to arrange.")
+  })
+}
+
+test "a page has just the dates with their own lines, and a meal's line isn't one" with scenarios {
+  with_example(() => {
+    write_people(`
+      {"name": "Maryam", "fasting": true,
+       "shifts": [{"days": ["2027-02-08", "2027-02-24", "2027-03-10"], "hours": "12:00-20:00"}]},
+      {"name": "Tom", "fasting": false, "shifts": [{"days": ["mon-fri"], "hours": "12:00-20:00"}]}
+      `)
+    expect run_command("family times --person Maryam") == printed("""
+      Mon 8 Feb 2027, day 1: dawn 05:48, sunset 17:03
+        If Ramadan starts on 8 Feb:
+          Suhoor 05:18-05:48: everyone can be home.
+          Iftar 17:03-17:48: nobody can be home for all of it.
+          Maryam needs a break at work for iftar, 17:03-17:18.
+
+      Wed 24 Feb 2027, day 16 or 17: dawn 05:20, sunset 17:31
+        Certain:
+          Suhoor 04:50-05:20: everyone can be home.
+          Iftar 17:31-18:16: nobody can be home for all of it.
+          Maryam needs a break at work for iftar, 17:31-17:46.
+
+      Wed 10 Mar 2027, day 30: dawn 04:50, sunset 17:56
+        If Ramadan starts on 9 Feb and has 30 days:
+          Suhoor 04:20-04:50: everyone can be home.
+          Iftar 17:56-18:41: nobody can be home for all of it.
+          Maryam needs a break at work for iftar, 17:56-18:11.
+      """)
+
+    expect run_command("family times --person Tom") == printed("Tom has nothing to arrange.")
+  })
+}
+
+test "a page leaves out someone whose name only begins the same way" with scenarios {
+  with_example(() => {
+    write_people(`
+      {"name": "Ali", "fasting": true, "shifts": [{"days": ["2027-02-10"],
+       "hours": "10:00-18:00", "commute_minutes": 20, "may_move_within": "09:30-18:30"}]},
+      {"name": "Ali Khan", "fasting": true, "shifts": [{"days": ["2027-02-10", "2027-02-11"],
+       "hours": "09:00-17:00", "commute_minutes": 30, "may_move_within": "08:00-18:00"}]}
+      `)
+    expect run_command("family times --person Ali") == printed("""
+      Wed 10 Feb 2027, day 2 or 3: dawn 05:45, sunset 17:07
+        Certain:
+          Suhoor 05:15-05:45: everyone can be home.
+          Iftar 17:07-17:52: nobody can be home for all of it.
+          Ali needs a break at work for iftar, 17:07-17:22.
+          No permitted shift move would have Ali home for iftar.
+      """)
+  })
+}
+
+test "a page keeps a label only if something is left under it" with scenarios {
+  with_example(() => {
+    write_people(`
+      {"name": "Sara", "fasting": true,
+       "shifts": [{"days": ["2027-02-09"], "hours": "09:00-17:00", "commute_minutes": 30}]},
+      {"name": "Omar", "fasting": true,
+       "shifts": [{"days": ["2027-02-08"], "hours": "19:00-01:30", "shorter_hours": "19:00-00:30"}]}
+      `)
+    expect run_command("family times --person Sara") == printed("""
+      Tue 9 Feb 2027, day 1 or 2: dawn 05:46, sunset 17:05
+        Certain:
+          Suhoor 05:16-05:46: everyone can be home.
+          Iftar 17:05-17:50: Omar can be home, but not Sara.
+          Sara should take food along for iftar.
+          Sara is home for part of iftar, 17:30-17:50.
+      """)
+
+    expect run_command("family times --person Omar") == printed("""
+      Tue 9 Feb 2027, day 1 or 2: dawn 05:46, sunset 17:05
+        Certain:
+          Suhoor 05:16-05:46: everyone can be home.
+          Iftar 17:05-17:50: Omar can be home, but not Sara.
+        If Ramadan starts on 9 Feb:
+          Omar can sleep at most 6 h, which is 1 h short.
+      """)
+  })
+}
+
+test "a page is refused for a stranger, a date outside Ramadan or with a request" with scenarios {
+  with_example(() => {
+    expect run_command("family times --person yusuf")
+      == refused("nobody in the family is called yusuf")
+    expect run_command("family times --person Yusuf --date 2027-03-11")
+      == refused("2027-03-11 isn't in Ramadan for any of the family's first_days")
+
+    both = run_command("family times --person Amina --request Amina")
+    expect both.exit_code == 2 and both.stdout == ""
+    expect both.stderr.contains("--person can't be used with --request")
   })
 }

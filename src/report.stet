@@ -18,6 +18,15 @@ pub fn show(days: [DayPlan], household: Household) -> Text {
   days.map(day => show_day(day, months, household.time_zone)).join("\n")
 }
 
+// `name` and `household` are the ones that the page was made for.
+pub fn show_page(days: [DayPlan], name: Str, household: Household) -> Text {
+  if days.is_empty() {
+    return "{printf.replace_control_chars(name)} has nothing to arrange.\n"
+  }
+
+  show(days, household)
+}
+
 fn show_day(day: DayPlan, months: [Month], clock: WallClock) -> Text {
   var text = "{heading(day, months, clock)}\n"
   groups = day.notes.sorted_by(note => not note.is_certain).group_by(note => note.holds_for)

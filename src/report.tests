@@ -93,6 +93,10 @@ test "a name in a request can't send control codes to the terminal" {
   expect show_requests([], "A\u{1b}", family) == "A\u{fffd} has no change of hours to ask for.\n"
 }
 
+test "nor can the name on an empty page" {
+  expect show_page([], "A\u{1b}", family_of([adult()])) == "A\u{fffd} has nothing to arrange.\n"
+}
+
 // There are four possible months, and `day` is counted from `monday`.
 fn note_on(day: Int, effect: Effect, months: [Month], lost_sleep_minutes: Int = 0) -> Note {
   Note {
