@@ -777,3 +777,32 @@ test "a page is refused for a stranger, a date outside Ramadan or with a request
     expect both.stderr.contains("--person can't be used with --request")
   })
 }
+
+test "a date on a page keeps its warnings, since its meals could fall in a fast" with scenarios {
+  with_example(() => {
+    write_file("times", "date,dawn,sunset\n2016-06-21,01:50,24:03\n")
+    write_file(
+      "family",
+      `
+        {"time_zone": "Atlantic/Reykjavik", "first_days": ["2016-06-06", "2016-06-07"], "people": [
+          {"name": "Amina", "fasting": true, "shifts": [{"days": ["mon-fri"], "hours": "00:20-08:00"}]},
+          {"name": "Idris", "fasting": false}
+        ]}
+        `,
+    )
+    expect run_command("family times --person Amina") == printed("""
+      Tue 21 Jun 2016, day 15 or 16: dawn 01:50, sunset 00:03
+        Certain:
+          The timetable has no row for the day before. Check that suhoor is after that day's sunset.
+          The timetable has no row for the day after. Check that iftar ends by that day's dawn.
+          Suhoor 23:50-00:20: everyone can be home.
+          Iftar 00:03-00:48: Idris can be home, but not Amina.
+          Amina is home for part of iftar, 00:03-00:20.
+      """)
+
+    // Neither a warning nor a missing row is anyone's own line.
+    expect run_command("family times --person Idris") == printed("Idris has nothing to arrange.")
+    expect run_command("family times --person Amina --date 2016-06-22")
+      == printed("Amina has nothing to arrange.")
+  })
+}

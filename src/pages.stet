@@ -1,13 +1,14 @@
 // The library's call for one person's part of the family's plan.
 import time
+import ./advice { Advice }
 import ./household { Household }
 import ./planner { DayPlan, Note }
 import ./timetable { Timetable }
 
 pub data UnknownName { name: Text }
 
-// Returns the dates that have advice for them alone, with that advice and the family's meals. If
-// `only` is given, no other date is looked at.
+// Returns the dates that have advice for them alone, with that advice, the family's meals and any
+// warnings. If `only` is given, no other date is looked at.
 pub fn for_person(
   household: Household,
   timetable: Timetable,
@@ -28,5 +29,10 @@ pub fn for_person(
 }
 
 fn notes_for(name: Str, notes: [Note]) -> List<Note> {
-  notes.filter(note => note.advice.owner() == name or note.advice is :sitting(_))
+  notes.filter(note => is_shown_to(name, note.advice))
+}
+
+// Warnings stay with the meals, which could fall in a fast that the timetable lacks.
+fn is_shown_to(name: Str, advice: Advice) -> Bool {
+  advice.owner() == name or advice is :sitting(_) | :no_times_before | :no_times_after
 }
