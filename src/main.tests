@@ -806,3 +806,47 @@ test "a date on a page keeps its warnings, since its meals could fall in a fast"
       == printed("Amina has nothing to arrange.")
   })
 }
+
+test "a page's labels are in the plan's order, even if someone else's line set it" with scenarios {
+  with_example(() => {
+    // Her line for a start on 8 February puts that label before the one that his first line has.
+    write_file(
+      "family",
+      `
+        {"time_zone": "Europe/London", "first_days": ["2027-02-08", "2027-02-09", "2027-02-10"],
+         "people": [
+          {"name": "Amina", "fasting": false, "sleep": {"needs_minutes": 0}, "shifts": [
+            {"days": ["2027-02-08"], "hours": "17:30-17:30", "shorter_hours": "17:30-17:20",
+             "commute_home_minutes": 1440}]},
+          {"name": "Yusuf", "fasting": false, "sleep": {"needs_minutes": 480}, "shifts": [
+            {"days": ["2027-02-08"], "hours": "23:00-23:00", "shorter_hours": "23:00-05:00",
+             "commute_home_minutes": 120},
+            {"days": ["2027-02-09"], "hours": "23:30-23:30", "shorter_hours": "10:00-17:20"}],
+           "school_runs": [{"days": ["2027-02-10"], "hours": "03:00-06:00"}]}
+        ]}
+        `,
+    )
+
+    expect run_command("family times --date 2027-02-10").stdout.lines()[4..8] == [
+      "  If Ramadan starts on 8 Feb:",
+      "    Amina is home for part of iftar, 17:20-17:52.",
+      "    Yusuf can sleep at most 7 h, which is 1 h short.",
+      "  If Ramadan starts on 8 Feb, or starts on 9 Feb:",
+    ]
+
+    expect run_command("family times --date 2027-02-10 --person Yusuf") == printed("""
+      Wed 10 Feb 2027, day 1 or 2 or 3: dawn 05:45, sunset 17:07
+        Certain:
+          Suhoor 05:15-05:45: nobody can be home for all of it.
+          Iftar 17:07-17:52: nobody can be home for all of it.
+        If Ramadan starts on 8 Feb:
+          Yusuf can sleep at most 7 h, which is 1 h short.
+        If Ramadan starts on 8 Feb, or starts on 9 Feb:
+          Yusuf is home for part of iftar, 17:20-17:52.
+        If Ramadan starts on 9 Feb:
+          Yusuf can sleep at most 6 h, which is 2 h short.
+        If Ramadan starts on 10 Feb:
+          Yusuf can sleep at most 0 min, which is 8 h short.
+      """)
+  })
+}

@@ -29,7 +29,10 @@ pub fn for_person(
 }
 
 fn notes_for(name: Str, notes: [Note]) -> List<Note> {
-  notes.filter(note => is_shown_to(name, note.advice))
+  // Labels are printed in the order of their first notes. Grouping the notes before any are taken
+  // out keeps that order, even where a label's first note is someone else's.
+  groups = notes.group_by(note => note.holds_for).values()
+  groups.flat_map(group => group.filter(note => is_shown_to(name, note.advice)))
 }
 
 // Warnings stay with the meals, which could fall in a fast that the timetable lacks.
