@@ -1,8 +1,11 @@
+import random
 import sim
 import tasks
 import ./household { Person, Shift }
+import ./report
 import ./samples { adult, daily_shift, date, days, family_of, monday, steady_timetable }
 import ./wall_clock { WallClock }
+import ./worlds { World }
 
 fn late_on(listed: Str) -> Shift { Shift { ..daily_shift("12:00-20:00"), days: [days(listed)] } }
 
@@ -54,4 +57,58 @@ test "a timetable that was read in another zone than the family's is refused" {
   expect tasks.isolated(() => for_person(abroad, in_london, "Amina").size) fails tasks.StopReport {
     ..,
   }
+}
+
+fn is_own_line(line: Str, name: Str) -> Bool {
+  line.starts_with("    {name} ")
+    or line.starts_with("    No permitted shift move would have {name} home")
+}
+
+// Makes a page as they would with a pencil, by crossing out lines of the printed plan.
+fn crossed_out(plan: Str, name: Str) -> Text {
+  shared = ["    Suhoor ", "    Iftar ", "    The timetable has no row for the day "]
+  var dates = List<Text>()
+  for printed in plan.split_text("\n\n") {
+    lines = printed.lines()
+    if not lines.any(line => is_own_line(line, name)) { continue }
+
+    var kept = "{lines[0]}\n", label = ""
+    for line in lines[1..] {
+      if not line.starts_with("    ") {
+        label = "{line}\n"
+      } else if is_own_line(line, name) or shared.any(start => line.starts_with(start)) {
+        kept.add("{label}{line}\n")
+        label = ""
+      }
+    }
+
+    dates.push(kept)
+  }
+
+  if dates.is_empty() { "{name} has nothing to arrange.\n" } else { dates.join("\n") }
+}
+
+// With a third first day, two labels can share a month without either being certain.
+fn compare_with_pencil(world: World, today: Int) {
+  household = Household {
+    ..Household.read(world.family_json()),
+    first_days: [1, 0, 2].map(day => world.date(day)),
+  }
+
+  times = Timetable.read(world.timetable_csv(), household.time_zone)
+  plan = report.show(planner.plan(household, times), household)
+  one_day = report.show([planner.plan_day(household, times, world.date(today))], household)
+  for member in world.members {
+    name = member.name
+    expect report.show_page(for_person(household, times, name), name, household)
+      == crossed_out(plan, name)
+    expect report.show_page(for_person(household, times, name, world.date(today)), name, household)
+      == crossed_out(one_day, name)
+  }
+}
+
+test "a page is the printed plan with the rest crossed out" (seed: u64) {
+  var rng = random.new(seed)
+  compare_with_pencil(worlds.february(edit rng, worlds.evening_job), 1)
+  for today in [2, 29] { compare_with_pencil(worlds.varied(edit rng, today), today) }
 }
