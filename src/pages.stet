@@ -2,6 +2,7 @@
 import time
 import ./advice { Advice }
 import ./household { Household }
+import ./months { possible_months }
 import ./planner { DayPlan, Note }
 import ./timetable { Timetable }
 
@@ -16,26 +17,118 @@ pub fn for_person(
   only: time.Date? = none,
 ) -> List<DayPlan> {
   require timetable.clock.is_same_zone(household.time_zone), "the timetable is in another zone"
+  claim fails == not household.people.any(person => person.name == name)
 
-  if not household.people.any(person => person.name == name) { fail UnknownName { name } }
-  days: List<DayPlan> = match only {
-    some(date) => [planner.plan_day(household, timetable, date)]
-    none => planner.plan(household, timetable)
+  // Each date on the page was asked for, and is their part of the family's plan for that date.
+  claim if succeeds {
+    every day in result {
+      is_asked_for(day.date, only, household)
+        and is_their_part(day, planner.plan_day(household, timetable, day.date), name)
+    }
   }
 
-  days
-    .filter(day => day.notes.any(note => note.advice.owner() == name))
-    .map(day => DayPlan { ..day, notes: notes_for(name, day.notes) })
+  // None of their own lines is left out.
+  claim if succeeds {
+    every date: time.Date {
+      if is_asked_for(date, only, household) {
+        every note in planner.plan_day(household, timetable, date).notes {
+          if is_own(note.advice, name) {
+            result.any(day => day.date == date and day.notes.has(note))
+          }
+        }
+      }
+    }
+  }
+
+  if not household.people.any(person => person.name == name) { fail UnknownName { name } }
+  parts_for(name, family_plan(household, timetable, only))
 }
 
-fn notes_for(name: Str, notes: [Note]) -> List<Note> {
-  // Labels are printed in the order of their first notes. Grouping the notes before any are taken
-  // out keeps that order, even where a label's first note is someone else's.
-  groups = notes.group_by(note => note.holds_for).values()
-  groups.flat_map(group => group.filter(note => is_shown_to(name, note.advice)))
+fn family_plan(household: Household, timetable: Timetable, only: time.Date?) -> List<DayPlan> {
+  proved require timetable.clock.is_same_zone(household.time_zone)
+  claim every date: time.Date {
+    result.any(day => day.date == date) == is_asked_for(date, only, household)
+  }
+
+  claim every day in result {
+    identical(day, planner.plan_day(household, timetable, day.date))
+  }
+
+  date = only else return planner.plan(household, timetable)
+  [planner.plan_day(household, timetable, date)]
+}
+
+fn parts_for(name: Str, days: [DayPlan]) -> List<DayPlan> {
+  claim every kept in result {
+    any day in days { is_their_part(kept, day, name) }
+  }
+
+  claim every day in days {
+    if has_own_line(day, name) {
+      any kept in result { is_their_part(kept, day, name) }
+    }
+  }
+
+  days.filter_map(day => part_for(name, day))
+}
+
+// Returns none if the date has no line of their own.
+fn part_for(name: Str, day: DayPlan) -> DayPlan? {
+  claim (result is not none) == has_own_line(day, name)
+  claim if result is some(kept) { is_their_part(kept, day, name) }
+
+  if not day.notes.any(note => note.advice.owner() == name) { return none }
+  DayPlan { ..day, notes: by_label(day.notes).filter(note => is_shown_to(name, note.advice)) }
+}
+
+// Labels are printed in the order of their first notes. Grouping the notes before any are taken out
+// keeps that order, even where a label's first note is someone else's.
+fn by_label(notes: [Note]) -> List<Note> {
+  claim every note in result { notes.has(note) }
+  claim every note in notes { result.has(note) }
+
+  notes.group_by(note => note.holds_for).values().flat_map(group => group)
 }
 
 // Warnings stay with the meals, which could fall in a fast that the timetable lacks.
 fn is_shown_to(name: Str, advice: Advice) -> Bool {
   advice.owner() == name or advice is :sitting(_) | :no_times_before | :no_times_after
+}
+
+// The terms in which the claims are written.
+
+spec fn is_asked_for(date: time.Date, only: time.Date?, household: Household) -> Bool {
+  match only {
+    some(asked) => date == asked
+    none => possible_months(household).any(month => month.has(date))
+  }
+}
+
+spec fn is_own(advice: Advice, name: Str) -> Bool {
+  match advice {
+    :work_break(whose, _, _) | :take_food(whose, _) | :own_suhoor(whose, _) => whose == name
+    :part_of_iftar(whose, _) | :move(whose, _, _) | :no_move(whose, _) => whose == name
+    :short_sleep(whose, _, _) => whose == name
+    :sitting(_) | :no_times | :no_times_before | :no_times_after => false
+  }
+}
+
+spec fn has_own_line(day: DayPlan, name: Str) -> Bool {
+  any note in day.notes { is_own(note.advice, name) }
+}
+
+// `kept` has their own lines from `whole`, of which there's one at least, with the meals and the
+// warnings, and nothing else. Each note keeps its months and its certainty, and so its label.
+spec fn is_their_part(kept: DayPlan, whole: DayPlan, name: Str) -> Bool {
+  kept.date == whole.date
+    and kept.fast == whole.fast
+    and has_own_line(whole, name)
+    and (every note in kept.notes { whole.notes.has(note) and belongs_on_page(note.advice, name) })
+    and every note in whole.notes {
+      if belongs_on_page(note.advice, name) { kept.notes.has(note) }
+    }
+}
+
+spec fn belongs_on_page(advice: Advice, name: Str) -> Bool {
+  is_own(advice, name) or advice is :sitting(_) | :no_times_before | :no_times_after
 }
