@@ -54,3 +54,9 @@ grep -q 2027-02-07 why
 { cat "$example/timetable.csv"; echo 2027-02-07,05:50,17:01; } > longer.csv
 "$PROGRAM" large.json longer.csv --request 'Person 15' > request
 [ "$(head -n 1 request)" = "Person 15's 15:00-23:00 shift: ask to work 06:45-14:45, 8 h 15 min earlier." ]
+
+# A page has all of that person's lines from the plan, and nobody else's.
+"$PROGRAM" large.json "$example/timetable.csv" --person 'Person 15' > page
+grep -E '^    (No permitted shift move would have )?Person 15 ' large > own
+[ -s own ]
+grep -E '^    ' page | grep -vE '^    (Suhoor|Iftar|The timetable has no row for the day) ' | diff own -
