@@ -28,3 +28,29 @@ These follow the tickets or NOTES.md, so I don't count them as bugs, but each co
 
 ### A line of NOTES.md that isn't exact
 It says that someone who isn't at work at sunset takes food along "unless they're home for a break's length from sunset". With `iftar_minutes` 20, `break_minutes` 30 and a shift from 17:27 on 10 Feb, A is home for only 20 minutes, and isn't told to take food. That's all of iftar, so the program looks right, and the line should say "or for all of iftar".
+
+## 7 January 2027, second review, at be76a32
+No new bug. The first review's bug, with two `jamaat` columns, is still there.
+
+### What I tried
+- The library, from a caller that I didn't commit: README.md's example, a family written to JSON and read back, and plans, pages and requests for dates outside Ramadan, as far off as the years 0000 and 9999.
+- About 100 odd inputs: short and long rows, stray quotes, other separators and encodings, misspelled times, days and zones, nulls and fractions, and repeated or empty options. Also a full disk, which is reported.
+- A sleep total around each of 1,613 clock changes, in 205 zones and four years up to 2057, against Python's zones. 1,552 matched. The rest were in Morocco, Western Sahara, Canada, Cuba and Moldova, where the program's zone data (2026f) seems just to be newer than Python's (2025b).
+- Twelve people with a year's rota of one-day shifts. The plan took 0.2 s, and one person's requests 4 s.
+- The gaps that README.md and NOTES.md name and the first review didn't list, which gave most of what follows.
+
+### For the owner to decide
+These follow the tickets, NOTES.md or the rules of CSV, so I don't count them as bugs. The worst is first. Unless I say otherwise, the timetable is the example's, Ramadan starts on 8 Feb, and A fasts and has the default sleep.
+
+1. **The plan suggests a move that leaves no sleep at all, and doesn't say so.** A works `10:00-20:00` on Wednesdays, movable within `10:00-06:00`, and `04:00-16:00` on Thursdays. For 10 Feb the plan says `A could be home at sunset by working 17:52-03:52, 7 h 52 min later.` That's 22 hours of work with an 8-minute gap. Once it's entered, 11 Feb says `A can sleep at most 0 min`. Only `--request` shows a cost. Should a move in the plan or on a page show its cost, or have to leave some rest?
+2. **An earlier start can make a request's cost in sleep vanish.** A works daily, with a 30-minute commute, and may move within `00:00-24:00`. Run `--request A --date 2027-02-10`. For `06:00-19:00` it asks for 03:33-16:33, with `Loses needed sleep, up to 1 h 57 min a day`. For the longer `06:00-20:00` it asks for 02:33-16:33, and shows no loss of sleep. Being away for half the night earns a second night, here from 17:03. The plan has the same jump: with no commute, a daily `03:01-15:01` is 1 h 59 min short, and `03:00-15:00` isn't short at all. Should the text say when it counts on sleep by day?
+3. **A request is blocked by the very shift that it would move.** A's only shift is a daily `07:00-19:00`, with a 30-minute commute, movable within `07:00-07:00`. `--request A` says `no permitted move would help`, and `Blocked by another shift or a school run: 8 Feb to 3 Mar.` But working 19:00-07:00 all month is permitted, and once that's entered, A is home for all of iftar on those 24 dates. Each moved day is checked against the next day's old hours. Should the days that move together be checked as moved?
+4. **A suhoor before midnight doesn't say that it's the evening before.** In Europe/Oslo, with Ramadan from 6 June 2016, dawn at 01:10 and sunset at 22:45, A works `00:15-08:00` on Fridays, with a 30-minute commute. Under `Fri 10 Jun 2016` the plan has `Suhoor 23:15-23:45` and `Iftar 22:45-23:30`. The suhoor is on Thursday and the iftar on Friday, so someone who reads both as Friday misses suhoor. That suhoor also begins before Thursday's iftar is over. Should a time on another date be marked?
+5. **Ditto marks in an ignored column swallow rows.** A printed timetable may have `"` for "as above". If it's typed in as it stands, CSV takes all that's between two marks as one cell:
+
+       date,dawn,sunset,jamaat
+       2027-02-10,05:45,17:07,06:05
+       2027-02-11,05:43,17:08,"
+       2027-02-12,05:41,17:10,"
+
+   With example/family.json and `--date 2027-02-12`, the plan says `The timetable has no row for this date.` With `--person Yusuf` too, it says `Yusuf has nothing to arrange.`, though he needs a break for suhoor. Should a cell with a line break in it be refused?
