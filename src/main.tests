@@ -850,3 +850,21 @@ test "a page's labels are in the plan's order, even if someone else's line set i
       """)
   })
 }
+
+test "a ditto mark can't give a date another day's sunset" with scenarios {
+  with_example(() => {
+    write_people(`{"name": "Amina", "fasting": true}`)
+    write_file(
+      "times",
+      """
+        date,dawn,jamaat,sunset
+        2027-02-10,05:45,06:05,17:07
+        2027-02-11,05:43,",17:08
+        2027-02-12,05:41,",17:10
+        """,
+    )
+    expect run_command("family times --date 2027-02-11") == refused(
+      "timetable: a quote isn't closed, on line 3 (a row has to be one line, so write out any ditto marks)"
+    )
+  })
+}
