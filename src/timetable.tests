@@ -1,3 +1,4 @@
+import random
 import ./samples { date, london }
 
 fn read(rows: Str) -> Timetable { Timetable.read("date,dawn,sunset\n{rows}", london()) }
@@ -46,4 +47,36 @@ test "a row that can't be right is refused" {
 
   expect read("2027-02-08,05:38,") fails csv.RecordError { line: 2, .. }
   expect read("9999-12-31,05:38,24:02") fails csv.RecordError { line: 2, .. }
+}
+
+// What could be typed in a column that's ignored. Each of these is one whole cell.
+const whole_cells: List<Text> = ["", "jamaat", "06:05", `""`, `""""`, `"6:05, in the hall"`]
+
+// Each of these opens a quote that its line doesn't close.
+const open_cells: List<Text> = [`"`, `"`, `"""`, `"as above`, "\"a\nb\"", "\"a\r\nb\"", "\"a\rb\""]
+
+test "each date has the times on its own line, or the first broken row is named" (seed: u64) {
+  var rng = random.new(seed)
+  ending = ["\n", "\r\n"][rng.below(2)]
+  other_column = rng.below(4)
+  header: List<Text> = ["date", "dawn", "sunset"]
+  days: List<List<Text>> = List.filled_by(5, at => ["2027-02-1{at}", "05:4{at}", "17:0{at}"])
+  var text: Text = ["", "\u{feff}"][rng.below(2)], first_broken: Int? = none
+  for row in [header] + days {
+    if rng.below(4) == 0 { text.add(ending) }
+    is_broken = rng.below(6) == 0
+    if is_broken and first_broken is none { first_broken = text.count("\n") + 1 }
+    choices = if is_broken { open_cells } else { whole_cells }
+    var cells = copy row
+    cells.insert(other_column, choices[rng.below(choices.size)])
+    text.add("{cells.join(",")}{ending}")
+  }
+
+  if first_broken is some(broken) {
+    expect Timetable.read(text, london()) fails error and "{error}".contains("on line {broken} ")
+    return
+  }
+
+  timetable = Timetable.read(text, london())
+  for day in days { expect shown(timetable, day[0]) == "{day[1]} {day[2]}" }
 }
