@@ -5,7 +5,7 @@
 2. Should a page mention a date that the timetable lacks? It has none of their own lines, so we leave it out, as the ticket says. So a page can say "Yusuf has nothing to arrange." when the date just couldn't be planned. Only the family's plan says that.
 
 ## Rules that must always hold
-1. Dawn and sunset are exactly what our timetable says. They're never worked out, rounded or guessed.
+1. Dawn and sunset are exactly what our timetable says. They're never worked out, rounded or guessed, and each date's come from its own line, whatever the other columns hold.
 2. We're never told to eat between a dawn and a sunset that our timetable gives, and we're warned wherever it lacks the day of Ramadan before or after.
 3. Nobody is counted as home for a meal, or as asleep, while at work, commuting or on a school run.
 4. A suggested move keeps the shift's required minutes, stays within the employer's limits, and doesn't run into another shift or a school run.
@@ -51,4 +51,5 @@
 - Someone who is away on a shift for at least half of their night may sleep for a night's length from when they get home.
 - Hours that end when they start last 24 hours.
 - A time that the clocks show twice means the first, and the plan prints the second as `01:10 (after the clocks go back)`. One that they skip means the moment of the jump, but is refused in the timetable.
+- In a timetable's quoted cell, a CR by itself counts as a line break. Lines are numbered by their LFs, blank ones included.
 - A timetable is refused if a date has two rows, dawn isn't before noon, sunset is before noon, or a sunset isn't before the next dawn.

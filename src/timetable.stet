@@ -26,6 +26,15 @@ BadRow is Shown {
   fn text(self) -> Text { "{@date}: {@fault.message}" }
 }
 
+// A cell or a heading runs over the end of this line, which is counted from 1.
+pub data BrokenRow { line: Int }
+
+BrokenRow is Shown {
+  fn text(self) -> Text {
+    "a quote isn't closed, on line {@line} (a row has to be one line, so write out any ditto marks)"
+  }
+}
+
 // One day's fast. The times on either side are from the nearest dates that the timetable has, and
 // are none at its ends.
 pub data Fast { previous_sunset: Minute?, dawn: Minute, sunset: Minute, next_dawn: Minute? }
@@ -66,7 +75,18 @@ pub spec fn Timetable.has_no_fast_in(self, span: Span) -> Bool {
 
 // Reads CSV with the columns date, dawn and sunset, and ignores any others.
 pub fn Timetable.read(text: Str, clock: WallClock) -> Timetable {
+  if text.lines().find_where(line => ends_in_quotes(line)) is some(at) {
+    fail BrokenRow { line: at + 1 }
+  }
+
   Timetable.new(csv.decode<Row>(text, ',', csv.RecordOptions { trim_cells: true }), clock)
+}
+
+// CSV would take all that's between two ditto marks as one cell, and so join two dates' rows. A CR
+// by itself counts as a line break too, since an editor may show it as one.
+fn ends_in_quotes(line: Str) -> Bool {
+  _ = csv.rows(line.cut('\r').0, ',') catch e { return e.kind == :unclosed_quote }
+  false
 }
 
 spec fn is_as_given(minute: Minute, date: time.Date, reading: ClockTime, clock: WallClock) -> Bool {
