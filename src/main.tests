@@ -868,3 +868,50 @@ test "a ditto mark can't give a date another day's sunset" with scenarios {
     )
   })
 }
+
+test "a page has a date that couldn't be planned" with scenarios {
+  with_example(() => {
+    write_file("times", example_times.replace("2027-02-12,05:41,17:10\n", ""))
+    expect run_command("family times --person Yusuf --date 2027-02-12") == printed("""
+      Fri 12 Feb 2027, day 4 or 5
+        Certain:
+          The timetable has no row for this date. Add one to plan it.
+      """)
+
+    // With last year's timetable, that's every date.
+    write_file("times", example_times.replace("2027-", "2026-"))
+    page = run_command("family times --person Yusuf")
+    expect page.stdout.count("The timetable has no row for this date.") == 31
+    expect page == run_command("family times")
+  })
+}
+
+test "it has such dates under the plan's labels, even for someone who isn't fasting"
+    with scenarios {
+  with_example(() => {
+    write_people(`
+      {"name": "Amina", "fasting": true},
+      {"name": "Tom", "fasting": false, "shifts": [{"days": ["2027-02-11"], "hours": "09:00-17:30"}]}
+      `)
+    write_file(
+      "times",
+      example_times.replace("2027-02-12,05:41,17:10\n", "").replace("2027-03-10,04:50,17:56\n", ""),
+    )
+    expect run_command("family times --person Tom") == printed("""
+      Thu 11 Feb 2027, day 3 or 4: dawn 05:43, sunset 17:08
+        Certain:
+          The timetable has no row for the day after. Check that iftar ends by that day's dawn.
+          Suhoor 05:13-05:43: everyone can be home.
+          Iftar 17:08-17:53: Amina can be home, but not Tom.
+          Tom is home for part of iftar, 17:30-17:53.
+
+      Fri 12 Feb 2027, day 4 or 5
+        Certain:
+          The timetable has no row for this date. Add one to plan it.
+
+      Wed 10 Mar 2027, day 30
+        If Ramadan starts on 9 Feb and has 30 days:
+          The timetable has no row for this date. Add one to plan it.
+      """)
+  })
+}
