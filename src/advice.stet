@@ -57,6 +57,12 @@ pub fn advise(
     if advice.meal_time() is some(span) { timetable.has_no_fast_in(span) }
   }
 
+  // A date of Ramadan that can't be planned is reported, and gets no other advice.
+  claim result.has(:no_times) == (month.has(date) and timetable.fast_on(date) is none)
+  claim if timetable.fast_on(date) is none {
+    every advice in result { advice is :no_times }
+  }
+
   // A fast that the timetable lacks could begin or end in this date's nights, so they're warned.
   claim result.has(:no_times_before) == is_beside_a_gap(date, -1, month, timetable)
   claim result.has(:no_times_after) == is_beside_a_gap(date, 1, month, timetable)
@@ -118,6 +124,7 @@ pub fn advise(
 fn warnings(date: time.Date, month: Month, timetable: Timetable) -> List<Advice> {
   proved require month.has(date) and timetable.fast_on(date) is not none
   claim every advice in result { advice.is_warning() }
+  claim not result.has(:no_times)
   claim result.has(:no_times_before) == is_beside_a_gap(date, -1, month, timetable)
   claim result.has(:no_times_after) == is_beside_a_gap(date, 1, month, timetable)
 
@@ -161,6 +168,7 @@ fn suhoor_advice(
 ) -> List<Advice> {
   proved require fast.allows_eating(shared)
   claim every advice in result { keeps_the_fast(advice, fast) and not advice.is_warning() }
+  claim not result.has(:no_times)
   claim every advice in result { has_the_right_goal(advice, schedules, fast) }
   claim every advice in result { is_right_about_home(advice, schedules) }
   claim every advice in result { advice is not :move(_, _, _) | :no_move(_, _) }
@@ -191,6 +199,7 @@ fn iftar_advice(
 ) -> List<Advice> {
   require fast.sunset == iftar.start < iftar.end <= (fast.next_dawn else iftar.end)
   claim every advice in result { keeps_the_fast(advice, fast) and not advice.is_warning() }
+  claim not result.has(:no_times)
   claim every advice in result { has_the_right_goal(advice, schedules, fast) }
   claim every advice in result { is_right_about_home(advice, schedules) }
   claim covers_iftar(result, schedules, iftar)
@@ -220,6 +229,7 @@ fn evening_advice(
 ) -> List<Advice> {
   require fast.sunset == iftar.start < iftar.end <= (fast.next_dawn else iftar.end)
   claim every advice in result { keeps_the_fast(advice, fast) and not advice.is_warning() }
+  claim not result.has(:no_times)
   claim every advice in result { has_the_right_goal(advice, [schedule], fast) }
   claim every advice in result {
     advice is not :sitting(_) and is_right_about_home(advice, [schedule])

@@ -40,6 +40,17 @@ pub fn for_person(
     }
   }
 
+  // Nor is a date that they asked about and that couldn't be planned, whoever they are.
+  claim if succeeds {
+    every date: time.Date {
+      if is_asked_for(date, only, household)
+          and could_be_in_ramadan(date, household)
+          and timetable.fast_on(date) is none {
+        result.any(day => day.date == date and reports_no_row(day))
+      }
+    }
+  }
+
   if not household.people.any(person => person.name == name) { fail UnknownName { name } }
   parts_for(name, family_plan(household, timetable, only))
 }
@@ -100,8 +111,16 @@ fn is_shown_to(name: Str, advice: Advice) -> Bool {
 spec fn is_asked_for(date: time.Date, only: time.Date?, household: Household) -> Bool {
   match only {
     some(asked) => date == asked
-    none => possible_months(household).any(month => month.has(date))
+    none => could_be_in_ramadan(date, household)
   }
+}
+
+spec fn could_be_in_ramadan(date: time.Date, household: Household) -> Bool {
+  possible_months(household).any(month => month.has(date))
+}
+
+spec fn reports_no_row(day: DayPlan) -> Bool {
+  any note in day.notes { note.advice is :no_times }
 }
 
 spec fn is_own(advice: Advice, name: Str) -> Bool {

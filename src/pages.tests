@@ -70,6 +70,11 @@ fn crossed_out(plan: Str, name: Str) -> Text {
   var dates = List<Text>()
   for printed in plan.split_text("\n\n") {
     lines = printed.lines()
+    if printed.contains("    The timetable has no row for this date.") {
+      dates.push("{lines.join("\n")}\n")
+      continue
+    }
+
     if not lines.any(line => is_own_line(line, name)) { continue }
 
     var kept = "{lines[0]}\n", label = ""
