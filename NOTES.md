@@ -1,8 +1,7 @@
 # Notes
 
 ## Open questions about the spec
-1. May a person's page leave out the warnings of a missing row? The ticket says to print just their own lines and the meals. But rule 2 says that we're warned wherever the day before or after is missing, and without that a page could have someone eat during a fast. We keep rule 2, so a date that's on the page keeps its warnings.
-2. Should a page mention a date that the timetable lacks? It has none of their own lines, so we leave it out, as the ticket says. So a page can say "Yusuf has nothing to arrange." when the date just couldn't be planned. Only the family's plan says that.
+None.
 
 ## Rules that must always hold
 1. Dawn and sunset are exactly what our timetable says. They're never worked out, rounded or guessed, and each date's come from its own line, whatever the other columns hold.
@@ -19,10 +18,11 @@
 12. A request never hides a date in Ramadan on which it costs me suhoor at home or sleep that I need.
 13. Each piece of advice on my page is in the family's plan, on the same date and under the same label.
 14. None of my own lines is left out of my page.
+15. My page never hides a date that I asked about and that couldn't be planned.
 
 ## Other rules
 - "Certain" also covers the month's length, so advice for a thirtieth day isn't certain unless the family says that the month has 30.
-- A date that the timetable lacks is reported as missing in the family's plan, and gets no advice. The other dates are still planned. A request is refused instead, even if `--date` asks for another week.
+- A date that the timetable lacks is reported as missing in the family's plan and on everyone's page, and gets no advice. The other dates are still planned. A request is refused instead, even if `--date` asks for another week.
 - The command refuses a date that can't be in Ramadan. The library gives it no advice, and heads it "not in Ramadan". For requests, the library takes that date's week like any other, and a page for it is empty.
 - Iftar begins at sunset. The shared suhoor is at the latest time in its window at which the most people who are fasting are home.
 - Being home for a meal means being home for all of it. Someone who arrives on the minute that it begins, or leaves on the minute that it ends, is home for it. People who aren't fasting are listed too.
@@ -44,7 +44,7 @@
 - With `--date`, a request's costs still cover every date in Ramadan, so a Sunday's move can cost sleep in the next week.
 - Requests and their groups are ordered by the dates in their lines, and not by the first days in their conditions. A tie goes by the bytes of the printed text.
 - The name in `--request` or `--person` has to be spelled exactly as in the family's file.
-- A date is on someone's page if any possible month gives them a line of their own. It then has every month's Suhoor and Iftar lines and warnings. A warning alone doesn't put it there.
+- A date that has a row is on someone's page if any possible month gives them a line of their own. It then has every month's Suhoor and Iftar lines and warnings. A warning alone doesn't put it there.
 - A page's labels keep the plan's order, even if that came from someone else's lines.
 - Shifts and school runs may overlap as they're entered, as with a drop-off on the way to work, but a moved shift and its commutes may not. People go home between outings.
 - A date's sleep runs from the start of the night that ends on it to the start of the next night. It's broken by outings, and by meals for those who fast, whichever date the meals belong to. A stretch that runs into the next date is measured whole against `shortest_minutes`, and each date gets its own part. It's the most that they could get, with no time for chores or prayers.

@@ -790,7 +790,7 @@ test "a date on a page keeps its warnings, since its meals could fall in a fast"
         ]}
         `,
     )
-    expect run_command("family times --person Amina") == printed("""
+    expect run_command("family times --person Amina --date 2016-06-21") == printed("""
       Tue 21 Jun 2016, day 15 or 16: dawn 01:50, sunset 00:03
         Certain:
           The timetable has no row for the day before. Check that suhoor is after that day's sunset.
@@ -800,10 +800,18 @@ test "a date on a page keeps its warnings, since its meals could fall in a fast"
           Amina is home for part of iftar, 00:03-00:20.
       """)
 
-    // Neither a warning nor a missing row is anyone's own line.
-    expect run_command("family times --person Idris") == printed("Idris has nothing to arrange.")
-    expect run_command("family times --person Amina --date 2016-06-22")
-      == printed("Amina has nothing to arrange.")
+    // A warning isn't anyone's own line, so his page has just the dates with no row.
+    expect run_command("family times --person Idris --date 2016-06-21")
+      == printed("Idris has nothing to arrange.")
+    plan = run_command("family times")
+    unplanned = plan.stdout.split_text("\n\n").filter(day => not day.starts_with("Tue 21 Jun"))
+    expect run_command("family times --person Idris").stdout == unplanned.join("\n\n")
+    expect run_command("family times --person Amina") == plan
+    expect run_command("family times --person Amina --date 2016-06-22") == printed("""
+      Wed 22 Jun 2016, day 16 or 17
+        Certain:
+          The timetable has no row for this date. Add one to plan it.
+      """)
   })
 }
 

@@ -9,7 +9,7 @@ import ./timetable { Timetable }
 pub data UnknownName { name: Text }
 
 // Returns the dates that have advice for them alone, with that advice, the family's meals and any
-// warnings. If `only` is given, no other date is looked at.
+// warnings, and the dates that the timetable lacks. If `only` is given, no other date is looked at.
 pub fn for_person(
   household: Household,
   timetable: Timetable,
@@ -65,6 +65,12 @@ fn family_plan(household: Household, timetable: Timetable, only: time.Date?) -> 
     identical(day, planner.plan_day(household, timetable, day.date))
   }
 
+  claim every day in result {
+    if could_be_in_ramadan(day.date, household) and timetable.fast_on(day.date) is none {
+      reports_no_row(day)
+    }
+  }
+
   date = only else return planner.plan(household, timetable)
   [planner.plan_day(household, timetable, date)]
 }
@@ -75,7 +81,7 @@ fn parts_for(name: Str, days: [DayPlan]) -> List<DayPlan> {
   }
 
   claim every day in days {
-    if has_own_line(day, name) {
+    if concerns(day, name) {
       any kept in result { is_their_part(kept, day, name) }
     }
   }
@@ -83,12 +89,12 @@ fn parts_for(name: Str, days: [DayPlan]) -> List<DayPlan> {
   days.filter_map(day => part_for(name, day))
 }
 
-// Returns none if the date has no line of their own.
+// Returns none if the date was planned, and has no line of their own.
 fn part_for(name: Str, day: DayPlan) -> DayPlan? {
-  claim (result is not none) == has_own_line(day, name)
+  claim (result is not none) == concerns(day, name)
   claim if result is some(kept) { is_their_part(kept, day, name) }
 
-  if not day.notes.any(note => note.advice.owner() == name) { return none }
+  if not day.notes.any(note => calls_for_date(name, note.advice)) { return none }
   DayPlan { ..day, notes: by_label(day.notes).filter(note => is_shown_to(name, note.advice)) }
 }
 
@@ -101,9 +107,14 @@ fn by_label(notes: [Note]) -> List<Note> {
   notes.group_by(note => note.holds_for).values().flat_map(group => group)
 }
 
+// Anyone could have something to arrange on a date that couldn't be planned.
+fn calls_for_date(name: Str, advice: Advice) -> Bool {
+  advice.owner() == name or advice is :no_times
+}
+
 // Warnings stay with the meals, which could fall in a fast that the timetable lacks.
 fn is_shown_to(name: Str, advice: Advice) -> Bool {
-  advice.owner() == name or advice is :sitting(_) | :no_times_before | :no_times_after
+  calls_for_date(name, advice) or advice is :sitting(_) | :no_times_before | :no_times_after
 }
 
 // The terms in which the claims are written.
@@ -132,16 +143,16 @@ spec fn is_own(advice: Advice, name: Str) -> Bool {
   }
 }
 
-spec fn has_own_line(day: DayPlan, name: Str) -> Bool {
-  any note in day.notes { is_own(note.advice, name) }
+spec fn concerns(day: DayPlan, name: Str) -> Bool {
+  reports_no_row(day) or any note in day.notes { is_own(note.advice, name) }
 }
 
-// `kept` has their own lines from `whole`, of which there's one at least, with the meals and the
-// warnings, and nothing else. Each note keeps its months and its certainty, and so its label.
+// `whole` concerns them, and `kept` has their own lines from it, the meals, what's said of missing
+// rows, and nothing else. Each note keeps its months and its certainty, and so its label.
 spec fn is_their_part(kept: DayPlan, whole: DayPlan, name: Str) -> Bool {
   kept.date == whole.date
     and kept.fast == whole.fast
-    and has_own_line(whole, name)
+    and concerns(whole, name)
     and (every note in kept.notes { whole.notes.has(note) and belongs_on_page(note.advice, name) })
     and every note in whole.notes {
       if belongs_on_page(note.advice, name) { kept.notes.has(note) }
@@ -149,5 +160,5 @@ spec fn is_their_part(kept: DayPlan, whole: DayPlan, name: Str) -> Bool {
 }
 
 spec fn belongs_on_page(advice: Advice, name: Str) -> Bool {
-  is_own(advice, name) or advice is :sitting(_) | :no_times_before | :no_times_after
+  is_own(advice, name) or advice is :sitting(_) | :no_times | :no_times_before | :no_times_after
 }

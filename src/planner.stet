@@ -104,12 +104,30 @@ pub fn plan_day(household: Household, timetable: Timetable, date: time.Date) -> 
     note.is_certain == possible_months(household).all(month => note.holds_for.has(month))
   }
 
+  // A date that could be in Ramadan and has no row is reported, and gets no other advice.
+  claim result.notes.any(note => note.advice is :no_times)
+    == (possible_months(household).any(month => month.has(date))
+      and timetable.fast_on(date) is none)
+  claim if timetable.fast_on(date) is none {
+    every note in result.notes { note.advice is :no_times }
+  }
+
   outcomes = possible_months(household).map(month => {
     Outcome { month, advice: advise(household, timetable, month, date) }
   })
 
   prove every outcome in outcomes {
     identical(outcome.advice, advise(household, timetable, outcome.month, date))
+  }
+
+  prove every outcome in outcomes {
+    outcome.advice.has(:no_times) == (outcome.month.has(date) and timetable.fast_on(date) is none)
+  }
+
+  prove every outcome in outcomes {
+    every advice in outcome.advice {
+      if advice.meal_time() is some(span) { timetable.has_no_fast_in(span) }
+    }
   }
 
   prove every month in possible_months(household) {

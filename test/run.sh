@@ -59,4 +59,5 @@ grep -q 2027-02-07 why
 "$PROGRAM" large.json "$example/timetable.csv" --person 'Person 15' > page
 grep -E '^    (No permitted shift move would have )?Person 15 ' large > own
 [ -s own ]
-grep -E '^    ' page | grep -vE '^    (Suhoor|Iftar|The timetable has no row for the day) ' | diff own -
+grep -E '^    ' page | grep -vE '^    (Suhoor|Iftar|The timetable has no row for) ' | diff own -
+[ "$(grep -c 'The timetable has no row for this date' page)" = 1 ]
