@@ -923,3 +923,18 @@ test "it has such dates under the plan's labels, even for someone who isn't fast
       """)
   })
 }
+
+test "hours on a 12-hour clock are refused, and not misread" with scenarios {
+  (fields, field) = each(
+    (`"shifts": [{"days": ["mon-fri"], "hours": "9:00-5:00"}]`, "shifts[0].hours"),
+    (`"school_runs": [{"days": ["mon-fri"], "hours": "4:50-5:30"}]`, "school_runs[0].hours"),
+    (`"sleep": {"night": "10:30-6:30"}`, "sleep.night"),
+  )
+
+  with_example(() => {
+    write_amina(fields)
+    expect run_command("family times --date 2027-02-10") == refused(
+      "family: \"people[0].{field}\": must be a start and an end, such as 09:00-17:30 or 22:00-06:00: use the 24-hour clock with two digits"
+    )
+  })
+}
