@@ -83,3 +83,51 @@ test "hours that the family's file couldn't hold can't be built either" {
     hours: Hours { start, end },
   }) fails tasks.StopReport { .. }
 }
+
+table HoursField | path: Str {
+  shift          | "shifts[0].hours"
+  shorter        | "shifts[1].shorter_hours"
+  limits         | "shifts[2].may_move_within"
+  school_run     | "school_runs[0].hours"
+  night          | "sleep.night"
+  nap            | "sleep.naps[0].hours"
+}
+
+// Returns a family that has `given` in this field, and a whole day in the others. The movable shift
+// fills its limits, so that it always fits.
+// hours.
+fn family_with(field: HoursField, given: Str) -> Text {
+  var text: Text = `
+    {"time_zone": "Europe/London", "first_days": ["2027-02-08"], "people": [
+      {"name": "Amina", "fasting": true,
+       "shifts": [
+         {"days": ["mon"], "hours": "<shifts[0].hours>"},
+         {"days": ["tue"], "hours": "00:00-24:00", "shorter_hours": "<shifts[1].shorter_hours>"},
+         {"days": ["wed"], "may_move_within": "<shifts[2].may_move_within>",
+          "hours": "<shifts[2].may_move_within>"}],
+       "school_runs": [{"days": ["mon"], "hours": "<school_runs[0].hours>"}],
+       "sleep": {"night": "<sleep.night>", "naps": [{"days": ["mon"], "hours": "<sleep.naps[0].hours>"}]}}
+    ]}
+    `
+  for other in HoursField.all {
+    text = text.replace("<{other.path}>", if other == field { given } else { "00:00-24:00" })
+  }
+
+  text
+}
+
+type OneDigit = Int where 0 <= it <= 9
+
+test "any hours are accepted just if both ends have two digits" (start: OneDigit, end: OneDigit) {
+  field = each(HoursField.all)
+  (start_pad, end_pad) = (each("", " ", "0", "1"), each("", " ", "0", "1"))
+  given = "{start_pad}{start}:00-{end_pad}{end}:30"
+  text = family_with(field, given)
+  if start_pad.is_blank() or end_pad.is_blank() {
+    expect Household.read(text) fails error
+      and "{error}".contains("people[0].{field.path}")
+      and "{error}".contains("use the 24-hour clock with two digits")
+  } else {
+    expect Household.read(text) succeeds
+  }
+}

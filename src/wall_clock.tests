@@ -15,6 +15,7 @@ test "hours that don't end after they start end on the next day" {
   expect hours("09:00-17:30") == Hours { start: 540, end: 1050 }
   expect hours("22:00 - 06:00") == Hours { start: 1320, end: 1800 }
   expect hours("16:00-24:00") == hours("16:00-00:00")
+  expect hours("09:00-05:00").minutes() == 20 * 60
   expect hours("08:00-08:00").minutes() == 1440
   expect "{hours("22:00-06:00")}" == "22:00-06:00"
   expect Hours.read(each("09:00", "09:00-", "24:00-06:00", "22:00-30:00")) is none
