@@ -52,15 +52,20 @@ Hours is Shown {
 }
 
 pub Hours is FromText {
-  misfit = "must be a start and an end, such as 09:00-17:30 or 22:00-06:00"
+  misfit = "must be a start and an end, such as 09:00-17:30 or 22:00-06:00: use the 24-hour clock with two digits"
 
   fn read(text: Str) -> Hours? {
     (start_text, some(end_text)) = text.cut('-') else return none
-    start = (try ClockTime.read(start_text.trim())).minutes
-    end = (try ClockTime.read(end_text.trim())).minutes
+    start = (try read_two_digit_time(start_text.trim())).minutes
+    end = (try read_two_digit_time(end_text.trim())).minutes
     if start >= minutes_per_day or end > minutes_per_day { return none }
     Hours { start, end: if end > start { end } else { end + minutes_per_day } }
   }
+}
+
+// A time such as 5:00 could be on a 12-hour clock, and mean 17:00.
+fn read_two_digit_time(text: Str) -> ClockTime? {
+  if text.find(':') == 2 { ClockTime.read(text) } else { none }
 }
 
 pub fn Hours.minutes(self) -> Int { @end - @start }

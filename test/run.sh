@@ -30,8 +30,9 @@ printf '8 Mar\n9 Mar\n' | diff - food
   echo '{"time_zone": "Europe/London", "first_days": ["2027-02-07", "2027-02-08", "2027-02-09"],'
   echo ' "meals": {"suhoor_window_minutes": 1440, "iftar_minutes": 1440}, "people": ['
   for n in $(seq 200); do
+    hours=$(printf '%02d:00-%02d:00' $((n % 16)) $((n % 16 + 8)))
     echo "{\"name\": \"Person $n\", \"fasting\": true,"
-    echo " \"shifts\": [{\"days\": [\"mon-sun\"], \"hours\": \"$((n % 16)):00-$((n % 16 + 8)):00\","
+    echo " \"shifts\": [{\"days\": [\"mon-sun\"], \"hours\": \"$hours\","
     echo "   \"commute_minutes\": $n, \"may_move_within\": \"00:00-24:00\"}],"
     echo ' "school_runs": [{"days": ["mon-fri"], "hours": "15:00-15:30"}]},'
   done
