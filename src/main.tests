@@ -340,7 +340,7 @@ test "a date is still planned if the rows next to it are missing, but with warni
           Certain:
             The timetable has no row for the day before. Check that suhoor is after that day's sunset.
             The timetable has no row for the day after. Check that iftar ends by that day's dawn.
-            Suhoor 23:50-00:20: everyone can be home.
+            Suhoor 23:50-00:20 (starts the day before): everyone can be home.
             Iftar 00:03-00:48: nobody can be home for all of it.
             Amina is home for part of iftar, 00:03-00:20.
 
@@ -795,7 +795,7 @@ test "a date on a page keeps its warnings, since its meals could fall in a fast"
         Certain:
           The timetable has no row for the day before. Check that suhoor is after that day's sunset.
           The timetable has no row for the day after. Check that iftar ends by that day's dawn.
-          Suhoor 23:50-00:20: everyone can be home.
+          Suhoor 23:50-00:20 (starts the day before): everyone can be home.
           Iftar 00:03-00:48: Idris can be home, but not Amina.
           Amina is home for part of iftar, 00:03-00:20.
       """)
@@ -936,5 +936,37 @@ test "hours on a 12-hour clock are refused, and not misread" with scenarios {
     expect run_command("family times --date 2027-02-10") == refused(
       "family: \"people[0].{field}\": must be a start and an end, such as 09:00-17:30 or 22:00-06:00: use the 24-hour clock with two digits"
     )
+  })
+}
+
+test "a suhoor that begins before its date says so, unlike one at 00:00" with scenarios {
+  with_example(() => {
+    write_file(
+      "times",
+      "date,dawn,sunset\n2016-06-09,01:11,22:44\n2016-06-10,01:10,22:45\n2016-06-11,01:10,22:46\n",
+    )
+    write_file(
+      "family",
+      `
+        {"time_zone": "Europe/Oslo", "first_days": ["2016-06-06"], "people": [
+          {"name": "Amina", "fasting": true, "sleep": {"needs_minutes": 60},
+           "shifts": [{"days": ["fri"], "hours": "00:15-08:00", "commute_minutes": 30}]},
+          {"name": "Yusuf", "fasting": true, "sleep": {"needs_minutes": 60},
+           "shifts": [{"days": ["thu"], "hours": "16:00-00:00", "commute_minutes": 60}]},
+          {"name": "Sara", "fasting": true, "sleep": {"needs_minutes": 60},
+           "shifts": [{"days": ["fri"], "hours": "01:00-08:00", "commute_minutes": 30}]},
+          {"name": "Omar", "fasting": true, "sleep": {"needs_minutes": 60},
+           "shifts": [{"days": ["thu"], "hours": "17:00-23:50"}]}
+        ]}
+        `,
+    )
+    expect run_command("family times --date 2016-06-10") == printed("""
+      Fri 10 Jun 2016, day 5: dawn 01:10, sunset 22:45
+        Certain:
+          Suhoor 00:00-00:30: Sara and Omar can be home, but not Amina or Yusuf.
+          Amina can have suhoor at home separately, 23:15-23:45 (starts the day before).
+          Yusuf needs a break at work for suhoor, 23:45-00:00 (starts the day before).
+          Iftar 22:45-23:30: everyone can be home.
+      """)
   })
 }
