@@ -1,3 +1,4 @@
+import random
 import ./advice { advise }
 import ./household { Shift }
 import ./planner
@@ -7,6 +8,7 @@ import ./samples {
 }
 import ./timetable { Timetable }
 import ./wall_clock { days_after }
+import ./worlds
 
 // Reads a label as the family would, once they know how the month has fallen.
 fn is_met(label: Str, month: Month) -> Bool {
@@ -133,4 +135,76 @@ test "groups are ordered by their earliest date and then their text, each with i
         Loses suhoor at home: 9 Feb.
 
     """
+}
+
+const day_before = " (starts the day before)"
+
+// Returns the line that's printed for this advice, under this date.
+fn line_for(advice: Advice, date: time.Date, family: Household) -> Text {
+  note = planner.Note { advice, holds_for: possible_months(family), is_certain: true }
+  show([DayPlan { date, fast: none, notes: [note] }], family).lines()[2]
+}
+
+fn suhoor_in(advice: Advice) -> Span? {
+  match advice {
+    :sitting(sitting) if sitting.meal == :suhoor => sitting.span
+    :own_suhoor(_, span) | :work_break(_, :suhoor, span) => span
+    else => none
+  }
+}
+
+test "just the suhoors that begin before their date are marked, after their hours" (seed: u64) {
+  var rng = random.new(seed)
+  for today in [1, 15, 28] {
+    world = worlds.varied(edit rng, today)
+    family = Household.read(world.family_json())
+    times = Timetable.read(world.timetable_csv(), family.time_zone)
+    midnight = world.date(0).day_number() * 1440 + world.minute(today, 0)
+    for note in planner.plan_day(family, times, world.date(today)).notes {
+      line = line_for(note.advice, world.date(today), family)
+      if suhoor_in(note.advice) is some(span) and span.start < midnight {
+        expect line.contains("{show_span(span, family.time_zone)}{day_before}")
+      } else {
+        expect not line.contains(day_before)
+      }
+    }
+  }
+}
+
+// The first two zones are far from UTC. In the others, the clocks change at or across this
+// midnight.
+test "near midnight, a suhoor is marked just if the clock shows the evening" {
+  (name, day_text) = each(
+    ("Pacific/Kiritimati", "2027-02-10"),
+    ("Pacific/Pago_Pago", "2027-02-10"),
+    ("Africa/Cairo", "2025-04-25"),
+    ("Africa/Cairo", "2025-10-31"),
+    ("America/Havana", "2025-11-02"),
+    ("America/St_Johns", "2006-10-29"),
+  )
+
+  clock = WallClock.read(name) else panic("no such zone")
+  day = samples.date(day_text)
+  family = Household { ..family_of([adult()]), time_zone: clock, first_days: [day] }
+  midnight = clock.minute(day, 0)
+  for start in midnight - 120..midnight + 120 {
+    span = Span { start, end: start + 30 }
+    shared = Sitting { meal: :suhoor, span, home: ["Amina"], away: [] }
+    is_evening = clock.show(start).starts_with("2")
+    for advice in [
+      Advice.sitting(shared),
+      :own_suhoor("Amina", span),
+      :work_break("Amina", :suhoor, span),
+    ] {
+      expect line_for(advice, day, family).contains("{show_span(span, clock)}{day_before}")
+        == is_evening
+    }
+
+    for advice in [
+      Advice.sitting(Sitting { ..shared, meal: :iftar }),
+      :work_break("Amina", :iftar, span),
+    ] {
+      expect not line_for(advice, day, family).contains(day_before)
+    }
+  }
 }
