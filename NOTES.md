@@ -19,6 +19,7 @@ None.
 13. Each piece of advice on my page is in the family's plan, on the same date and under the same label.
 14. None of my own lines is left out of my page.
 15. My page never hides a date that I asked about and that couldn't be planned.
+16. A suhoor that begins before its date always says so.
 
 ## Other rules
 - "Certain" also covers the month's length, so advice for a thirtieth day isn't certain unless the family says that the month has 30.

@@ -6,6 +6,7 @@ import time
 import zone
 import ./advice { Advice, Sitting }
 import ./household { Household, MonthLength, Name }
+import ./meals { Meal }
 import ./months { Month, possible_months }
 import ./moves { Move }
 import ./planner { DayPlan }
@@ -34,7 +35,7 @@ fn show_day(day: DayPlan, months: [Month], clock: WallClock) -> Text {
     label = if notes[0].is_certain { "Certain" } else { condition(holds_for, months) }
     text.add("  {label}:\n")
     for note in notes {
-      text.add("    {printf.replace_control_chars(sentence(note.advice, clock))}\n")
+      text.add("    {printf.replace_control_chars(sentence(note.advice, day.date, clock))}\n")
     }
   }
 
@@ -96,19 +97,19 @@ fn show_case(case: Case) -> Text {
   "{start} and has {length} days"
 }
 
-fn sentence(advice: Advice, clock: WallClock) -> Text {
+fn sentence(advice: Advice, date: time.Date, clock: WallClock) -> Text {
   match advice {
     :no_times => "The timetable has no row for this date. Add one to plan it."
     :no_times_before =>
       "The timetable has no row for the day before. Check that suhoor is after that day's sunset."
     :no_times_after =>
       "The timetable has no row for the day after. Check that iftar ends by that day's dawn."
-    :sitting(sitting) => "{sitting.meal.title} {show_span(sitting.span, clock)}: {guests(sitting)}."
+    :sitting(sitting) => "{sitting.meal.title} {show_meal(sitting.meal, sitting.span, date, clock)}: {guests(sitting)}."
     :part_of_iftar(name, home) => "{name} is home for part of iftar, {show_span(home, clock)}."
     :own_suhoor(name, span) =>
-      "{name} can have suhoor at home separately, {show_span(span, clock)}."
+      "{name} can have suhoor at home separately, {show_meal(:suhoor, span, date, clock)}."
     :work_break(name, meal, span) =>
-      "{name} needs a break at work for {meal.name}, {show_span(span, clock)}."
+      "{name} needs a break at work for {meal.name}, {show_meal(meal, span, date, clock)}."
     :take_food(name, meal) => "{name} should take food along for {meal.name}."
     :move(name, :sunset, move) => "{name} could be home at sunset by {show_move(move, clock)}."
     :move(name, :all_of_iftar, move) =>
@@ -146,6 +147,13 @@ expect [0, 59, 60, 135].map(minutes => show_minutes(minutes))
 fn show_names(names: [Name], conjunction: Str) -> Text {
   last = names.size - 1
   if last == 0 { names[0] } else { "{names[..last].join(", ")} {conjunction} {names[last]}" }
+}
+
+// `date` is the one in the heading.
+fn show_meal(meal: Meal, span: Span, date: time.Date, clock: WallClock) -> Text {
+  hours = show_span(span, clock)
+  starts_before = meal == :suhoor and clock.date_at(span.start) < date
+  if starts_before { "{hours} (starts the day before)" } else { hours }
 }
 
 fn show_span(span: Span, clock: WallClock) -> Text {

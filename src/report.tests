@@ -57,7 +57,9 @@ test "however the month falls, the lines whose condition is met are that month's
       for length in family.month_lengths {
         month = Month { first_day, length }
         expect lines_that_apply(printed, month).sorted()
-          == advise(family, times, month, date).map(advice => sentence(advice, london())).sorted()
+          == advise(family, times, month, date)
+            .map(advice => sentence(advice, date, london()))
+            .sorted()
       }
     }
   }
@@ -80,7 +82,8 @@ test "warnings of missing rows come first in their group, whichever months give 
   times = Timetable.read("date,dawn,sunset\n{date},05:30,17:00", london())
   printed = show([planner.plan_day(family, times, date)], family)
 
-  warnings = [Advice.no_times_before, :no_times_after].map(advice => sentence(advice, london()))
+  warnings =
+    [Advice.no_times_before, :no_times_after].map(advice => sentence(advice, date, london()))
   for group in printed.lines()[1..].split_where(line => not line.starts_with("    ")) {
     lines = group.map(line => copy line.trim())
     given = warnings.filter(warning => lines.has(warning))

@@ -170,6 +170,10 @@ pub fn WallClock.span(self, date: time.Date, hours: Hours) -> Span {
   Span { start: @minute(date, hours.start), end: @minute(date, hours.end) }
 }
 
+pub fn WallClock.date_at(self, minute: Minute) -> time.Date {
+  @zone.to_local(Moment.from_seconds(minute * 60)).date
+}
+
 // Returns what the clock shows, as in 05:40. A time that it shows twice means the first, so the
 // second is marked.
 pub fn WallClock.show(self, minute: Minute) -> Text {
