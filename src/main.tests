@@ -970,3 +970,32 @@ test "a suhoor that begins before its date says so, unlike one at 00:00" with sc
       """)
   })
 }
+
+test "a timetable may repeat a heading that's ignored" with scenarios {
+  with_example(() => {
+    write_people(`{"name": "Amina", "fasting": true}`)
+    write_file(
+      "times",
+      [
+        "date,dawn,jamaat,zuhr,jamaat,sunset",
+        "2027-02-09,5:46,6:05,12:20,13:00,17:05",
+        `2027-02-10,5:45,"6:05, in the hall",12:20,"""",17:07`,
+        "2027-02-11,5:43,6:05,12:20,13:00,17:08",
+      ].join("\n"),
+    )
+    expect run_command("family times --date 2027-02-10") == printed("""
+      Wed 10 Feb 2027, day 2 or 3: dawn 05:45, sunset 17:07
+        Certain:
+          Suhoor 05:15-05:45: everyone can be home.
+          Iftar 17:07-17:52: everyone can be home.
+      """)
+  })
+}
+
+test "a repeated heading that's read is refused by name" with scenarios {
+  with_example(() => {
+    write_file("times", "date,dawn,sunset,sunset\n2027-02-10,05:45,17:07,17:10\n")
+    expect run_command("family times --date 2027-02-10")
+      == refused("timetable: sunset: two columns have the same name, on line 1")
+  })
+}
