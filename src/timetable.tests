@@ -80,3 +80,23 @@ test "each date has the times on its own line, or the first broken row is named"
   timetable = Timetable.read(text, london())
   for day in days { expect shown(timetable, day[0]) == "{day[1]} {day[2]}" }
 }
+
+test "headings may repeat in any order, except for the three that are read" (seed: u64) {
+  var rng = random.new(seed)
+  var columns: List<(Text, Text)> = [("date", "2027-02-10"), ("dawn", "05:45"), ("sunset", "17:07")]
+  repeated = ["date", "dawn", "sunset"].get(rng.below(6))
+  if repeated is some(name) { columns.push((name, "12:00")) }
+  for _ in 0..rng.below(6) {
+    columns.push((["jamaat", "zuhr", "sunset jamaat", ""][rng.below(4)], "13:00"))
+  }
+
+  rng.shuffle(edit columns)
+  headings = columns.map(((name, _)) => ["{name}", " {name}\t", "\"{name}\""][rng.below(3)])
+  text = "{headings.join(",")}\n{columns.map(((_, cell)) => cell).join(",")}\n"
+  if repeated is some(name) {
+    expect Timetable.read(text, london()) fails error
+      and "{error}" == "{name}: two columns have the same name, on line 1"
+  } else {
+    expect shown(Timetable.read(text, london()), "2027-02-10") == "05:45 17:07"
+  }
+}
