@@ -53,4 +53,5 @@ None.
 - Hours that end when they start last 24 hours.
 - A time that the clocks show twice means the first, and the plan prints the second as `01:10 (after the clocks go back)`. One that they skip means the moment of the jump, but is refused in the timetable.
 - In a timetable's quoted cell, a CR by itself counts as a line break. Lines are numbered by their LFs, blank ones included.
+- Spaces around a heading don't count, so ` sunset` repeats `sunset`.
 - A timetable is refused if a date has two rows, dawn isn't before noon, sunset is before noon, or a sunset isn't before the next dawn.

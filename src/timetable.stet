@@ -1,5 +1,6 @@
 // The mosque's timetable, which is the only source of dawn and sunset.
 import csv
+import system
 import time
 import ./spans { Minute, Span }
 import ./wall_clock {
@@ -33,6 +34,13 @@ BrokenRow is Shown {
   fn text(self) -> Text {
     "a quote isn't closed, on line {@line} (a row has to be one line, so write out any ditto marks)"
   }
+}
+
+// Two columns have this heading, which is one of those that are read.
+pub data RepeatedColumn { name: Text, line: Int }
+
+RepeatedColumn is Shown {
+  fn text(self) -> Text { "{@name}: two columns have the same name, on line {@line}" }
 }
 
 // One day's fast. The times on either side are from the nearest dates that the timetable has, and
@@ -79,7 +87,25 @@ pub fn Timetable.read(text: Str, clock: WallClock) -> Timetable {
     fail BrokenRow { line: at + 1 }
   }
 
-  Timetable.new(csv.decode<Row>(text, ',', csv.RecordOptions { trim_cells: true }), clock)
+  refuse_repeated_columns(text)
+  options = csv.Options {
+    header_rules: csv.HeaderRules { duplicate_names: :first },
+    max_row_bytes: system.no_limit,
+  }
+
+  rows = csv.decode_with<Row>(text, options, records: csv.RecordOptions { trim_cells: true })
+  Timetable.new(rows, clock)
+}
+
+// The columns that are ignored may share a heading.
+fn refuse_repeated_columns(text: Str) {
+  var header = csv.reader(text, ',')
+  if not header.next() { return }
+  for name in csv.column_names<Row>() {
+    if header.row.count(heading => heading.trim() == name) > 1 {
+      fail RepeatedColumn { name, line: header.line }
+    }
+  }
 }
 
 // CSV would take all that's between two ditto marks as one cell, and so join two dates' rows. A CR
