@@ -30,7 +30,7 @@ None.
 - Someone who misses the shared suhoor eats at the latest time that they can at home, or else in the latest full break at work, or else takes food along.
 - For breaks, at iftar and at suhoor alike, a person's shifts that touch or overlap count as one stretch at work, whichever days they start on. A gap of even a minute ends it, and a commute isn't part of it. Moves and sleep take each shift by itself.
 - If the end of work cuts a break for iftar short, and they aren't home for all of the minutes that it lost, the short break is followed by advice to take food along. Minutes after the next dawn don't count as lost.
-- Someone who isn't at work at sunset takes food along unless they're home for a break's length from sunset.
+- Someone who isn't at work at sunset takes food along unless they're home for a break's length from sunset, or for all of iftar.
 - A night that's shorter than a meal or its window cuts it short. If the timetable lacks the date on the other side of it, the nearest date that it has sets the limit.
 - Shorter hours apply to each shift that starts on a date in Ramadan, whether or not the person fasts. They set the minutes that a move has to keep, and `may_move_within` has to hold them.
 - Shorter hours start on the listed day, unless they'd share more time with the usual hours on the day before or after. So 00:00-06:00 shortens the same night as 22:00-06:00.
