@@ -204,82 +204,91 @@ test "bad input is refused, with the reason" with scenarios {
   })
 }
 
-// Returns the advice for a Wednesday whose dawn is at 05:45 and whose sunset is at 17:07. `people`
-// are the entries in the family's file.
-fn wednesday_advice(people: [Text]) -> List<Text> {
-  write_file(
-    "times",
+// Returns the file of a family in London, whose Ramadan starts on 8 or 9 February 2027. `people`
+// are the entries in its list.
+fn london_family(people: Str) -> Text {
+  """
+    \{"time_zone": "Europe/London", "first_days": ["2027-02-08", "2027-02-09"],
+     "people": [{people}]}
     """
-      date,dawn,sunset
-      2027-02-09,05:46,17:05
-      2027-02-10,05:45,17:07
-      2027-02-11,05:43,17:08
-      """,
-  )
-  write_file(
-    "family",
-    """
-      \{"time_zone": "Europe/London", "first_days": ["2027-02-08", "2027-02-09"],
-       "people": [{people.join(", ")}]}
-      """,
-  )
+}
 
+// Wednesday 10 February, and the dates on either side of it.
+const three_days = """
+  date,dawn,sunset
+  2027-02-09,05:46,17:05
+  2027-02-10,05:45,17:07
+  2027-02-11,05:43,17:08
+  """
+
+// Plans that Wednesday, and returns what's said after the two meals' lines. Everyone has to be home
+// for suhoor, and nobody for iftar.
+fn lines_after_iftar() -> List<Text> {
   plan = run_command("family times --date 2027-02-10")
   expect plan.exit_code == 0
   lines = plan.stdout.lines()
-  expect lines[..2] == ["Wed 10 Feb 2027, day 2 or 3: dawn 05:45, sunset 17:07", "  Certain:"]
-  lines[2..].map(line => line.trim_prefix("    "))
-}
-
-// Returns what's said after the two meals' lines, if everyone is home for suhoor but not for iftar.
-fn evening_advice_for(people: [Text]) -> List<Text> {
-  lines = wednesday_advice(people)
-  expect lines[..2] == [
-    "Suhoor 05:15-05:45: everyone can be home.",
-    "Iftar 17:07-17:52: nobody can be home for all of it.",
+  expect lines[..4] == [
+    "Wed 10 Feb 2027, day 2 or 3: dawn 05:45, sunset 17:07",
+    "  Certain:",
+    "    Suhoor 05:15-05:45: everyone can be home.",
+    "    Iftar 17:07-17:52: nobody can be home for all of it.",
   ]
 
-  copy lines[2..]
+  lines[4..].map(line => line.trim_prefix("    "))
 }
 
-// `fields` is the rest of Amina's entry in the family's file.
-fn evening_advice(fields: Str) -> List<Text> {
-  evening_advice_for(["\{\"name\": \"Amina\", {fields}}"])
-}
-
-fn movable_shift(hours: Str, limits: Str, step: Int = 1) -> Text {
-  """
-    \{"days": ["mon-fri"], "hours": "{hours}", "commute_minutes": 20,
-     "may_move_within": "{limits}", "step_minutes": {step}}
-    """
-}
-
-fn fasting_with(shift: Str) -> Text { "\"fasting\": true, \"shifts\": [{shift}]" }
-
-test "someone who is home at sunset is offered a move for all of iftar" with scenarios {
+test "someone who is home at sunset is offered an earlier shift for all of iftar" with scenarios {
   with_files(() => {
-    expect evening_advice(fasting_with(movable_shift("18:00-23:00", "10:00-23:00"))) == [
+    write_file("times", three_days)
+    write_file("family", london_family(`
+      {"name": "Amina", "fasting": true, "shifts": [{"days": ["mon-fri"], "hours": "18:00-23:00",
+       "commute_minutes": 20, "may_move_within": "10:00-23:00"}]}
+      `))
+    expect lines_after_iftar() == [
       "Amina is home for part of iftar, 17:07-17:40.",
       "Amina could be home for all of iftar by working 11:47-16:47, 6 h 13 min earlier.",
     ]
+  })
+}
 
-    expect evening_advice(fasting_with(movable_shift("18:00-23:00", "10:00-24:00"))) == [
+test "someone who is home at sunset is offered a later shift if that's a smaller move"
+    with scenarios {
+  with_files(() => {
+    write_file("times", three_days)
+    write_file("family", london_family(`
+      {"name": "Amina", "fasting": true, "shifts": [{"days": ["mon-fri"], "hours": "18:00-23:00",
+       "commute_minutes": 20, "may_move_within": "10:00-24:00"}]}
+      `))
+    expect lines_after_iftar() == [
       "Amina is home for part of iftar, 17:07-17:40.",
       "Amina could be home for all of iftar by working 18:12-23:12, 12 min later.",
     ]
   })
 }
 
-test "they're told if no move would have them home for all of iftar" with scenarios {
+test "someone is told if their limits allow no move for all of iftar" with scenarios {
   with_files(() => {
-    expect evening_advice(fasting_with(movable_shift("18:00-23:00", "17:00-23:11"))) == [
+    write_file("times", three_days)
+    write_file("family", london_family(`
+      {"name": "Amina", "fasting": true, "shifts": [{"days": ["mon-fri"], "hours": "18:00-23:00",
+       "commute_minutes": 20, "may_move_within": "17:00-23:11"}]}
+      `))
+    expect lines_after_iftar() == [
       "Amina is home for part of iftar, 17:07-17:40.",
       "No permitted shift move would have Amina home for all of iftar.",
     ]
+  })
+}
 
-    shift = movable_shift("18:00-23:00", "10:00-24:00")
-    school_run = `"school_runs": [{"days": ["wed"], "hours": "17:25-17:35"}]`
-    expect evening_advice("{fasting_with(shift)}, {school_run}") == [
+test "someone is told that no move helps if a school run is in iftar too" with scenarios {
+  with_files(() => {
+    write_file("times", three_days)
+    write_file("family", london_family(`
+      {"name": "Amina", "fasting": true, "shifts": [{"days": ["mon-fri"], "hours": "18:00-23:00",
+       "commute_minutes": 20, "may_move_within": "10:00-24:00"}],
+       "school_runs": [{"days": ["wed"], "hours": "17:25-17:35"}]}
+      `))
+    expect lines_after_iftar() == [
       "Amina is home for part of iftar, 17:07-17:25.",
       "Amina is home for part of iftar, 17:35-17:40.",
       "No permitted shift move would have Amina home for all of iftar.",
@@ -289,7 +298,12 @@ test "they're told if no move would have them home for all of iftar" with scenar
 
 test "someone who is out at sunset is told if no move would have them home" with scenarios {
   with_files(() => {
-    expect evening_advice(fasting_with(movable_shift("09:00-18:00", "09:00-19:00"))) == [
+    write_file("times", three_days)
+    write_file("family", london_family(`
+      {"name": "Amina", "fasting": true, "shifts": [{"days": ["mon-fri"], "hours": "09:00-18:00",
+       "commute_minutes": 20, "may_move_within": "09:00-19:00"}]}
+      `))
+    expect lines_after_iftar() == [
       "Amina needs a break at work for iftar, 17:07-17:22.",
       "No permitted shift move would have Amina home for iftar.",
     ]
@@ -298,12 +312,26 @@ test "someone who is out at sunset is told if no move would have them home" with
 
 test "someone who leaves on the minute of sunset isn't home for it" with scenarios {
   with_files(() => {
-    expect evening_advice(fasting_with(movable_shift("17:27-22:27", "16:00-24:00"))) == [
+    write_file("times", three_days)
+    write_file("family", london_family(`
+      {"name": "Amina", "fasting": true, "shifts": [{"days": ["mon-fri"], "hours": "17:27-22:27",
+       "commute_minutes": 20, "may_move_within": "16:00-24:00"}]}
+      `))
+    expect lines_after_iftar() == [
       "Amina should take food along for iftar.",
       "Amina could be home at sunset by working 18:12-23:12, 45 min later.",
     ]
+  })
+}
 
-    expect evening_advice(fasting_with(movable_shift("17:28-22:28", "16:00-24:00", 15))) == [
+test "someone who leaves a minute after sunset is home for it" with scenarios {
+  with_files(() => {
+    write_file("times", three_days)
+    write_file("family", london_family(`
+      {"name": "Amina", "fasting": true, "shifts": [{"days": ["mon-fri"], "hours": "17:28-22:28",
+       "commute_minutes": 20, "may_move_within": "16:00-24:00", "step_minutes": 15}]}
+      `))
+    expect lines_after_iftar() == [
       "Amina should take food along for iftar.",
       "Amina is home for part of iftar, 17:07-17:08.",
       "Amina could be home for all of iftar by working 18:13-23:13, 45 min later.",
@@ -313,9 +341,14 @@ test "someone who leaves on the minute of sunset isn't home for it" with scenari
 
 test "someone who arrives on the minute of sunset is home for it" with scenarios {
   with_files(() => {
-    afternoon = `{"days": ["mon-fri"], "hours": "13:00-16:47", "commute_minutes": 20}`
-    evening = movable_shift("18:00-22:00", "17:00-23:00")
-    expect evening_advice("\"fasting\": false, \"shifts\": [{afternoon}, {evening}]") == [
+    write_file("times", three_days)
+    write_file("family", london_family(`
+      {"name": "Amina", "fasting": false, "shifts": [
+        {"days": ["mon-fri"], "hours": "13:00-16:47", "commute_minutes": 20},
+        {"days": ["mon-fri"], "hours": "18:00-22:00", "commute_minutes": 20,
+         "may_move_within": "17:00-23:00"}]}
+      `))
+    expect lines_after_iftar() == [
       "Amina is home for part of iftar, 17:07-17:40.",
       "Amina could be home for all of iftar by working 18:12-22:12, 12 min later.",
     ]
@@ -394,63 +427,74 @@ test "a missing row is warned of only for the months that have its date" with sc
   })
 }
 
-fn worker(name: Str, shifts: [Text]) -> Text {
-  "\{\"name\": \"{name}\", {fasting_with(shifts.join(", "))}}"
-}
-
-fn fixed_shift(hours: Str, days: Str = "mon-fri", commute: Int = 0) -> Text {
-  "\{\"days\": [\"{days}\"], \"hours\": \"{hours}\", \"commute_minutes\": {commute}}"
-}
-
 test "a break for iftar runs on through shifts that touch or overlap" with scenarios {
   with_files(() => {
-    expect evening_advice_for([
-      worker("Amina", [fixed_shift("09:00-17:10"), fixed_shift("17:10-23:00")]),
-      worker(
-        "Yusuf",
-        ["17:12-23:00", "09:00-17:09", "17:08-17:12"].map(hours => fixed_shift(hours)),
-      ),
-    ])
-      == [
-        "Amina needs a break at work for iftar, 17:07-17:22.",
-        "Yusuf needs a break at work for iftar, 17:07-17:22.",
-      ]
+    write_file("times", three_days)
+    write_file("family", london_family(`
+      {"name": "Amina", "fasting": true, "shifts": [
+        {"days": ["mon-fri"], "hours": "09:00-17:10"},
+        {"days": ["mon-fri"], "hours": "17:10-23:00"}]},
+      {"name": "Yusuf", "fasting": true, "shifts": [
+        {"days": ["mon-fri"], "hours": "17:12-23:00"},
+        {"days": ["mon-fri"], "hours": "09:00-17:09"},
+        {"days": ["mon-fri"], "hours": "17:08-17:12"}]}
+      `))
+    expect lines_after_iftar() == [
+      "Amina needs a break at work for iftar, 17:07-17:22.",
+      "Yusuf needs a break at work for iftar, 17:07-17:22.",
+    ]
   })
 }
 
 test "so does a break for suhoor, whichever days the shifts start on" with scenarios {
   with_files(() => {
-    shifts = [fixed_shift("22:00-05:35", "tue"), fixed_shift("05:35-08:00", "wed")]
-    expect wednesday_advice([worker("Amina", shifts)]) == [
-      "Suhoor 05:15-05:45: nobody can be home for all of it.",
-      "Amina needs a break at work for suhoor, 05:30-05:45.",
-      "Iftar 17:07-17:52: everyone can be home.",
-    ]
+    write_file("times", three_days)
+    write_file("family", london_family(`
+      {"name": "Amina", "fasting": true, "shifts": [
+        {"days": ["tue"], "hours": "22:00-05:35"},
+        {"days": ["wed"], "hours": "05:35-08:00"}]}
+      `))
+    expect run_command("family times --date 2027-02-10") == printed("""
+      Wed 10 Feb 2027, day 2 or 3: dawn 05:45, sunset 17:07
+        Certain:
+          Suhoor 05:15-05:45: nobody can be home for all of it.
+          Amina needs a break at work for suhoor, 05:30-05:45.
+          Iftar 17:07-17:52: everyone can be home.
+      """)
   })
 }
 
 test "someone whose break is cut short takes food, unless they're home for the rest"
     with scenarios {
   with_files(() => {
-    expect evening_advice_for([
-      worker("Amina", [fixed_shift("09:00-17:08", commute: 60)]),
-      worker("Yusuf", [fixed_shift("09:00-17:08")]),
-      worker("Idris", [fixed_shift("09:00-17:22", commute: 60)]),
-    ])
-      == [
-        "Amina needs a break at work for iftar, 17:07-17:08.",
-        "Amina should take food along for iftar.",
-        "Yusuf needs a break at work for iftar, 17:07-17:08.",
-        "Yusuf is home for part of iftar, 17:08-17:52.",
-        "Idris needs a break at work for iftar, 17:07-17:22.",
-      ]
+    write_file("times", three_days)
+    write_file("family", london_family(`
+      {"name": "Amina", "fasting": true,
+       "shifts": [{"days": ["mon-fri"], "hours": "09:00-17:08", "commute_minutes": 60}]},
+      {"name": "Yusuf", "fasting": true,
+       "shifts": [{"days": ["mon-fri"], "hours": "09:00-17:08"}]},
+      {"name": "Idris", "fasting": true,
+       "shifts": [{"days": ["mon-fri"], "hours": "09:00-17:22", "commute_minutes": 60}]}
+      `))
+    expect lines_after_iftar() == [
+      "Amina needs a break at work for iftar, 17:07-17:08.",
+      "Amina should take food along for iftar.",
+      "Yusuf needs a break at work for iftar, 17:07-17:08.",
+      "Yusuf is home for part of iftar, 17:08-17:52.",
+      "Idris needs a break at work for iftar, 17:07-17:22.",
+    ]
   })
 }
 
 test "a minute at home between two shifts doesn't make up for a short break" with scenarios {
   with_files(() => {
-    shifts = [fixed_shift("09:00-17:10"), fixed_shift("17:11-23:00")]
-    expect evening_advice_for([worker("Idris", shifts)]) == [
+    write_file("times", three_days)
+    write_file("family", london_family(`
+      {"name": "Idris", "fasting": true, "shifts": [
+        {"days": ["mon-fri"], "hours": "09:00-17:10"},
+        {"days": ["mon-fri"], "hours": "17:11-23:00"}]}
+      `))
+    expect lines_after_iftar() == [
       "Idris needs a break at work for iftar, 17:07-17:10.",
       "Idris should take food along for iftar.",
       "Idris is home for part of iftar, 17:10-17:11.",
@@ -460,18 +504,21 @@ test "a minute at home between two shifts doesn't make up for a short break" wit
 
 test "if a fixed and a movable shift leave together, either may be listed first" with scenarios {
   with_files(() => {
-    fixed = fixed_shift("09:00-18:00")
-    movable = `{"days": ["mon-fri"], "hours": "09:00-17:30", "may_move_within": "07:00-19:00"}`
-    expect evening_advice_for([
-      worker("Amina", [fixed, movable]),
-      worker("Yusuf", [movable, fixed]),
-    ])
-      == [
-        "Amina needs a break at work for iftar, 17:07-17:22.",
-        "No permitted shift move would have Amina home for iftar.",
-        "Yusuf needs a break at work for iftar, 17:07-17:22.",
-        "No permitted shift move would have Yusuf home for iftar.",
-      ]
+    write_file("times", three_days)
+    write_file("family", london_family(`
+      {"name": "Amina", "fasting": true, "shifts": [
+        {"days": ["mon-fri"], "hours": "09:00-18:00"},
+        {"days": ["mon-fri"], "hours": "09:00-17:30", "may_move_within": "07:00-19:00"}]},
+      {"name": "Yusuf", "fasting": true, "shifts": [
+        {"days": ["mon-fri"], "hours": "09:00-17:30", "may_move_within": "07:00-19:00"},
+        {"days": ["mon-fri"], "hours": "09:00-18:00"}]}
+      `))
+    expect lines_after_iftar() == [
+      "Amina needs a break at work for iftar, 17:07-17:22.",
+      "No permitted shift move would have Amina home for iftar.",
+      "Yusuf needs a break at work for iftar, 17:07-17:22.",
+      "No permitted shift move would have Yusuf home for iftar.",
+    ]
   })
 }
 
@@ -485,22 +532,6 @@ fn with_example(scene: fn()) {
     files: [("family", example_family), ("times", example_times)],
     scene,
   )
-}
-
-// `people` are the entries in the family's file.
-fn write_people(people: Str) {
-  write_file(
-    "family",
-    """
-      \{"time_zone": "Europe/London", "first_days": ["2027-02-08", "2027-02-09"],
-       "people": [{people}]}
-      """,
-  )
-}
-
-// Makes Amina the whole family. `fields` is the rest of her entry.
-fn write_amina(fields: Str) {
-  write_people("\{\"name\": \"Amina\", \"fasting\": true, {fields}}")
 }
 
 fn printed(lines: Str) -> CommandResult { CommandResult { stdout: "{lines}\n" } }
@@ -528,11 +559,12 @@ test "a request is one change of hours, for the month or for a date's week" with
 
 test "a request says which late days are blocked, and which would still be late" with scenarios {
   with_example(() => {
-    write_amina(`
-      "shifts": [{"days": ["mon-fri"], "hours": "10:00-18:00", "commute_minutes": 20,
-        "may_move_within": "09:00-18:00", "step_minutes": 30}],
-      "school_runs": [{"days": ["fri"], "hours": "08:20-08:50"}]
-      `)
+    write_file("family", london_family(`
+      {"name": "Amina", "fasting": true,
+       "shifts": [{"days": ["mon-fri"], "hours": "10:00-18:00", "commute_minutes": 20,
+         "may_move_within": "09:00-18:00", "step_minutes": 30}],
+       "school_runs": [{"days": ["fri"], "hours": "08:20-08:50"}]}
+      `))
     expect run_command("family times --request Amina") == printed("""
       Amina's 10:00-18:00 shift: ask to work 09:00-17:00, 1 h earlier.
         Certain:
@@ -557,7 +589,10 @@ test "requests are ordered by their earliest date, and then by their text" with 
       `{"days": ["2027-02-10"], "hours": "09:00-18:00", "may_move_within": "09:00-18:00"}`,
     ]
     if each(true, false) { shifts.reverse() }
-    write_amina("\"shifts\": [{shifts.join(", ")}]")
+    write_file(
+      "family",
+      london_family("\{\"name\": \"Amina\", \"fasting\": true, \"shifts\": [{shifts.join(", ")}]}"),
+    )
     expect run_command("family times --request Amina") == printed("""
       Amina's 09:00-18:00 shift: no permitted move would help.
         Certain:
@@ -590,10 +625,11 @@ test "a request is refused for a stranger, a date outside Ramadan or a missing r
 
 test "an early start says what it costs in suhoor and sleep" with scenarios {
   with_example(() => {
-    write_amina(`
-      "shifts": [{"days": ["mon-wed"], "hours": "07:00-19:00", "commute_minutes": 40,
-        "may_move_within": "03:00-20:00", "step_minutes": 15}]
-      `)
+    write_file("family", london_family(`
+      {"name": "Amina", "fasting": true,
+       "shifts": [{"days": ["mon-wed"], "hours": "07:00-19:00", "commute_minutes": 40,
+         "may_move_within": "03:00-20:00", "step_minutes": 15}]}
+      `))
     expect run_command("family times --request Amina") == printed("""
       Amina's 07:00-19:00 shift: ask to work 04:15-16:15, 2 h 45 min earlier.
         Certain:
@@ -616,14 +652,15 @@ test "an early start says what it costs in suhoor and sleep" with scenarios {
 
 test "a late finish costs sleep on the next date, and each shift has its request" with scenarios {
   with_example(() => {
-    write_amina(`
-      "shifts": [
-        {"days": ["sat"], "hours": "10:00-18:00", "may_move_within": "09:45-18:30"},
-        {"days": ["tue"], "hours": "17:30-21:30", "commute_minutes": 15,
-         "may_move_within": "17:00-23:00", "step_minutes": 5}],
-      "school_runs": [{"days": ["2027-03-06"], "hours": "17:45-18:15"}],
-      "sleep": {"needs_minutes": 540}
-      `)
+    write_file("family", london_family(`
+      {"name": "Amina", "fasting": true,
+       "shifts": [
+         {"days": ["sat"], "hours": "10:00-18:00", "may_move_within": "09:45-18:30"},
+         {"days": ["tue"], "hours": "17:30-21:30", "commute_minutes": 15,
+          "may_move_within": "17:00-23:00", "step_minutes": 5}],
+       "school_runs": [{"days": ["2027-03-06"], "hours": "17:45-18:15"}],
+       "sleep": {"needs_minutes": 540}}
+      `))
     expect run_command("family times --request Amina") == printed("""
       Amina's 17:30-21:30 shift: ask to work 18:55-22:55, 1 h 25 min later.
         Certain:
@@ -689,11 +726,11 @@ test "a page has someone's own lines, and the whole family's meals" with scenari
 
 test "a page has just the dates with their own lines, and a meal's line isn't one" with scenarios {
   with_example(() => {
-    write_people(`
+    write_file("family", london_family(`
       {"name": "Maryam", "fasting": true,
        "shifts": [{"days": ["2027-02-08", "2027-02-24", "2027-03-10"], "hours": "12:00-20:00"}]},
       {"name": "Tom", "fasting": false, "shifts": [{"days": ["mon-fri"], "hours": "12:00-20:00"}]}
-      `)
+      `))
     expect run_command("family times --person Maryam") == printed("""
       Mon 8 Feb 2027, day 1: dawn 05:48, sunset 17:03
         If Ramadan starts on 8 Feb:
@@ -720,12 +757,12 @@ test "a page has just the dates with their own lines, and a meal's line isn't on
 
 test "a page leaves out someone whose name only begins the same way" with scenarios {
   with_example(() => {
-    write_people(`
+    write_file("family", london_family(`
       {"name": "Ali", "fasting": true, "shifts": [{"days": ["2027-02-10"],
        "hours": "10:00-18:00", "commute_minutes": 20, "may_move_within": "09:30-18:30"}]},
       {"name": "Ali Khan", "fasting": true, "shifts": [{"days": ["2027-02-10", "2027-02-11"],
        "hours": "09:00-17:00", "commute_minutes": 30, "may_move_within": "08:00-18:00"}]}
-      `)
+      `))
     expect run_command("family times --person Ali") == printed("""
       Wed 10 Feb 2027, day 2 or 3: dawn 05:45, sunset 17:07
         Certain:
@@ -739,12 +776,12 @@ test "a page leaves out someone whose name only begins the same way" with scenar
 
 test "a page keeps a label only if something is left under it" with scenarios {
   with_example(() => {
-    write_people(`
+    write_file("family", london_family(`
       {"name": "Sara", "fasting": true,
        "shifts": [{"days": ["2027-02-09"], "hours": "09:00-17:00", "commute_minutes": 30}]},
       {"name": "Omar", "fasting": true,
        "shifts": [{"days": ["2027-02-08"], "hours": "19:00-01:30", "shorter_hours": "19:00-00:30"}]}
-      `)
+      `))
     expect run_command("family times --person Sara") == printed("""
       Tue 9 Feb 2027, day 1 or 2: dawn 05:46, sunset 17:05
         Certain:
@@ -861,7 +898,7 @@ test "a page's labels are in the plan's order, even if someone else's line set i
 
 test "a ditto mark can't give a date another day's sunset" with scenarios {
   with_example(() => {
-    write_people(`{"name": "Amina", "fasting": true}`)
+    write_file("family", london_family(`{"name": "Amina", "fasting": true}`))
     write_file(
       "times",
       """
@@ -897,10 +934,10 @@ test "a page has a date that couldn't be planned" with scenarios {
 test "it has such dates under the plan's labels, even for someone who isn't fasting"
     with scenarios {
   with_example(() => {
-    write_people(`
+    write_file("family", london_family(`
       {"name": "Amina", "fasting": true},
       {"name": "Tom", "fasting": false, "shifts": [{"days": ["2027-02-11"], "hours": "09:00-17:30"}]}
-      `)
+      `))
     write_file(
       "times",
       example_times.replace("2027-02-12,05:41,17:10\n", "").replace("2027-03-10,04:50,17:56\n", ""),
@@ -932,7 +969,7 @@ test "hours on a 12-hour clock are refused, and not misread" with scenarios {
   )
 
   with_example(() => {
-    write_amina(fields)
+    write_file("family", london_family("\{\"name\": \"Amina\", \"fasting\": true, {fields}}"))
     expect run_command("family times --date 2027-02-10") == refused(
       "family: \"people[0].{field}\": must be a start and an end, such as 09:00-17:30 or 22:00-06:00: use the 24-hour clock with two digits"
     )
@@ -973,7 +1010,7 @@ test "a suhoor that begins before its date says so, unlike one at 00:00" with sc
 
 test "a timetable may repeat a heading that's ignored" with scenarios {
   with_example(() => {
-    write_people(`{"name": "Amina", "fasting": true}`)
+    write_file("family", london_family(`{"name": "Amina", "fasting": true}`))
     write_file(
       "times",
       [
