@@ -3,7 +3,7 @@ import server/scenarios { CommandResult, run_command, write_file }
 import ./samples { date }
 import ./wall_clock { days_after }
 
-const family = `
+const small_family = `
   {
     "time_zone": "Europe/London",
     "first_days": ["2027-02-08", "2027-02-09"],
@@ -15,9 +15,10 @@ const family = `
   }
   `
 
-const times = "date,dawn,sunset\n2027-02-08,05:38,17:02\n2027-02-09,05:36,17:04\n"
+const two_days = "date,dawn,sunset\n2027-02-08,05:38,17:02\n2027-02-09,05:36,17:04\n"
 
-fn with_files(scene: fn()) {
+// Runs `scene` on a machine whose files "family" and "times" have these texts.
+fn with_files(family: Str, times: Str, scene: fn()) {
   scenarios.run(main, autostart: false, files: [("family", family), ("times", times)], scene)
 }
 
@@ -26,7 +27,7 @@ fn refused(message: Str) -> CommandResult {
 }
 
 test "the plan says what's certain, and what the rest depends on" with scenarios {
-  with_files(() => {
+  with_files(small_family, two_days, () => {
     plan = run_command("family times").stdout
     expect plan.starts_with("""
       Mon 8 Feb 2027, day 1: dawn 05:38, sunset 17:02
@@ -46,7 +47,7 @@ test "the plan says what's certain, and what the rest depends on" with scenarios
 }
 
 test "one date can be planned by itself" with scenarios {
-  with_files(() => {
+  with_files(small_family, two_days, () => {
     expect run_command("family times --date 2027-03-09") == CommandResult {
       stdout: """
         Tue 9 Mar 2027, day 29 or 30
@@ -87,15 +88,12 @@ test "each date is printed with the times in its own row" (place: Place, rows: F
     expected.push(" dawn {clock_text(dawn)}, sunset {clock_text(720 + afternoon)}")
   }
 
-  with_files(() => {
-    write_file("times", "sunset,date,dawn\n{lines.join("\n")}")
-    write_file(
-      "family",
-      family
-        .replace("Europe/London", place.zone)
-        .replace(`"2027-02-08", "2027-02-09"`, "\"{place.first_day}\""),
-    )
+  times = "sunset,date,dawn\n{lines.join("\n")}"
+  family = small_family
+    .replace("Europe/London", place.zone)
+    .replace(`"2027-02-08", "2027-02-09"`, "\"{place.first_day}\"")
 
+  with_files(family, times, () => {
     plan = run_command("family times")
     if place == :london_spring and rows.get(2) is some(some((dawn, _))) and 60 <= dawn < 120 {
       expect plan == refused("timetable: 2025-03-30: the clocks go forward over its dawn or sunset")
@@ -109,20 +107,18 @@ test "each date is printed with the times in its own row" (place: Place, rows: F
 }
 
 test "suhoor and sleep advice is printed, on a night when the clocks go forward" with scenarios {
-  with_files(() => {
-    write_file("times", "date,dawn,sunset\n2025-03-30,05:00,19:30\n")
-    write_file(
-      "family",
-      `
-        {"time_zone": "Europe/London", "first_days": ["2025-03-01"], "month_lengths": [30], "people": [
-          {"name": "Amina", "fasting": true},
-          {"name": "Maryam", "fasting": true, "shifts": [{"days": ["sun"], "hours": "04:00-12:00"}]},
-          {"name": "Yusuf", "fasting": true, "shifts": [{"days": ["sat"], "hours": "20:00-04:20"}]},
-          {"name": "Bilal", "fasting": true, "shifts": [{"days": ["sat"], "hours": "22:00-06:00"}]},
-          {"name": "Hana", "fasting": true, "school_runs": [{"days": ["sun"], "hours": "03:15-04:45"}]}
-        ]}
-        `,
-    )
+  times = "date,dawn,sunset\n2025-03-30,05:00,19:30\n"
+  family = `
+    {"time_zone": "Europe/London", "first_days": ["2025-03-01"], "month_lengths": [30], "people": [
+      {"name": "Amina", "fasting": true},
+      {"name": "Maryam", "fasting": true, "shifts": [{"days": ["sun"], "hours": "04:00-12:00"}]},
+      {"name": "Yusuf", "fasting": true, "shifts": [{"days": ["sat"], "hours": "20:00-04:20"}]},
+      {"name": "Bilal", "fasting": true, "shifts": [{"days": ["sat"], "hours": "22:00-06:00"}]},
+      {"name": "Hana", "fasting": true, "school_runs": [{"days": ["sun"], "hours": "03:15-04:45"}]}
+    ]}
+    `
+
+  with_files(family, times, () => {
     expect run_command("family times --date 2025-03-30") == CommandResult {
       stdout: """
         Sun 30 Mar 2025, day 30: dawn 05:00, sunset 19:30
@@ -141,17 +137,15 @@ test "suhoor and sleep advice is printed, on a night when the clocks go forward"
 }
 
 test "a move keeps the minutes that a shift really lasts when the clocks change" with scenarios {
-  with_files(() => {
-    write_file("times", "date,dawn,sunset\n2025-03-29,04:00,18:30\n")
-    write_file(
-      "family",
-      `
-        {"time_zone": "Europe/London", "first_days": ["2025-03-01"], "people": [
-          {"name": "Amina", "fasting": false,
-           "shifts": [{"days": ["sat"], "hours": "18:30-00:30", "may_move_within": "18:00-02:15"}]}
-        ]}
-        `,
-    )
+  times = "date,dawn,sunset\n2025-03-29,04:00,18:30\n"
+  family = `
+    {"time_zone": "Europe/London", "first_days": ["2025-03-01"], "people": [
+      {"name": "Amina", "fasting": false,
+       "shifts": [{"days": ["sat"], "hours": "18:30-00:30", "may_move_within": "18:00-02:15"}]}
+    ]}
+    `
+
+  with_files(family, times, () => {
     expect run_command("family times --date 2025-03-29").stdout.ends_with("""
           Amina could be home at sunset by working 19:15-02:15, 45 min later.
         If Ramadan starts on 1 Mar and has 30 days:
@@ -162,21 +156,18 @@ test "a move keeps the minutes that a shift really lasts when the clocks change"
 }
 
 test "a time in the hour that the clocks repeat says if it's the second one" with scenarios {
-  with_files(() => {
-    write_file("times", "date,dawn,sunset\n2025-10-25,05:00,17:50\n2025-10-26,05:00,16:48\n")
-    write_file(
-      "family",
-      `
-        {"time_zone": "Europe/London", "first_days": ["2025-10-20"],
-         "meals": {"suhoor_window_minutes": 300}, "people": [
-          {"name": "Amina", "fasting": false,
-           "shifts": [{"days": ["sat"], "hours": "17:00-00:30", "may_move_within": "17:00-03:00"}]},
-          {"name": "Yusuf", "fasting": true,
-           "shifts": [{"days": ["sun"], "hours": "02:00-10:00", "commute_minutes": 50}]}
-        ]}
-        `,
-    )
+  times = "date,dawn,sunset\n2025-10-25,05:00,17:50\n2025-10-26,05:00,16:48\n"
+  family = `
+    {"time_zone": "Europe/London", "first_days": ["2025-10-20"],
+     "meals": {"suhoor_window_minutes": 300}, "people": [
+      {"name": "Amina", "fasting": false,
+       "shifts": [{"days": ["sat"], "hours": "17:00-00:30", "may_move_within": "17:00-03:00"}]},
+      {"name": "Yusuf", "fasting": true,
+       "shifts": [{"days": ["sun"], "hours": "02:00-10:00", "commute_minutes": 50}]}
+    ]}
+    `
 
+  with_files(family, times, () => {
     plan = run_command("family times").stdout
     expect plan.contains("by working 18:35-01:05 (after the clocks go back), 1 h 35 min later.")
     expect plan.contains("Suhoor 01:40-01:10 (after the clocks go back): everyone can be home.")
@@ -184,22 +175,22 @@ test "a time in the hour that the clocks repeat says if it's the second one" wit
 }
 
 test "a name can't send control codes to the terminal" with scenarios {
-  with_files(() => {
-    write_file("family", family.replace("Yusuf", `Yusuf\u001b[2J`))
+  family = small_family.replace("Yusuf", `Yusuf\u001b[2J`)
+  with_files(family, two_days, () => {
     expect run_command("family times").stdout.contains("but not Yusuf\u{fffd}[2J.")
   })
 }
 
 test "bad input is refused, with the reason" with scenarios {
-  with_files(() => {
+  with_files(small_family, two_days, () => {
     expect run_command("family times --date 9999-12-31")
       == refused("9999-12-31 isn't in Ramadan for any of the family's first_days")
     expect run_command("family nothing") == refused("nothing: no such file or folder")
 
-    write_file("times", times + "2027-02-09,05:36,17:05\n")
+    write_file("times", two_days + "2027-02-09,05:36,17:05\n")
     expect run_command("family times") == refused("timetable: 2027-02-09: it has two rows")
 
-    write_file("family", family.replace("Idris", "Amina"))
+    write_file("family", small_family.replace("Idris", "Amina"))
     expect run_command("family times") == refused("family: two people have the same name")
   })
 }
@@ -238,12 +229,12 @@ fn lines_after_iftar() -> List<Text> {
 }
 
 test "someone who is home at sunset is offered an earlier shift for all of iftar" with scenarios {
-  with_files(() => {
-    write_file("times", three_days)
-    write_file("family", london_family(`
-      {"name": "Amina", "fasting": true, "shifts": [{"days": ["mon-fri"], "hours": "18:00-23:00",
-       "commute_minutes": 20, "may_move_within": "10:00-23:00"}]}
-      `))
+  family = london_family(`
+    {"name": "Amina", "fasting": true, "shifts": [{"days": ["mon-fri"], "hours": "18:00-23:00",
+     "commute_minutes": 20, "may_move_within": "10:00-23:00"}]}
+    `)
+
+  with_files(family, three_days, () => {
     expect lines_after_iftar() == [
       "Amina is home for part of iftar, 17:07-17:40.",
       "Amina could be home for all of iftar by working 11:47-16:47, 6 h 13 min earlier.",
@@ -253,12 +244,12 @@ test "someone who is home at sunset is offered an earlier shift for all of iftar
 
 test "someone who is home at sunset is offered a later shift if that's a smaller move"
     with scenarios {
-  with_files(() => {
-    write_file("times", three_days)
-    write_file("family", london_family(`
-      {"name": "Amina", "fasting": true, "shifts": [{"days": ["mon-fri"], "hours": "18:00-23:00",
-       "commute_minutes": 20, "may_move_within": "10:00-24:00"}]}
-      `))
+  family = london_family(`
+    {"name": "Amina", "fasting": true, "shifts": [{"days": ["mon-fri"], "hours": "18:00-23:00",
+     "commute_minutes": 20, "may_move_within": "10:00-24:00"}]}
+    `)
+
+  with_files(family, three_days, () => {
     expect lines_after_iftar() == [
       "Amina is home for part of iftar, 17:07-17:40.",
       "Amina could be home for all of iftar by working 18:12-23:12, 12 min later.",
@@ -267,12 +258,12 @@ test "someone who is home at sunset is offered a later shift if that's a smaller
 }
 
 test "someone is told if their limits allow no move for all of iftar" with scenarios {
-  with_files(() => {
-    write_file("times", three_days)
-    write_file("family", london_family(`
-      {"name": "Amina", "fasting": true, "shifts": [{"days": ["mon-fri"], "hours": "18:00-23:00",
-       "commute_minutes": 20, "may_move_within": "17:00-23:11"}]}
-      `))
+  family = london_family(`
+    {"name": "Amina", "fasting": true, "shifts": [{"days": ["mon-fri"], "hours": "18:00-23:00",
+     "commute_minutes": 20, "may_move_within": "17:00-23:11"}]}
+    `)
+
+  with_files(family, three_days, () => {
     expect lines_after_iftar() == [
       "Amina is home for part of iftar, 17:07-17:40.",
       "No permitted shift move would have Amina home for all of iftar.",
@@ -281,13 +272,13 @@ test "someone is told if their limits allow no move for all of iftar" with scena
 }
 
 test "someone is told that no move helps if a school run is in iftar too" with scenarios {
-  with_files(() => {
-    write_file("times", three_days)
-    write_file("family", london_family(`
-      {"name": "Amina", "fasting": true, "shifts": [{"days": ["mon-fri"], "hours": "18:00-23:00",
-       "commute_minutes": 20, "may_move_within": "10:00-24:00"}],
-       "school_runs": [{"days": ["wed"], "hours": "17:25-17:35"}]}
-      `))
+  family = london_family(`
+    {"name": "Amina", "fasting": true, "shifts": [{"days": ["mon-fri"], "hours": "18:00-23:00",
+     "commute_minutes": 20, "may_move_within": "10:00-24:00"}],
+     "school_runs": [{"days": ["wed"], "hours": "17:25-17:35"}]}
+    `)
+
+  with_files(family, three_days, () => {
     expect lines_after_iftar() == [
       "Amina is home for part of iftar, 17:07-17:25.",
       "Amina is home for part of iftar, 17:35-17:40.",
@@ -297,12 +288,12 @@ test "someone is told that no move helps if a school run is in iftar too" with s
 }
 
 test "someone who is out at sunset is told if no move would have them home" with scenarios {
-  with_files(() => {
-    write_file("times", three_days)
-    write_file("family", london_family(`
-      {"name": "Amina", "fasting": true, "shifts": [{"days": ["mon-fri"], "hours": "09:00-18:00",
-       "commute_minutes": 20, "may_move_within": "09:00-19:00"}]}
-      `))
+  family = london_family(`
+    {"name": "Amina", "fasting": true, "shifts": [{"days": ["mon-fri"], "hours": "09:00-18:00",
+     "commute_minutes": 20, "may_move_within": "09:00-19:00"}]}
+    `)
+
+  with_files(family, three_days, () => {
     expect lines_after_iftar() == [
       "Amina needs a break at work for iftar, 17:07-17:22.",
       "No permitted shift move would have Amina home for iftar.",
@@ -311,12 +302,12 @@ test "someone who is out at sunset is told if no move would have them home" with
 }
 
 test "someone who leaves on the minute of sunset isn't home for it" with scenarios {
-  with_files(() => {
-    write_file("times", three_days)
-    write_file("family", london_family(`
-      {"name": "Amina", "fasting": true, "shifts": [{"days": ["mon-fri"], "hours": "17:27-22:27",
-       "commute_minutes": 20, "may_move_within": "16:00-24:00"}]}
-      `))
+  family = london_family(`
+    {"name": "Amina", "fasting": true, "shifts": [{"days": ["mon-fri"], "hours": "17:27-22:27",
+     "commute_minutes": 20, "may_move_within": "16:00-24:00"}]}
+    `)
+
+  with_files(family, three_days, () => {
     expect lines_after_iftar() == [
       "Amina should take food along for iftar.",
       "Amina could be home at sunset by working 18:12-23:12, 45 min later.",
@@ -325,12 +316,12 @@ test "someone who leaves on the minute of sunset isn't home for it" with scenari
 }
 
 test "someone who leaves a minute after sunset is home for it" with scenarios {
-  with_files(() => {
-    write_file("times", three_days)
-    write_file("family", london_family(`
-      {"name": "Amina", "fasting": true, "shifts": [{"days": ["mon-fri"], "hours": "17:28-22:28",
-       "commute_minutes": 20, "may_move_within": "16:00-24:00", "step_minutes": 15}]}
-      `))
+  family = london_family(`
+    {"name": "Amina", "fasting": true, "shifts": [{"days": ["mon-fri"], "hours": "17:28-22:28",
+     "commute_minutes": 20, "may_move_within": "16:00-24:00", "step_minutes": 15}]}
+    `)
+
+  with_files(family, three_days, () => {
     expect lines_after_iftar() == [
       "Amina should take food along for iftar.",
       "Amina is home for part of iftar, 17:07-17:08.",
@@ -340,14 +331,14 @@ test "someone who leaves a minute after sunset is home for it" with scenarios {
 }
 
 test "someone who arrives on the minute of sunset is home for it" with scenarios {
-  with_files(() => {
-    write_file("times", three_days)
-    write_file("family", london_family(`
-      {"name": "Amina", "fasting": false, "shifts": [
-        {"days": ["mon-fri"], "hours": "13:00-16:47", "commute_minutes": 20},
-        {"days": ["mon-fri"], "hours": "18:00-22:00", "commute_minutes": 20,
-         "may_move_within": "17:00-23:00"}]}
-      `))
+  family = london_family(`
+    {"name": "Amina", "fasting": false, "shifts": [
+      {"days": ["mon-fri"], "hours": "13:00-16:47", "commute_minutes": 20},
+      {"days": ["mon-fri"], "hours": "18:00-22:00", "commute_minutes": 20,
+       "may_move_within": "17:00-23:00"}]}
+    `)
+
+  with_files(family, three_days, () => {
     expect lines_after_iftar() == [
       "Amina is home for part of iftar, 17:07-17:40.",
       "Amina could be home for all of iftar by working 18:12-22:12, 12 min later.",
@@ -357,16 +348,14 @@ test "someone who arrives on the minute of sunset is home for it" with scenarios
 
 test "a date is still planned if the rows next to it are missing, but with warnings"
     with scenarios {
-  with_files(() => {
-    write_file("times", "date,dawn,sunset\n2016-06-21,01:50,24:03\n")
-    write_file(
-      "family",
-      `
-        {"time_zone": "Atlantic/Reykjavik", "first_days": ["2016-06-06", "2016-06-07"], "people": [
-          {"name": "Amina", "fasting": true, "shifts": [{"days": ["mon-fri"], "hours": "00:20-08:00"}]}
-        ]}
-        `,
-    )
+  times = "date,dawn,sunset\n2016-06-21,01:50,24:03\n"
+  family = `
+    {"time_zone": "Atlantic/Reykjavik", "first_days": ["2016-06-06", "2016-06-07"], "people": [
+      {"name": "Amina", "fasting": true, "shifts": [{"days": ["mon-fri"], "hours": "00:20-08:00"}]}
+    ]}
+    `
+
+  with_files(family, times, () => {
     expect run_command("family times --date 2016-06-21") == CommandResult {
       stdout: """
         Tue 21 Jun 2016, day 15 or 16: dawn 01:50, sunset 00:03
@@ -383,24 +372,19 @@ test "a date is still planned if the rows next to it are missing, but with warni
 }
 
 test "a missing row is warned of only for the months that have its date" with scenarios {
-  with_files(() => {
-    write_file(
-      "times",
-      """
-        date,dawn,sunset
-        2027-02-09,05:46,17:05
-        2027-02-10,05:45,17:07
-        2027-03-08,04:51,17:53
-        2027-03-09,04:49,17:55
-        """,
-    )
-    write_file(
-      "family",
-      `
-        {"time_zone": "Europe/London", "first_days": ["2027-02-08", "2027-02-09"],
-         "month_lengths": [30], "people": [{"name": "Amina", "fasting": true}]}
-        `,
-    )
+  times = """
+    date,dawn,sunset
+    2027-02-09,05:46,17:05
+    2027-02-10,05:45,17:07
+    2027-03-08,04:51,17:53
+    2027-03-09,04:49,17:55
+    """
+  family = `
+    {"time_zone": "Europe/London", "first_days": ["2027-02-08", "2027-02-09"],
+     "month_lengths": [30], "people": [{"name": "Amina", "fasting": true}]}
+    `
+
+  with_files(family, times, () => {
     expect run_command("family times --date 2027-02-09") == CommandResult {
       stdout: """
         Tue 9 Feb 2027, day 1 or 2: dawn 05:46, sunset 17:05
@@ -428,17 +412,17 @@ test "a missing row is warned of only for the months that have its date" with sc
 }
 
 test "a break for iftar runs on through shifts that touch or overlap" with scenarios {
-  with_files(() => {
-    write_file("times", three_days)
-    write_file("family", london_family(`
-      {"name": "Amina", "fasting": true, "shifts": [
-        {"days": ["mon-fri"], "hours": "09:00-17:10"},
-        {"days": ["mon-fri"], "hours": "17:10-23:00"}]},
-      {"name": "Yusuf", "fasting": true, "shifts": [
-        {"days": ["mon-fri"], "hours": "17:12-23:00"},
-        {"days": ["mon-fri"], "hours": "09:00-17:09"},
-        {"days": ["mon-fri"], "hours": "17:08-17:12"}]}
-      `))
+  family = london_family(`
+    {"name": "Amina", "fasting": true, "shifts": [
+      {"days": ["mon-fri"], "hours": "09:00-17:10"},
+      {"days": ["mon-fri"], "hours": "17:10-23:00"}]},
+    {"name": "Yusuf", "fasting": true, "shifts": [
+      {"days": ["mon-fri"], "hours": "17:12-23:00"},
+      {"days": ["mon-fri"], "hours": "09:00-17:09"},
+      {"days": ["mon-fri"], "hours": "17:08-17:12"}]}
+    `)
+
+  with_files(family, three_days, () => {
     expect lines_after_iftar() == [
       "Amina needs a break at work for iftar, 17:07-17:22.",
       "Yusuf needs a break at work for iftar, 17:07-17:22.",
@@ -447,13 +431,13 @@ test "a break for iftar runs on through shifts that touch or overlap" with scena
 }
 
 test "so does a break for suhoor, whichever days the shifts start on" with scenarios {
-  with_files(() => {
-    write_file("times", three_days)
-    write_file("family", london_family(`
-      {"name": "Amina", "fasting": true, "shifts": [
-        {"days": ["tue"], "hours": "22:00-05:35"},
-        {"days": ["wed"], "hours": "05:35-08:00"}]}
-      `))
+  family = london_family(`
+    {"name": "Amina", "fasting": true, "shifts": [
+      {"days": ["tue"], "hours": "22:00-05:35"},
+      {"days": ["wed"], "hours": "05:35-08:00"}]}
+    `)
+
+  with_files(family, three_days, () => {
     expect run_command("family times --date 2027-02-10") == printed("""
       Wed 10 Feb 2027, day 2 or 3: dawn 05:45, sunset 17:07
         Certain:
@@ -466,16 +450,16 @@ test "so does a break for suhoor, whichever days the shifts start on" with scena
 
 test "someone whose break is cut short takes food, unless they're home for the rest"
     with scenarios {
-  with_files(() => {
-    write_file("times", three_days)
-    write_file("family", london_family(`
-      {"name": "Amina", "fasting": true,
-       "shifts": [{"days": ["mon-fri"], "hours": "09:00-17:08", "commute_minutes": 60}]},
-      {"name": "Yusuf", "fasting": true,
-       "shifts": [{"days": ["mon-fri"], "hours": "09:00-17:08"}]},
-      {"name": "Idris", "fasting": true,
-       "shifts": [{"days": ["mon-fri"], "hours": "09:00-17:22", "commute_minutes": 60}]}
-      `))
+  family = london_family(`
+    {"name": "Amina", "fasting": true,
+     "shifts": [{"days": ["mon-fri"], "hours": "09:00-17:08", "commute_minutes": 60}]},
+    {"name": "Yusuf", "fasting": true,
+     "shifts": [{"days": ["mon-fri"], "hours": "09:00-17:08"}]},
+    {"name": "Idris", "fasting": true,
+     "shifts": [{"days": ["mon-fri"], "hours": "09:00-17:22", "commute_minutes": 60}]}
+    `)
+
+  with_files(family, three_days, () => {
     expect lines_after_iftar() == [
       "Amina needs a break at work for iftar, 17:07-17:08.",
       "Amina should take food along for iftar.",
@@ -487,13 +471,13 @@ test "someone whose break is cut short takes food, unless they're home for the r
 }
 
 test "a minute at home between two shifts doesn't make up for a short break" with scenarios {
-  with_files(() => {
-    write_file("times", three_days)
-    write_file("family", london_family(`
-      {"name": "Idris", "fasting": true, "shifts": [
-        {"days": ["mon-fri"], "hours": "09:00-17:10"},
-        {"days": ["mon-fri"], "hours": "17:11-23:00"}]}
-      `))
+  family = london_family(`
+    {"name": "Idris", "fasting": true, "shifts": [
+      {"days": ["mon-fri"], "hours": "09:00-17:10"},
+      {"days": ["mon-fri"], "hours": "17:11-23:00"}]}
+    `)
+
+  with_files(family, three_days, () => {
     expect lines_after_iftar() == [
       "Idris needs a break at work for iftar, 17:07-17:10.",
       "Idris should take food along for iftar.",
@@ -503,16 +487,16 @@ test "a minute at home between two shifts doesn't make up for a short break" wit
 }
 
 test "if a fixed and a movable shift leave together, either may be listed first" with scenarios {
-  with_files(() => {
-    write_file("times", three_days)
-    write_file("family", london_family(`
-      {"name": "Amina", "fasting": true, "shifts": [
-        {"days": ["mon-fri"], "hours": "09:00-18:00"},
-        {"days": ["mon-fri"], "hours": "09:00-17:30", "may_move_within": "07:00-19:00"}]},
-      {"name": "Yusuf", "fasting": true, "shifts": [
-        {"days": ["mon-fri"], "hours": "09:00-17:30", "may_move_within": "07:00-19:00"},
-        {"days": ["mon-fri"], "hours": "09:00-18:00"}]}
-      `))
+  family = london_family(`
+    {"name": "Amina", "fasting": true, "shifts": [
+      {"days": ["mon-fri"], "hours": "09:00-18:00"},
+      {"days": ["mon-fri"], "hours": "09:00-17:30", "may_move_within": "07:00-19:00"}]},
+    {"name": "Yusuf", "fasting": true, "shifts": [
+      {"days": ["mon-fri"], "hours": "09:00-17:30", "may_move_within": "07:00-19:00"},
+      {"days": ["mon-fri"], "hours": "09:00-18:00"}]}
+    `)
+
+  with_files(family, three_days, () => {
     expect lines_after_iftar() == [
       "Amina needs a break at work for iftar, 17:07-17:22.",
       "No permitted shift move would have Amina home for iftar.",
@@ -525,19 +509,10 @@ test "if a fixed and a movable shift leave together, either may be listed first"
 const example_family: Str = embed "../example/family.json"
 const example_times: Str = embed "../example/timetable.csv"
 
-fn with_example(scene: fn()) {
-  scenarios.run(
-    main,
-    autostart: false,
-    files: [("family", example_family), ("times", example_times)],
-    scene,
-  )
-}
-
 fn printed(lines: Str) -> CommandResult { CommandResult { stdout: "{lines}\n" } }
 
 test "a request is one change of hours, for the month or for a date's week" with scenarios {
-  with_example(() => {
+  with_files(example_family, example_times, () => {
     expect run_command("family times --request Amina") == printed("""
       Amina's 09:45-16:45 shift: ask to work 09:15-16:15, 30 min earlier.
         Certain:
@@ -558,13 +533,14 @@ test "a request is one change of hours, for the month or for a date's week" with
 }
 
 test "a request says which late days are blocked, and which would still be late" with scenarios {
-  with_example(() => {
-    write_file("family", london_family(`
-      {"name": "Amina", "fasting": true,
-       "shifts": [{"days": ["mon-fri"], "hours": "10:00-18:00", "commute_minutes": 20,
-         "may_move_within": "09:00-18:00", "step_minutes": 30}],
-       "school_runs": [{"days": ["fri"], "hours": "08:20-08:50"}]}
-      `))
+  family = london_family(`
+    {"name": "Amina", "fasting": true,
+     "shifts": [{"days": ["mon-fri"], "hours": "10:00-18:00", "commute_minutes": 20,
+       "may_move_within": "09:00-18:00", "step_minutes": 30}],
+     "school_runs": [{"days": ["fri"], "hours": "08:20-08:50"}]}
+    `)
+
+  with_files(family, example_times, () => {
     expect run_command("family times --request Amina") == printed("""
       Amina's 10:00-18:00 shift: ask to work 09:00-17:00, 1 h earlier.
         Certain:
@@ -582,17 +558,16 @@ test "a request says which late days are blocked, and which would still be late"
 }
 
 test "requests are ordered by their earliest date, and then by their text" with scenarios {
-  with_example(() => {
-    var shifts: List<Text> = [
-      `{"days": ["2027-02-11"], "hours": "08:00-18:00", "may_move_within": "08:00-18:00"}`,
-      `{"days": ["2027-02-10"], "hours": "17:00-24:00", "may_move_within": "17:00-02:00"}`,
-      `{"days": ["2027-02-10"], "hours": "09:00-18:00", "may_move_within": "09:00-18:00"}`,
-    ]
-    if each(true, false) { shifts.reverse() }
-    write_file(
-      "family",
-      london_family("\{\"name\": \"Amina\", \"fasting\": true, \"shifts\": [{shifts.join(", ")}]}"),
-    )
+  var shifts: List<Text> = [
+    `{"days": ["2027-02-11"], "hours": "08:00-18:00", "may_move_within": "08:00-18:00"}`,
+    `{"days": ["2027-02-10"], "hours": "17:00-24:00", "may_move_within": "17:00-02:00"}`,
+    `{"days": ["2027-02-10"], "hours": "09:00-18:00", "may_move_within": "09:00-18:00"}`,
+  ]
+  if each(true, false) { shifts.reverse() }
+  family =
+    london_family("\{\"name\": \"Amina\", \"fasting\": true, \"shifts\": [{shifts.join(", ")}]}")
+
+  with_files(family, example_times, () => {
     expect run_command("family times --request Amina") == printed("""
       Amina's 09:00-18:00 shift: no permitted move would help.
         Certain:
@@ -610,7 +585,7 @@ test "requests are ordered by their earliest date, and then by their text" with 
 }
 
 test "a request is refused for a stranger, a date outside Ramadan or a missing row" with scenarios {
-  with_example(() => {
+  with_files(example_family, example_times, () => {
     expect run_command("family times --request Zainab")
       == refused("nobody in the family is called Zainab")
     expect run_command("family times --request Amina --date 2027-03-11")
@@ -624,12 +599,13 @@ test "a request is refused for a stranger, a date outside Ramadan or a missing r
 }
 
 test "an early start says what it costs in suhoor and sleep" with scenarios {
-  with_example(() => {
-    write_file("family", london_family(`
-      {"name": "Amina", "fasting": true,
-       "shifts": [{"days": ["mon-wed"], "hours": "07:00-19:00", "commute_minutes": 40,
-         "may_move_within": "03:00-20:00", "step_minutes": 15}]}
-      `))
+  family = london_family(`
+    {"name": "Amina", "fasting": true,
+     "shifts": [{"days": ["mon-wed"], "hours": "07:00-19:00", "commute_minutes": 40,
+       "may_move_within": "03:00-20:00", "step_minutes": 15}]}
+    `)
+
+  with_files(family, example_times, () => {
     expect run_command("family times --request Amina") == printed("""
       Amina's 07:00-19:00 shift: ask to work 04:15-16:15, 2 h 45 min earlier.
         Certain:
@@ -651,16 +627,17 @@ test "an early start says what it costs in suhoor and sleep" with scenarios {
 }
 
 test "a late finish costs sleep on the next date, and each shift has its request" with scenarios {
-  with_example(() => {
-    write_file("family", london_family(`
-      {"name": "Amina", "fasting": true,
-       "shifts": [
-         {"days": ["sat"], "hours": "10:00-18:00", "may_move_within": "09:45-18:30"},
-         {"days": ["tue"], "hours": "17:30-21:30", "commute_minutes": 15,
-          "may_move_within": "17:00-23:00", "step_minutes": 5}],
-       "school_runs": [{"days": ["2027-03-06"], "hours": "17:45-18:15"}],
-       "sleep": {"needs_minutes": 540}}
-      `))
+  family = london_family(`
+    {"name": "Amina", "fasting": true,
+     "shifts": [
+       {"days": ["sat"], "hours": "10:00-18:00", "may_move_within": "09:45-18:30"},
+       {"days": ["tue"], "hours": "17:30-21:30", "commute_minutes": 15,
+        "may_move_within": "17:00-23:00", "step_minutes": 5}],
+     "school_runs": [{"days": ["2027-03-06"], "hours": "17:45-18:15"}],
+     "sleep": {"needs_minutes": 540}}
+    `)
+
+  with_files(family, example_times, () => {
     expect run_command("family times --request Amina") == printed("""
       Amina's 17:30-21:30 shift: ask to work 18:55-22:55, 1 h 25 min later.
         Certain:
@@ -681,24 +658,20 @@ test "a late finish costs sleep on the next date, and each shift has its request
 
 test "a request moves by real minutes, and its heading is for a day with no clock change"
     with scenarios {
-  with_example(() => {
-    var rows = "date,dawn,sunset\n"
-    for day in 0..30 {
-      rows.add("{days_after(date("2025-03-01"), day)},04:00,18:30\n")
-    }
+  var rows = "date,dawn,sunset\n"
+  for day in 0..30 {
+    rows.add("{days_after(date("2025-03-01"), day)},04:00,18:30\n")
+  }
 
-    write_file("times", rows)
+  // The clocks go forward on the night of 29 March, when this move would end at 02:15.
+  family = `
+    {"time_zone": "Europe/London", "first_days": ["2025-03-01"], "people": [
+      {"name": "Amina", "fasting": false, "shifts": [{"days": ["2025-03-22", "2025-03-29"],
+       "hours": "18:30-00:30", "may_move_within": "18:00-02:14"}]}
+    ]}
+    `
 
-    // The clocks go forward on the night of 29 March, when this move would end at 02:15.
-    write_file(
-      "family",
-      `
-        {"time_zone": "Europe/London", "first_days": ["2025-03-01"], "people": [
-          {"name": "Amina", "fasting": false, "shifts": [{"days": ["2025-03-22", "2025-03-29"],
-           "hours": "18:30-00:30", "may_move_within": "18:00-02:14"}]}
-        ]}
-        `,
-    )
+  with_files(family, rows, () => {
     expect run_command("family times --request Amina") == printed("""
       Amina's 18:30-00:30 shift: ask to work 19:15-01:15, 45 min later.
         Certain:
@@ -710,7 +683,7 @@ test "a request moves by real minutes, and its heading is for a day with no cloc
 }
 
 test "a page has someone's own lines, and the whole family's meals" with scenarios {
-  with_example(() => {
+  with_files(example_family, example_times, () => {
     expect run_command("family times --person Yusuf --date 2027-02-12") == printed("""
       Fri 12 Feb 2027, day 4 or 5: dawn 05:41, sunset 17:10
         Certain:
@@ -725,12 +698,13 @@ test "a page has someone's own lines, and the whole family's meals" with scenari
 }
 
 test "a page has just the dates with their own lines, and a meal's line isn't one" with scenarios {
-  with_example(() => {
-    write_file("family", london_family(`
-      {"name": "Maryam", "fasting": true,
-       "shifts": [{"days": ["2027-02-08", "2027-02-24", "2027-03-10"], "hours": "12:00-20:00"}]},
-      {"name": "Tom", "fasting": false, "shifts": [{"days": ["mon-fri"], "hours": "12:00-20:00"}]}
-      `))
+  family = london_family(`
+    {"name": "Maryam", "fasting": true,
+     "shifts": [{"days": ["2027-02-08", "2027-02-24", "2027-03-10"], "hours": "12:00-20:00"}]},
+    {"name": "Tom", "fasting": false, "shifts": [{"days": ["mon-fri"], "hours": "12:00-20:00"}]}
+    `)
+
+  with_files(family, example_times, () => {
     expect run_command("family times --person Maryam") == printed("""
       Mon 8 Feb 2027, day 1: dawn 05:48, sunset 17:03
         If Ramadan starts on 8 Feb:
@@ -756,13 +730,14 @@ test "a page has just the dates with their own lines, and a meal's line isn't on
 }
 
 test "a page leaves out someone whose name only begins the same way" with scenarios {
-  with_example(() => {
-    write_file("family", london_family(`
-      {"name": "Ali", "fasting": true, "shifts": [{"days": ["2027-02-10"],
-       "hours": "10:00-18:00", "commute_minutes": 20, "may_move_within": "09:30-18:30"}]},
-      {"name": "Ali Khan", "fasting": true, "shifts": [{"days": ["2027-02-10", "2027-02-11"],
-       "hours": "09:00-17:00", "commute_minutes": 30, "may_move_within": "08:00-18:00"}]}
-      `))
+  family = london_family(`
+    {"name": "Ali", "fasting": true, "shifts": [{"days": ["2027-02-10"],
+     "hours": "10:00-18:00", "commute_minutes": 20, "may_move_within": "09:30-18:30"}]},
+    {"name": "Ali Khan", "fasting": true, "shifts": [{"days": ["2027-02-10", "2027-02-11"],
+     "hours": "09:00-17:00", "commute_minutes": 30, "may_move_within": "08:00-18:00"}]}
+    `)
+
+  with_files(family, example_times, () => {
     expect run_command("family times --person Ali") == printed("""
       Wed 10 Feb 2027, day 2 or 3: dawn 05:45, sunset 17:07
         Certain:
@@ -775,13 +750,14 @@ test "a page leaves out someone whose name only begins the same way" with scenar
 }
 
 test "a page keeps a label only if something is left under it" with scenarios {
-  with_example(() => {
-    write_file("family", london_family(`
-      {"name": "Sara", "fasting": true,
-       "shifts": [{"days": ["2027-02-09"], "hours": "09:00-17:00", "commute_minutes": 30}]},
-      {"name": "Omar", "fasting": true,
-       "shifts": [{"days": ["2027-02-08"], "hours": "19:00-01:30", "shorter_hours": "19:00-00:30"}]}
-      `))
+  family = london_family(`
+    {"name": "Sara", "fasting": true,
+     "shifts": [{"days": ["2027-02-09"], "hours": "09:00-17:00", "commute_minutes": 30}]},
+    {"name": "Omar", "fasting": true,
+     "shifts": [{"days": ["2027-02-08"], "hours": "19:00-01:30", "shorter_hours": "19:00-00:30"}]}
+    `)
+
+  with_files(family, example_times, () => {
     expect run_command("family times --person Sara") == printed("""
       Tue 9 Feb 2027, day 1 or 2: dawn 05:46, sunset 17:05
         Certain:
@@ -803,7 +779,7 @@ test "a page keeps a label only if something is left under it" with scenarios {
 }
 
 test "a page is refused for a stranger, a date outside Ramadan or with a request" with scenarios {
-  with_example(() => {
+  with_files(example_family, example_times, () => {
     expect run_command("family times --person yusuf")
       == refused("nobody in the family is called yusuf")
     expect run_command("family times --person Yusuf --date 2027-03-11")
@@ -816,17 +792,15 @@ test "a page is refused for a stranger, a date outside Ramadan or with a request
 }
 
 test "a date on a page keeps its warnings, since its meals could fall in a fast" with scenarios {
-  with_example(() => {
-    write_file("times", "date,dawn,sunset\n2016-06-21,01:50,24:03\n")
-    write_file(
-      "family",
-      `
-        {"time_zone": "Atlantic/Reykjavik", "first_days": ["2016-06-06", "2016-06-07"], "people": [
-          {"name": "Amina", "fasting": true, "shifts": [{"days": ["mon-fri"], "hours": "00:20-08:00"}]},
-          {"name": "Idris", "fasting": false}
-        ]}
-        `,
-    )
+  times = "date,dawn,sunset\n2016-06-21,01:50,24:03\n"
+  family = `
+    {"time_zone": "Atlantic/Reykjavik", "first_days": ["2016-06-06", "2016-06-07"], "people": [
+      {"name": "Amina", "fasting": true, "shifts": [{"days": ["mon-fri"], "hours": "00:20-08:00"}]},
+      {"name": "Idris", "fasting": false}
+    ]}
+    `
+
+  with_files(family, times, () => {
     expect run_command("family times --person Amina --date 2016-06-21") == printed("""
       Tue 21 Jun 2016, day 15 or 16: dawn 01:50, sunset 00:03
         Certain:
@@ -853,25 +827,22 @@ test "a date on a page keeps its warnings, since its meals could fall in a fast"
 }
 
 test "a page's labels are in the plan's order, even if someone else's line set it" with scenarios {
-  with_example(() => {
-    // Her line for a start on 8 February puts that label before the one that his first line has.
-    write_file(
-      "family",
-      `
-        {"time_zone": "Europe/London", "first_days": ["2027-02-08", "2027-02-09", "2027-02-10"],
-         "people": [
-          {"name": "Amina", "fasting": false, "sleep": {"needs_minutes": 0}, "shifts": [
-            {"days": ["2027-02-08"], "hours": "17:30-17:30", "shorter_hours": "17:30-17:20",
-             "commute_home_minutes": 1440}]},
-          {"name": "Yusuf", "fasting": false, "sleep": {"needs_minutes": 480}, "shifts": [
-            {"days": ["2027-02-08"], "hours": "23:00-23:00", "shorter_hours": "23:00-05:00",
-             "commute_home_minutes": 120},
-            {"days": ["2027-02-09"], "hours": "23:30-23:30", "shorter_hours": "10:00-17:20"}],
-           "school_runs": [{"days": ["2027-02-10"], "hours": "03:00-06:00"}]}
-        ]}
-        `,
-    )
+  // Her line for a start on 8 February puts that label before the one that his first line has.
+  family = `
+    {"time_zone": "Europe/London", "first_days": ["2027-02-08", "2027-02-09", "2027-02-10"],
+     "people": [
+      {"name": "Amina", "fasting": false, "sleep": {"needs_minutes": 0}, "shifts": [
+        {"days": ["2027-02-08"], "hours": "17:30-17:30", "shorter_hours": "17:30-17:20",
+         "commute_home_minutes": 1440}]},
+      {"name": "Yusuf", "fasting": false, "sleep": {"needs_minutes": 480}, "shifts": [
+        {"days": ["2027-02-08"], "hours": "23:00-23:00", "shorter_hours": "23:00-05:00",
+         "commute_home_minutes": 120},
+        {"days": ["2027-02-09"], "hours": "23:30-23:30", "shorter_hours": "10:00-17:20"}],
+       "school_runs": [{"days": ["2027-02-10"], "hours": "03:00-06:00"}]}
+    ]}
+    `
 
+  with_files(family, example_times, () => {
     expect run_command("family times --date 2027-02-10").stdout.lines()[4..8] == [
       "  If Ramadan starts on 8 Feb:",
       "    Amina is home for part of iftar, 17:20-17:52.",
@@ -897,17 +868,15 @@ test "a page's labels are in the plan's order, even if someone else's line set i
 }
 
 test "a ditto mark can't give a date another day's sunset" with scenarios {
-  with_example(() => {
-    write_file("family", london_family(`{"name": "Amina", "fasting": true}`))
-    write_file(
-      "times",
-      """
-        date,dawn,jamaat,sunset
-        2027-02-10,05:45,06:05,17:07
-        2027-02-11,05:43,",17:08
-        2027-02-12,05:41,",17:10
-        """,
-    )
+  family = london_family(`{"name": "Amina", "fasting": true}`)
+  times = """
+    date,dawn,jamaat,sunset
+    2027-02-10,05:45,06:05,17:07
+    2027-02-11,05:43,",17:08
+    2027-02-12,05:41,",17:10
+    """
+
+  with_files(family, times, () => {
     expect run_command("family times --date 2027-02-11") == refused(
       "timetable: a quote isn't closed, on line 3 (a row has to be one line, so write out any ditto marks)"
     )
@@ -915,8 +884,8 @@ test "a ditto mark can't give a date another day's sunset" with scenarios {
 }
 
 test "a page has a date that couldn't be planned" with scenarios {
-  with_example(() => {
-    write_file("times", example_times.replace("2027-02-12,05:41,17:10\n", ""))
+  times = example_times.replace("2027-02-12,05:41,17:10\n", "")
+  with_files(example_family, times, () => {
     expect run_command("family times --person Yusuf --date 2027-02-12") == printed("""
       Fri 12 Feb 2027, day 4 or 5
         Certain:
@@ -933,15 +902,14 @@ test "a page has a date that couldn't be planned" with scenarios {
 
 test "it has such dates under the plan's labels, even for someone who isn't fasting"
     with scenarios {
-  with_example(() => {
-    write_file("family", london_family(`
-      {"name": "Amina", "fasting": true},
-      {"name": "Tom", "fasting": false, "shifts": [{"days": ["2027-02-11"], "hours": "09:00-17:30"}]}
-      `))
-    write_file(
-      "times",
-      example_times.replace("2027-02-12,05:41,17:10\n", "").replace("2027-03-10,04:50,17:56\n", ""),
-    )
+  family = london_family(`
+    {"name": "Amina", "fasting": true},
+    {"name": "Tom", "fasting": false, "shifts": [{"days": ["2027-02-11"], "hours": "09:00-17:30"}]}
+    `)
+  times =
+    example_times.replace("2027-02-12,05:41,17:10\n", "").replace("2027-03-10,04:50,17:56\n", "")
+
+  with_files(family, times, () => {
     expect run_command("family times --person Tom") == printed("""
       Thu 11 Feb 2027, day 3 or 4: dawn 05:43, sunset 17:08
         Certain:
@@ -968,8 +936,8 @@ test "hours on a 12-hour clock are refused, and not misread" with scenarios {
     (`"sleep": {"night": "10:30-6:30"}`, "sleep.night"),
   )
 
-  with_example(() => {
-    write_file("family", london_family("\{\"name\": \"Amina\", \"fasting\": true, {fields}}"))
+  family = london_family("\{\"name\": \"Amina\", \"fasting\": true, {fields}}")
+  with_files(family, example_times, () => {
     expect run_command("family times --date 2027-02-10") == refused(
       "family: \"people[0].{field}\": must be a start and an end, such as 09:00-17:30 or 22:00-06:00: use the 24-hour clock with two digits"
     )
@@ -977,26 +945,22 @@ test "hours on a 12-hour clock are refused, and not misread" with scenarios {
 }
 
 test "a suhoor that begins before its date says so, unlike one at 00:00" with scenarios {
-  with_example(() => {
-    write_file(
-      "times",
-      "date,dawn,sunset\n2016-06-09,01:11,22:44\n2016-06-10,01:10,22:45\n2016-06-11,01:10,22:46\n",
-    )
-    write_file(
-      "family",
-      `
-        {"time_zone": "Europe/Oslo", "first_days": ["2016-06-06"], "people": [
-          {"name": "Amina", "fasting": true, "sleep": {"needs_minutes": 60},
-           "shifts": [{"days": ["fri"], "hours": "00:15-08:00", "commute_minutes": 30}]},
-          {"name": "Yusuf", "fasting": true, "sleep": {"needs_minutes": 60},
-           "shifts": [{"days": ["thu"], "hours": "16:00-00:00", "commute_minutes": 60}]},
-          {"name": "Sara", "fasting": true, "sleep": {"needs_minutes": 60},
-           "shifts": [{"days": ["fri"], "hours": "01:00-08:00", "commute_minutes": 30}]},
-          {"name": "Omar", "fasting": true, "sleep": {"needs_minutes": 60},
-           "shifts": [{"days": ["thu"], "hours": "17:00-23:50"}]}
-        ]}
-        `,
-    )
+  times =
+    "date,dawn,sunset\n2016-06-09,01:11,22:44\n2016-06-10,01:10,22:45\n2016-06-11,01:10,22:46\n"
+  family = `
+    {"time_zone": "Europe/Oslo", "first_days": ["2016-06-06"], "people": [
+      {"name": "Amina", "fasting": true, "sleep": {"needs_minutes": 60},
+       "shifts": [{"days": ["fri"], "hours": "00:15-08:00", "commute_minutes": 30}]},
+      {"name": "Yusuf", "fasting": true, "sleep": {"needs_minutes": 60},
+       "shifts": [{"days": ["thu"], "hours": "16:00-00:00", "commute_minutes": 60}]},
+      {"name": "Sara", "fasting": true, "sleep": {"needs_minutes": 60},
+       "shifts": [{"days": ["fri"], "hours": "01:00-08:00", "commute_minutes": 30}]},
+      {"name": "Omar", "fasting": true, "sleep": {"needs_minutes": 60},
+       "shifts": [{"days": ["thu"], "hours": "17:00-23:50"}]}
+    ]}
+    `
+
+  with_files(family, times, () => {
     expect run_command("family times --date 2016-06-10") == printed("""
       Fri 10 Jun 2016, day 5: dawn 01:10, sunset 22:45
         Certain:
@@ -1009,17 +973,15 @@ test "a suhoor that begins before its date says so, unlike one at 00:00" with sc
 }
 
 test "a timetable may repeat a heading that's ignored" with scenarios {
-  with_example(() => {
-    write_file("family", london_family(`{"name": "Amina", "fasting": true}`))
-    write_file(
-      "times",
-      [
-        "date,dawn,jamaat,zuhr,jamaat,sunset",
-        "2027-02-09,5:46,6:05,12:20,13:00,17:05",
-        `2027-02-10,5:45,"6:05, in the hall",12:20,"""",17:07`,
-        "2027-02-11,5:43,6:05,12:20,13:00,17:08",
-      ].join("\n"),
-    )
+  family = london_family(`{"name": "Amina", "fasting": true}`)
+  times = [
+    "date,dawn,jamaat,zuhr,jamaat,sunset",
+    "2027-02-09,5:46,6:05,12:20,13:00,17:05",
+    `2027-02-10,5:45,"6:05, in the hall",12:20,"""",17:07`,
+    "2027-02-11,5:43,6:05,12:20,13:00,17:08",
+  ].join("\n")
+
+  with_files(family, times, () => {
     expect run_command("family times --date 2027-02-10") == printed("""
       Wed 10 Feb 2027, day 2 or 3: dawn 05:45, sunset 17:07
         Certain:
@@ -1030,8 +992,8 @@ test "a timetable may repeat a heading that's ignored" with scenarios {
 }
 
 test "a repeated heading that's read is refused by name" with scenarios {
-  with_example(() => {
-    write_file("times", "date,dawn,sunset,sunset\n2027-02-10,05:45,17:07,17:10\n")
+  times = "date,dawn,sunset,sunset\n2027-02-10,05:45,17:07,17:10\n"
+  with_files(example_family, times, () => {
     expect run_command("family times --date 2027-02-10")
       == refused("timetable: sunset: two columns have the same name, on line 1")
   })
