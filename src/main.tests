@@ -3,7 +3,7 @@ import server/scenarios { CommandResult, run_command, write_file }
 import ./samples { date }
 import ./wall_clock { days_after }
 
-const small_family = `
+pub const small_family = `
   {
     "time_zone": "Europe/London",
     "first_days": ["2027-02-08", "2027-02-09"],
@@ -15,14 +15,14 @@ const small_family = `
   }
   `
 
-const two_days = "date,dawn,sunset\n2027-02-08,05:38,17:02\n2027-02-09,05:36,17:04\n"
+pub const two_days = "date,dawn,sunset\n2027-02-08,05:38,17:02\n2027-02-09,05:36,17:04\n"
 
 // Runs `scene` on a machine whose files "family" and "times" have these texts.
 pub fn with_files(family: Str, times: Str, scene: fn()) {
   scenarios.run(main, autostart: false, files: [("family", family), ("times", times)], scene)
 }
 
-fn refused(message: Str) -> CommandResult {
+pub fn refused(message: Str) -> CommandResult {
   CommandResult { exit_code: 2, stderr: "ramadan-planner: {message}\n" }
 }
 
@@ -162,20 +162,6 @@ test "a name can't send control codes to the terminal" with scenarios {
   })
 }
 
-test "bad input is refused, with the reason" with scenarios {
-  with_files(small_family, two_days, () => {
-    expect run_command("family times --date 9999-12-31")
-      == refused("9999-12-31 isn't in Ramadan for any of the family's first_days")
-    expect run_command("family nothing") == refused("nothing: no such file or folder")
-
-    write_file("times", two_days + "2027-02-09,05:36,17:05\n")
-    expect run_command("family times") == refused("timetable: 2027-02-09: it has two rows")
-
-    write_file("family", small_family.replace("Idris", "Amina"))
-    expect run_command("family times") == refused("family: two people have the same name")
-  })
-}
-
 // Returns the file of a family in London, whose Ramadan starts on 8 or 9 February 2027. `people`
 // are the entries in its list.
 pub fn london_family(people: Str) -> Text {
@@ -279,64 +265,6 @@ pub const example_times: Str = embed "../example/timetable.csv"
 
 pub fn printed(lines: Str) -> CommandResult { CommandResult { stdout: "{lines}\n" } }
 
-test "a request is refused for a stranger, a date outside Ramadan or a missing row" with scenarios {
-  with_files(example_family, example_times, () => {
-    expect run_command("family times --request Zainab")
-      == refused("nobody in the family is called Zainab")
-    expect run_command("family times --request Amina --date 2027-03-11")
-      == refused("2027-03-11 isn't in Ramadan for any of the family's first_days")
-
-    write_file("times", example_times.replace("2027-03-10,04:50,17:56\n", ""))
-    expect run_command("family times --request Amina") == refused(
-      "timetable: 2027-03-10: a request needs a row for each date that could be in Ramadan"
-    )
-  })
-}
-
-test "a page is refused for a stranger, a date outside Ramadan or with a request" with scenarios {
-  with_files(example_family, example_times, () => {
-    expect run_command("family times --person yusuf")
-      == refused("nobody in the family is called yusuf")
-    expect run_command("family times --person Yusuf --date 2027-03-11")
-      == refused("2027-03-11 isn't in Ramadan for any of the family's first_days")
-
-    both = run_command("family times --person Amina --request Amina")
-    expect both.exit_code == 2 and both.stdout == ""
-    expect both.stderr.contains("--person can't be used with --request")
-  })
-}
-
-test "a ditto mark can't give a date another day's sunset" with scenarios {
-  family = london_family(`{"name": "Amina", "fasting": true}`)
-  times = """
-    date,dawn,jamaat,sunset
-    2027-02-10,05:45,06:05,17:07
-    2027-02-11,05:43,",17:08
-    2027-02-12,05:41,",17:10
-    """
-
-  with_files(family, times, () => {
-    expect run_command("family times --date 2027-02-11") == refused(
-      "timetable: a quote isn't closed, on line 3 (a row has to be one line, so write out any ditto marks)"
-    )
-  })
-}
-
-test "hours on a 12-hour clock are refused, and not misread" with scenarios {
-  (fields, field) = each(
-    (`"shifts": [{"days": ["mon-fri"], "hours": "9:00-5:00"}]`, "shifts[0].hours"),
-    (`"school_runs": [{"days": ["mon-fri"], "hours": "4:50-5:30"}]`, "school_runs[0].hours"),
-    (`"sleep": {"night": "10:30-6:30"}`, "sleep.night"),
-  )
-
-  family = london_family("\{\"name\": \"Amina\", \"fasting\": true, {fields}}")
-  with_files(family, example_times, () => {
-    expect run_command("family times --date 2027-02-10") == refused(
-      "family: \"people[0].{field}\": must be a start and an end, such as 09:00-17:30 or 22:00-06:00: use the 24-hour clock with two digits"
-    )
-  })
-}
-
 test "a suhoor that begins before its date says so, unlike one at 00:00" with scenarios {
   times =
     "date,dawn,sunset\n2016-06-09,01:11,22:44\n2016-06-10,01:10,22:45\n2016-06-11,01:10,22:46\n"
@@ -381,13 +309,5 @@ test "a timetable may repeat a heading that's ignored" with scenarios {
           Suhoor 05:15-05:45: everyone can be home.
           Iftar 17:07-17:52: everyone can be home.
       """)
-  })
-}
-
-test "a repeated heading that's read is refused by name" with scenarios {
-  times = "date,dawn,sunset,sunset\n2027-02-10,05:45,17:07,17:10\n"
-  with_files(example_family, times, () => {
-    expect run_command("family times --date 2027-02-10")
-      == refused("timetable: sunset: two columns have the same name, on line 1")
   })
 }
