@@ -66,7 +66,7 @@ test "sleep falls short only below what the person needs" {
   expect monday_advice([adult([daily_shift("05:29-13:00")])]).has(:short_sleep("Amina", 419, 420))
 }
 
-test "a meal from two dates away can break sleep too" {
+test "an iftar from two dates before can break sleep" {
   // Wednesday's sleep counts from 01:00 on Tuesday, when Monday's iftar still has 4 h 30 min to go.
   sleeper = Person { ..adult(), sleep: Sleep { night: hours("01:00-01:00"), needs_minutes: 1440 } }
   family = Household { ..family_of([sleeper]), meals: MealLengths { iftar_minutes: 1440 } }
@@ -74,7 +74,7 @@ test "a meal from two dates away can break sleep too" {
     .has(:short_sleep("Amina", 11 * 60 + 30, 1440))
 }
 
-test "so can a suhoor from two dates ahead" {
+test "a suhoor from two dates ahead can break sleep" {
   // Monday's sleep counts until 23:00 on Tuesday, and Wednesday's suhoor begins at 22:30.
   sleep = Sleep { night: hours("23:00-24:00"), naps: [daily("22:00-23:00")] }
   lengths = MealLengths { suhoor_minutes: 420, suhoor_window_minutes: 420 }

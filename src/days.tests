@@ -17,7 +17,7 @@ test "weekdays and dates, alone or as ranges" {
   expect Days.read(each("", "friday", "mon-", "2027-02-30", "2027-02-11..2027-02-09")) is none
 }
 
-test "an exception wins" {
+test "a day that's both listed and excepted is left out" {
   expect selects([days("mon-fri")], [days("2027-02-09")], date("2027-02-08"))
   expect not selects([days("mon-fri")], [days("2027-02-09")], date("2027-02-09"))
 }

@@ -303,25 +303,25 @@ test "the advice, and which of it is certain, match the model" (seed: u64) {
   for today in 0..3 { compare_with_model(world, today) }
 }
 
-test "they match it when outings crowd around iftar" (seed: u64) {
+test "the advice matches the model when outings crowd around iftar" (seed: u64) {
   var rng = random.new(seed)
   world = worlds.february(edit rng, worlds.evening_job)
   for today in 0..3 { compare_with_model(world, today) }
 }
 
-test "they match it when outings leave on the same minute" (seed: u64) {
+test "the advice matches the model when outings leave on the same minute" (seed: u64) {
   var rng = random.new(seed)
   compare_with_model(worlds.february(edit rng, worlds.afternoon_job), 1)
 }
 
-test "they match it for any meals, nights and naps, at both ends of the month" (seed: u64) {
+test "the advice matches the model for any meals and sleep, at the month's ends too" (seed: u64) {
   var rng = random.new(seed)
   for today in [0, 1, 2, 15, 27, 28, 29, 30] {
     compare_with_model(worlds.varied(edit rng, today), today)
   }
 }
 
-test "they match it when one shift hands over to the next during a break" (seed: u64) {
+test "the advice matches the model when shifts hand over during a break" (seed: u64) {
   var rng = random.new(seed)
   for today in [1, 15] {
     compare_with_model(worlds.with_handovers(edit rng, today), today)

@@ -19,7 +19,7 @@ test "a move may reach the employer's limit, but not pass it" {
   expect suggested([flexible("09:00-17:00", "08:33-19:00")]) == :none_helps(:sunset)
 }
 
-test "it's the shorter hours that move" {
+test "a move is of a shift's shorter hours, if it has them" {
   shift = Shift { ..flexible("09:00-19:00", "07:00-19:00"), shorter_hours: hours("10:00-17:00") }
   expect suggested([shift]) == moved(-28, "09:32-16:32")
 }

@@ -34,7 +34,7 @@ test "a page for one date looks at no other, and is empty outside Ramadan" {
   expect dates_for("Amina", date("2027-03-15")).is_empty()
 }
 
-test "a date keeps their own lines and the whole family's meals" {
+test "a date on a page keeps someone's own lines and the whole family's meals" {
   times = steady_timetable(30)
   day = planner.plan_day(family(), times, monday())
   [suhoor, iftar, hers, his] = day.notes else panic("not two meals and two breaks")
@@ -44,12 +44,12 @@ test "a date keeps their own lines and the whole family's meals" {
     == [DayPlan { ..day, notes: [suhoor, iftar, his] }]
 }
 
-test "a name has to be spelled exactly" {
+test "the name for a page has to be spelled exactly" {
   name = each("amina", "Amin", "Amina ", "")
   expect dates_for(name) fails UnknownName { name: given } and given == name
 }
 
-test "a timetable that was read in another zone than the family's is refused" {
+test "a page refuses a timetable that was read in another zone than the family's" {
   sim.allow_panics(1)
   paris = WallClock.read("Europe/Paris") else panic("no such zone")
   abroad = Household { ..family(), time_zone: paris }

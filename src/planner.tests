@@ -40,7 +40,7 @@ test "a day that's surely in Ramadan can still depend on when shorter hours bega
   expect notes.count(note => note.is_certain) == 1
 }
 
-test "a timetable that was read in another zone than the family's is refused" {
+test "a plan refuses a timetable that was read in another zone than the family's" {
   sim.allow_panics(2)
   paris = WallClock.read("Europe/Paris") else panic("no such zone")
   family = Household { ..family_of([adult()]), time_zone: paris }

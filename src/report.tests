@@ -98,7 +98,7 @@ test "a name in a request can't send control codes to the terminal" {
   expect show_requests([], "A\u{1b}", family) == "A\u{fffd} has no change of hours to ask for.\n"
 }
 
-test "nor can the name on an empty page" {
+test "the name on an empty page can't send control codes to the terminal" {
   expect show_page([], "A\u{1b}", family_of([adult()])) == "A\u{fffd} has nothing to arrange.\n"
 }
 

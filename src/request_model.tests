@@ -169,7 +169,7 @@ test "the requests for a month match the model" (seed: u64) {
   compare_with_model(worlds.whole_month(edit rng, today), none, [today - 1, today, today + 1])
 }
 
-test "so do those for a week, whose costs can fall on either side of it" (seed: u64) {
+test "the requests for a week match the model, with costs on either side of it" (seed: u64) {
   var rng = random.new(seed)
   today = rng.below(31)
   world = worlds.whole_month(edit rng, today)

@@ -133,7 +133,7 @@ test "an unknown name is refused, and so is a timetable with a gap in any week" 
   )
 }
 
-test "a timetable that was read in another zone than the family's is refused" {
+test "a request refuses a timetable that was read in another zone than the family's" {
   sim.allow_panics(1)
   paris = WallClock.read("Europe/Paris") else panic("no such zone")
   family = Household { ..monday_or_tuesday([]), time_zone: paris }

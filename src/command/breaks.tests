@@ -21,7 +21,7 @@ test "a break for iftar runs on through shifts that touch or overlap" with scena
   })
 }
 
-test "so does a break for suhoor, whichever days the shifts start on" with scenarios {
+test "a break for suhoor runs on through shifts that start on different days" with scenarios {
   family = london_family(`
     {"name": "Amina", "fasting": true, "shifts": [
       {"days": ["tue"], "hours": "22:00-05:35"},

@@ -191,8 +191,7 @@ test "a page has a date that couldn't be planned" with scenarios {
   })
 }
 
-test "it has such dates under the plan's labels, even for someone who isn't fasting"
-    with scenarios {
+test "a page has the dates with no row under the plan's labels, fasting or not" with scenarios {
   family = london_family(`
     {"name": "Amina", "fasting": true},
     {"name": "Tom", "fasting": false, "shifts": [{"days": ["2027-02-11"], "hours": "09:00-17:30"}]}
