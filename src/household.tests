@@ -95,7 +95,6 @@ table HoursField | path: Str {
 
 // Returns a family that has `given` in this field, and a whole day in the others. The movable shift
 // fills its limits, so that it always fits.
-// hours.
 fn family_with(field: HoursField, given: Str) -> Text {
   var text: Text = `
     {"time_zone": "Europe/London", "first_days": ["2027-02-08"], "people": [

@@ -2,12 +2,10 @@
 // clock and calendar, and the planner gets each family as the files that they would write.
 import random
 import ./advice { Advice, Sitting }
-import ./household { Household }
 import ./months { Month }
 import ./moves { Goal, Move }
 import ./planner
 import ./spans { Span }
-import ./timetable { Timetable }
 import ./worlds { Job, Member, World }
 
 // One way that the month falls in a world. The model looks only at the days around `today`.
@@ -275,8 +273,7 @@ fn Ramadan.advice(self) -> Set<Advice> {
 }
 
 fn compare_with_model(world: World, today: Int) {
-  household = Household.read(world.family_json())
-  timetable = Timetable.read(world.timetable_csv(), household.time_zone)
+  (household, timetable) = world.read_files()
   notes = planner.plan_day(household, timetable, world.date(today)).notes
 
   var expected = Map<Advice, Set<Month>>()

@@ -95,12 +95,8 @@ fn crossed_out(plan: Str, name: Str) -> Text {
 
 // With a third first day, two labels can share a month without either being certain.
 fn compare_with_pencil(world: World, today: Int) {
-  household = Household {
-    ..Household.read(world.family_json()),
-    first_days: [1, 0, 2].map(day => world.date(day)),
-  }
-
-  times = Timetable.read(world.timetable_csv(), household.time_zone)
+  (as_written, times) = world.read_files()
+  household = Household { ..as_written, first_days: [1, 0, 2].map(day => world.date(day)) }
   plan = report.show(planner.plan(household, times), household)
   one_day = report.show([planner.plan_day(household, times, world.date(today))], household)
   for member in world.members {

@@ -52,8 +52,7 @@ test "a plan refuses a timetable that was read in another zone than the family's
 }
 
 fn expect_same_in_any_order(world: World, edit rng: random.Rng) {
-  family = Household.read(world.family_json())
-  times = Timetable.read(world.timetable_csv(), family.time_zone)
+  (family, times) = world.read_files()
   notes = plan_day(family, times, world.date(1)).notes
 
   var reordered = family

@@ -160,8 +160,7 @@ test "just the suhoors that begin before their date are marked, after their hour
   var rng = random.new(seed)
   for today in [1, 15, 28] {
     world = worlds.varied(edit rng, today)
-    family = Household.read(world.family_json())
-    times = Timetable.read(world.timetable_csv(), family.time_zone)
+    (family, times) = world.read_files()
     midnight = world.date(0).day_number() * 1440 + world.minute(today, 0)
     for note in planner.plan_day(family, times, world.date(today)).notes {
       line = line_for(note.advice, world.date(today), family)

@@ -1,10 +1,8 @@
 // Compares Yusuf's requests with a slow model of them, which stands on the one in model.tests.
 import random
-import ./household { Household }
 import ./model { Life, Ramadan, Trip, minutes }
 import ./months { Month }
 import ./requests { Effect, Request }
-import ./timetable { Timetable }
 import ./worlds { Job, World }
 
 const yusuf = 1
@@ -141,8 +139,7 @@ fn expect_match(request: Request, expected: Effects, world: World, cost_days: [I
 }
 
 fn compare_with_model(world: World, week_of: Int?, cost_days: [Int]) {
-  household = Household.read(world.family_json())
-  timetable = Timetable.read(world.timetable_csv(), household.time_zone)
+  (household, timetable) = world.read_files()
   var found =
     requests.for_person(household, timetable, "Yusuf", week_of.map(day => world.date(day)))
 

@@ -187,8 +187,7 @@ test "the plan with the moved days entered has what a request promised, and no o
 
   // Hours that are entered can't say which of two equal readings they mean, so the clocks stay.
   world = World { ..worlds.whole_month(edit rng, [1, 15, 29][rng.below(3)]), change: :stay }
-  family = Household.read(world.family_json())
-  times = Timetable.read(world.timetable_csv(), family.time_zone)
+  (family, times) = world.read_files()
   month = possible_months(family)[rng.below(4)]
 
   for request in for_person(family, times, "Yusuf") {

@@ -1,9 +1,10 @@
-// Made-up families and timetables for model.tests, and the files that they would write. Days are
-// counted from the earlier of the two possible first days, and times of day from midnight.
+// Made-up families and timetables for generated tests, and the files that they would write. Days
+// are counted from the earlier of the two possible first days, and times of day from midnight.
 import random
 import time
-import ./household { Name }
+import ./household { Household, Name }
 import ./samples { date }
+import ./timetable { Timetable }
 import ./wall_clock { days_after }
 
 // It happens each day except `day_off`. A school run or a nap has no commute, shorter hours or room
@@ -137,7 +138,7 @@ fn World.member_json(self, member: Member) -> Text {
     """
 }
 
-pub fn World.family_json(self) -> Text {
+fn World.family_json(self) -> Text {
   """
     \{"time_zone": "Europe/London", "first_days": ["{@date(0)}", "{@date(1)}"],
      "meals": \{"suhoor_minutes": {@suhoor}, "suhoor_window_minutes": {@suhoor_window},
@@ -146,13 +147,20 @@ pub fn World.family_json(self) -> Text {
     """
 }
 
-pub fn World.timetable_csv(self) -> Text {
+fn World.timetable_csv(self) -> Text {
   var text = "date,dawn,sunset\n"
   for day, (dawn, sunset) in @rows {
     text.add("{@date(day)},{clock_text(dawn)},{clock_text(sunset)}\n")
   }
 
   text
+}
+
+// Writes both files, and reads them as the command does.
+pub fn World.read_files(self) -> (Household, Timetable) {
+  household = Household.read(@family_json())
+  timetable = Timetable.read(@timetable_csv(), household.time_zone)
+  (household, timetable)
 }
 
 pub fn random_job(edit rng: random.Rng) -> Job {

@@ -76,3 +76,21 @@ test "a minute at home between two shifts doesn't make up for a short break" wit
     ]
   })
 }
+
+test "someone with no time for suhoor at home or at work takes food along" with scenarios {
+  family = london_family(`
+    {"name": "Hana", "fasting": true,
+     "shifts": [{"days": ["wed"], "hours": "05:40-13:00", "commute_minutes": 110}]}
+    `)
+
+  with_files(family, three_days, () => {
+    expect run_command("family times --date 2027-02-10") == printed("""
+      Wed 10 Feb 2027, day 2 or 3: dawn 05:45, sunset 17:07
+        Certain:
+          Suhoor 05:15-05:45: nobody can be home for all of it.
+          Hana should take food along for suhoor.
+          Iftar 17:07-17:52: everyone can be home.
+          Hana can sleep at most 5 h 50 min, which is 1 h 10 min short.
+      """)
+  })
+}

@@ -1,6 +1,6 @@
 // What the plan says of moving a shift.
 import server/scenarios { run_command }
-import ../main { lines_after_iftar, london_family, three_days, with_files }
+import ../main { lines_after_iftar, london_family, printed, three_days, with_files }
 
 test "someone who is home at sunset is offered an earlier shift for all of iftar" with scenarios {
   family = london_family(`
@@ -155,6 +155,33 @@ test "a move keeps the minutes that a shift really lasts when the clocks change"
         If Ramadan starts on 1 Mar and has 30 days:
           The timetable has no row for the day after. Check that iftar ends by that day's dawn.
 
+      """)
+  })
+}
+
+test "a move for sunset can end after the clocks go back" with scenarios {
+  times = """
+    date,dawn,sunset
+    2025-10-24,06:03,17:52
+    2025-10-25,06:05,17:50
+    2025-10-26,05:07,16:48
+    """
+
+  family = `
+    {"time_zone": "Europe/London", "first_days": ["2025-10-20"], "people": [
+      {"name": "Amina", "fasting": true, "shifts": [{"days": ["sat"], "hours": "16:00-23:30",
+       "commute_minutes": 15, "may_move_within": "16:00-03:00", "step_minutes": 5}]}
+    ]}
+    `
+
+  with_files(family, times, () => {
+    expect run_command("family times --date 2025-10-25") == printed("""
+      Sat 25 Oct 2025, day 6: dawn 06:05, sunset 17:50
+        Certain:
+          Suhoor 05:35-06:05: everyone can be home.
+          Iftar 17:50-18:35: nobody can be home for all of it.
+          Amina needs a break at work for iftar, 17:50-18:05.
+          Amina could be home at sunset by working 18:50-01:20 (after the clocks go back), 2 h 50 min later.
       """)
   })
 }

@@ -1,7 +1,8 @@
 // Input that the command refuses, and the reasons that it gives.
 import server/scenarios { run_command, write_file }
 import ../main {
-  example_family, example_times, london_family, refused, small_family, two_days, with_files,
+  example_family, example_times, london_family, refused, small_family, three_days, two_days,
+  with_files,
 }
 
 test "bad input is refused, with the reason" with scenarios {
@@ -18,6 +19,26 @@ test "bad input is refused, with the reason" with scenarios {
   })
 }
 
+test "the day before the earliest first day is refused" with scenarios {
+  with_files(london_family(`{"name": "Amina", "fasting": true}`), three_days, () => {
+    expect run_command("family times --date 2027-02-07")
+      == refused("2027-02-07 isn't in Ramadan for any of the family's first_days")
+  })
+}
+
+test "a misspelled field in the family's file is refused by name" with scenarios {
+  family = london_family(`
+    {"name": "Amina", "fasting": true,
+     "shifts": [{"days": ["wed"], "hours": "09:00-17:00", "comute_minutes": 30}]}
+    `)
+
+  with_files(family, three_days, () => {
+    expect run_command("family times --date 2027-02-10") == refused(
+      "family: \"people[0].shifts[0]\": line 3: comute_minutes isn't allowed here. Did you mean commute_minutes?"
+    )
+  })
+}
+
 test "hours on a 12-hour clock are refused, and not misread" with scenarios {
   (fields, field) = each(
     (`"shifts": [{"days": ["mon-fri"], "hours": "9:00-5:00"}]`, "shifts[0].hours"),
@@ -29,6 +50,15 @@ test "hours on a 12-hour clock are refused, and not misread" with scenarios {
   with_files(family, example_times, () => {
     expect run_command("family times --date 2027-02-10") == refused(
       "family: \"people[0].{field}\": must be a start and an end, such as 09:00-17:30 or 22:00-06:00: use the 24-hour clock with two digits"
+    )
+  })
+}
+
+test "a sunset on a 12-hour clock is refused" with scenarios {
+  family = london_family(`{"name": "Amina", "fasting": true}`)
+  with_files(family, three_days.replace("17:07", "5:07"), () => {
+    expect run_command("family times --date 2027-02-10") == refused(
+      "timetable: 2027-02-10: sunset has to be after noon: write 17:05 for 5:05 pm, or 24:05 for 00:05"
     )
   })
 }

@@ -108,6 +108,23 @@ test "a late finish costs sleep on the next date, and each shift has its request
   })
 }
 
+test "a request for one week shows a cost that falls in the next" with scenarios {
+  family = london_family(`
+    {"name": "Amina", "fasting": true, "sleep": {"needs_minutes": 570},
+     "shifts": [{"days": ["sun"], "hours": "17:30-21:30", "commute_minutes": 15,
+       "may_move_within": "17:00-23:30", "step_minutes": 15}]}
+    `)
+
+  with_files(family, example_times, () => {
+    expect run_command("family times --request Amina --date 2027-02-10") == printed("""
+      Amina's 17:30-21:30 shift: ask to work 18:15-22:15, 45 min later.
+        Certain:
+          Days to move, to be home for all of iftar: 14 Feb.
+          Loses needed sleep, up to 30 min a day: 15 Feb.
+      """)
+  })
+}
+
 test "requests are ordered by their earliest date, and then by their text" with scenarios {
   var shifts: List<Text> = [
     `{"days": ["2027-02-11"], "hours": "08:00-18:00", "may_move_within": "08:00-18:00"}`,
