@@ -1,7 +1,7 @@
 import ./household { Person, Sleep }
 import ./samples {
-  adult, daily, daily_shift, date, family_of, hours, london, monday, on_monday, ramadan, shown,
-  steady_timetable,
+  adult, daily, daily_shift, date, family_of, hours, monday, on_monday, ramadan, shown,
+  steady_timetable, timetable_of,
 }
 
 fn monday_advice(people: [Person]) -> List<Advice> {
@@ -37,10 +37,7 @@ test "there's no advice outside the month, or without the day's times" {
 test "a long meal doesn't run through a missing date into the fast beyond it" {
   lengths = MealLengths { suhoor_minutes: 1440, suhoor_window_minutes: 1440, iftar_minutes: 1440 }
   family = Household { ..family_of([adult()]), meals: lengths }
-  times = Timetable.read(
-    "date,dawn,sunset\n2027-02-10,00:30,23:00\n2027-02-08,02:00,25:00",
-    family.time_zone,
-  )
+  times = timetable_of([(date("2027-02-10"), "00:30,23:00"), (monday(), "02:00,25:00")])
   meal_times = ["2027-02-08", "2027-02-10"]
     .flat_map(day => advise(family, times, ramadan(), date(day)))
     .filter_map(advice => if advice is :sitting(sitting) { shown(sitting.span) } else { none })
@@ -91,8 +88,7 @@ test "suhoor doesn't wake someone who isn't fasting" {
 
 // The night lasts from 00:03 to 00:23, so suhoor and iftar both need cutting short.
 fn midsummer_timetable(dates: [time.Date]) -> Timetable {
-  rows = dates.map(day => "{day},00:23,24:03\n").join("")
-  Timetable.read("date,dawn,sunset\n{rows}", london()) catch _ { panic("the rows are valid") }
+  timetable_of(dates.map(day => (day, "00:23,24:03")))
 }
 
 test "whichever rows are missing, a meal in a fast comes with a warning of it" {

@@ -1,6 +1,7 @@
 import ./household { Routine }
 import ./samples {
-  adult, daily, days, family_of, flexible, hours, london, monday, ramadan, steady_timetable,
+  adult, clock_text, daily, days, family_of, flexible, hours, monday, ramadan, steady_timetable,
+  timetable_of,
 }
 import ./wall_clock { days_after }
 
@@ -16,12 +17,9 @@ fn late(shifts: [Shift], runs: [Routine] = [], times: Timetable? = none) -> List
 
 // The sun sets at 17:00 on the first day, and two minutes later on each day after.
 fn lengthening_days() -> Timetable {
-  var text = "date,dawn,sunset\n"
-  for day in 0..30 {
-    text.add("{days_after(monday(), day)},05:30,17:{(2 * day).zero_pad(2)}\n")
-  }
-
-  Timetable.read(text, london()) catch _ { panic("the rows are valid") }
+  timetable_of(List.filled_by(30, day => {
+    (days_after(monday(), day), "05:30,{clock_text(17 * 60 + 2 * day)}")
+  }))
 }
 
 test "a late day is a listed day in Ramadan on which a movable shift overlaps iftar" {

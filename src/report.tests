@@ -4,9 +4,8 @@ import ./household { Shift }
 import ./planner
 import ./requests
 import ./samples {
-  adult, daily_shift, family_of, flexible, hours, london, monday, steady_timetable,
+  adult, daily_shift, family_of, flexible, hours, london, monday, steady_timetable, timetable_of,
 }
-import ./timetable { Timetable }
 import ./wall_clock { days_after }
 import ./worlds
 
@@ -79,7 +78,7 @@ test "warnings of missing rows come first in their group, whichever months give 
   }
 
   date = days_after(monday(), each(0, 1, 2, 28, 29))
-  times = Timetable.read("date,dawn,sunset\n{date},05:30,17:00", london())
+  times = timetable_of([(date, "05:30,17:00")])
   printed = show([planner.plan_day(family, times, date)], family)
 
   warnings =

@@ -25,6 +25,10 @@ pub fn on_monday(text: Str) -> Span { london().span(monday(), hours(text)) }
 
 pub fn shown(span: Span) -> Text { "{london().show(span.start)}-{london().show(span.end)}" }
 
+pub fn clock_text(minutes: Int) -> Text {
+  "{(minutes / 60).zero_pad(2)}:{(minutes % 60).zero_pad(2)}"
+}
+
 pub fn daily_shift(text: Str, commute: Int = 0) -> Shift {
   Shift { days: [days("mon-sun")], hours: hours(text), commute_minutes: commute }
 }
@@ -54,9 +58,16 @@ pub fn family_of(people: [Person]) -> Household {
   Household { time_zone: london(), first_days: [monday()], people: copy people }
 }
 
+// Each row is a date with its dawn and sunset, as in 05:30,17:00.
+pub fn timetable_csv(rows: [(time.Date, Text)]) -> Text {
+  "date,dawn,sunset\n" + rows.map(((day, times)) => "{day},{times}\n").join("")
+}
+
+pub fn timetable_of(rows: [(time.Date, Text)]) -> Timetable {
+  Timetable.read(timetable_csv(rows), london()) catch _ { panic("the rows are valid") }
+}
+
 // Gives dawn as 05:30 and sunset as 17:00, for this many days from `monday`.
 pub fn steady_timetable(day_count: Int) -> Timetable {
-  var text = "date,dawn,sunset\n"
-  for day in 0..day_count { text.add("{days_after(monday(), day)},05:30,17:00\n") }
-  Timetable.read(text, london()) catch _ { panic("the rows are valid") }
+  timetable_of(List.filled_by(day_count, day => (days_after(monday(), day), "05:30,17:00")))
 }

@@ -3,7 +3,7 @@
 import random
 import time
 import ./household { Household, Name }
-import ./samples { date }
+import ./samples { clock_text, date, timetable_csv }
 import ./timetable { Timetable }
 import ./wall_clock { days_after }
 
@@ -99,8 +99,6 @@ pub fn World.after_sunset(self, day: Int, length: Int) -> Int {
   (dawns + [@sunset(day) + length]).min() else panic("there's one at least")
 }
 
-fn clock_text(minutes: Int) -> Text { "{(minutes / 60).zero_pad(2)}:{(minutes % 60).zero_pad(2)}" }
-
 fn hours_text(start: Int, end: Int) -> Text {
   "\"{clock_text(start.floor_mod(1440))}-{clock_text(end.floor_mod(1440))}\""
 }
@@ -147,19 +145,11 @@ fn World.family_json(self) -> Text {
     """
 }
 
-fn World.timetable_csv(self) -> Text {
-  var text = "date,dawn,sunset\n"
-  for day, (dawn, sunset) in @rows {
-    text.add("{@date(day)},{clock_text(dawn)},{clock_text(sunset)}\n")
-  }
-
-  text
-}
-
 // Writes both files, and reads them as the command does.
 pub fn World.read_files(self) -> (Household, Timetable) {
   household = Household.read(@family_json())
-  timetable = Timetable.read(@timetable_csv(), household.time_zone)
+  rows = @rows.map((day, (dawn, sunset)) => (@date(day), "{clock_text(dawn)},{clock_text(sunset)}"))
+  timetable = Timetable.read(timetable_csv(rows), household.time_zone)
   (household, timetable)
 }
 

@@ -1,8 +1,7 @@
 // What the command prints for --request.
 import server/scenarios { run_command }
 import ../main { example_family, example_times, london_family, printed, with_files }
-import ../samples { date }
-import ../wall_clock { days_after }
+import ../samples { date, timetable_csv }
 
 test "a request is one change of hours, for the month or for a date's week" with scenarios {
   with_files(example_family, example_times, () => {
@@ -154,10 +153,8 @@ test "requests are ordered by their earliest date, and then by their text" with 
 
 test "a request moves by real minutes, and its heading is for a day with no clock change"
     with scenarios {
-  var rows = "date,dawn,sunset\n"
-  for day in 0..30 {
-    rows.add("{days_after(date("2025-03-01"), day)},04:00,18:30\n")
-  }
+  times =
+    timetable_csv(date("2025-03-01").through(date("2025-03-30")).map(day => (day, "04:00,18:30")))
 
   // The clocks go forward on the night of 29 March, when this move would end at 02:15.
   family = `
@@ -167,7 +164,7 @@ test "a request moves by real minutes, and its heading is for a day with no cloc
     ]}
     `
 
-  with_files(family, rows, () => {
+  with_files(family, times, () => {
     expect run_command("family times --request Amina") == printed("""
       Amina's 18:30-00:30 shift: ask to work 19:15-01:15, 45 min later.
         Certain:

@@ -1,7 +1,7 @@
 // How the timetable's rows, and the lack of them, show in the plan.
 import server/scenarios { CommandResult, run_command }
 import ../main { london_family, printed, refused, small_family, with_files }
-import ../samples { date }
+import ../samples { clock_text, date }
 import ../wall_clock { days_after }
 
 type MinuteOfHalfDay = Int where 0 <= it < 720
@@ -15,8 +15,6 @@ table Place     | zone: Str             | first_day: Str {
   cairo         | "Africa/Cairo"        | "2022-12-30"
   kathmandu     | "Asia/Kathmandu"      | "2028-02-27"
 }
-
-fn clock_text(minutes: Int) -> Text { "{(minutes / 60).zero_pad(2)}:{(minutes % 60).zero_pad(2)}" }
 
 test "each date is printed with the times in its own row" (place: Place, rows: FewRows)
     with scenarios {
