@@ -1,10 +1,9 @@
 import random
-import sim
-import tasks
 import ./household { Person, Shift }
 import ./report
-import ./samples { adult, daily_shift, date, days, family_of, monday, steady_timetable }
-import ./wall_clock { WallClock }
+import ./samples {
+  adult, daily_shift, date, days, expect_panic_in_wrong_zone, family_of, monday, steady_timetable,
+}
 import ./worlds { World }
 
 fn late_on(listed: Str) -> Shift { Shift { ..daily_shift("12:00-20:00"), days: [days(listed)] } }
@@ -50,13 +49,7 @@ test "the name for a page has to be spelled exactly" {
 }
 
 test "a page refuses a timetable that was read in another zone than the family's" {
-  sim.allow_panics(1)
-  paris = WallClock.read("Europe/Paris") else panic("no such zone")
-  abroad = Household { ..family(), time_zone: paris }
-  in_london = steady_timetable(30)
-  expect tasks.isolated(() => for_person(abroad, in_london, "Amina").size) fails tasks.StopReport {
-    ..,
-  }
+  expect_panic_in_wrong_zone((abroad, times) => { _ = for_person(abroad, times, "Amina") })
 }
 
 fn is_own_line(line: Str, name: Str) -> Bool {

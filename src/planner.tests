@@ -1,14 +1,9 @@
 import random
-import sim
-import tasks
-import ./household { Person, Shift }
-import ./samples { adult, daily_shift, date, family_of, hours, monday, steady_timetable }
-import ./wall_clock { WallClock }
-import ./worlds { World }
-
-fn monday_or_tuesday(person: Person) -> Household {
-  Household { ..family_of([person]), first_days: [date("2027-02-09"), monday()] }
+import ./household { Shift }
+import ./samples {
+  adult, daily_shift, date, expect_panic_in_wrong_zone, family_of, hours, monday, steady_timetable,
 }
+import ./worlds { World }
 
 fn uncertain_dates(household: Household) -> List<Text> {
   plan(household, steady_timetable(31))
@@ -17,12 +12,12 @@ fn uncertain_dates(household: Household) -> List<Text> {
 }
 
 test "the plan has each date that could be in Ramadan, once and in order" {
-  expect plan(monday_or_tuesday(adult()), steady_timetable(31)).map(day => day.date)
+  expect plan(family_of([adult()], starts: [1, 0]), steady_timetable(31)).map(day => day.date)
     == monday().through(date("2027-03-10"))
 }
 
 test "the days at each end aren't certain until the month is known" {
-  family = monday_or_tuesday(adult())
+  family = family_of([adult()], starts: [1, 0])
   expect uncertain_dates(family) == ["2027-02-08", "2027-03-09", "2027-03-10"]
   expect uncertain_dates(Household { ..family, month_lengths: [30] })
     == ["2027-02-08", "2027-03-10"]
@@ -31,7 +26,7 @@ test "the days at each end aren't certain until the month is known" {
 
 test "a day that's surely in Ramadan can still depend on when shorter hours began" {
   nights = Shift { ..daily_shift("22:00-06:00"), shorter_hours: hours("22:00-04:00") }
-  family = Household { ..monday_or_tuesday(adult([nights])), month_lengths: [30] }
+  family = Household { ..family_of([adult([nights])], starts: [1, 0]), month_lengths: [30] }
   notes = plan_day(family, steady_timetable(31), date("2027-02-09")).notes
 
   suhoors = notes.filter(note => note.advice is :sitting(sitting) and sitting.meal == :suhoor)
@@ -41,14 +36,11 @@ test "a day that's surely in Ramadan can still depend on when shorter hours bega
 }
 
 test "a plan refuses a timetable that was read in another zone than the family's" {
-  sim.allow_panics(2)
-  paris = WallClock.read("Europe/Paris") else panic("no such zone")
-  family = Household { ..family_of([adult()]), time_zone: paris }
-  in_london = steady_timetable(30)
-  expect tasks.isolated(() => plan(family, in_london).size) fails tasks.StopReport { .. }
-  expect tasks.isolated(() => plan_day(family, in_london, monday()).date) fails tasks.StopReport {
-    ..,
-  }
+  expect_panic_in_wrong_zone((abroad, times) => { _ = plan(abroad, times) })
+}
+
+test "a day's plan refuses a timetable that was read in another zone than the family's" {
+  expect_panic_in_wrong_zone((abroad, times) => { _ = plan_day(abroad, times, monday()) })
 }
 
 fn expect_same_in_any_order(world: World, edit rng: random.Rng) {

@@ -35,8 +35,7 @@ test "however the month falls, the lines whose condition is met are that month's
   nights = Shift { ..daily_shift("22:00-06:00"), shorter_hours: hours("22:00-04:00") }
   offsets: List<Int> = each([0], [0, 1], [2, 0, 1], [1, 0, 1])
   family = Household {
-    ..family_of([adult([nights])]),
-    first_days: offsets.map(offset => days_after(monday(), offset)),
+    ..family_of([adult([nights])], starts: offsets),
     month_lengths: each([29], [30], [29, 30], [30, 29, 30]),
   }
 
@@ -72,11 +71,7 @@ test "a date outside Ramadan says so" {
 
 test "warnings of missing rows come first in their group, whichever months give them" {
   offsets: List<Int> = each([0], [0, 1], [1, 0], [2, 0, 1], [1, 2, 0])
-  family = Household {
-    ..family_of([adult()]),
-    first_days: offsets.map(days => days_after(monday(), days)),
-  }
-
+  family = family_of([adult()], starts: offsets)
   date = days_after(monday(), each(0, 1, 2, 28, 29))
   times = timetable_of([(date, "05:30,17:00")])
   printed = show([planner.plan_day(family, times, date)], family)
@@ -113,7 +108,7 @@ fn note_on(day: Int, effect: Effect, months: [Month], lost_sleep_minutes: Int = 
 }
 
 test "groups are ordered by their earliest date and then their text, each with its own amount" {
-  family = Household { ..family_of([adult()]), first_days: [monday(), days_after(monday(), 1)] }
+  family = family_of([adult()], starts: [0, 1])
   months = possible_months(family)
   notes = [
     note_on(1, :loses_suhoor, months[2..]),

@@ -1,17 +1,16 @@
 import random
-import sim
-import tasks
 import ./advice { Advice, advise }
 import ./household { Person, Routine, Sleep }
 import ./samples {
-  adult, daily, daily_shift, date, days, family_of, flexible, hours, monday, steady_timetable,
+  adult, daily, daily_shift, date, days, expect_panic_in_wrong_zone, family_of, flexible, hours,
+  monday, steady_timetable,
 }
 import ./schedules { Schedule, duty_on }
-import ./wall_clock { Hours, WallClock, days_after }
+import ./wall_clock { Hours, days_after }
 import ./worlds { World }
 
 fn monday_or_tuesday(shifts: [Shift], runs: [Routine] = []) -> Household {
-  Household { ..family_of([adult(shifts, runs)]), first_days: [monday(), date("2027-02-09")] }
+  family_of([adult(shifts, runs)], starts: [0, 1])
 }
 
 // Iftar is at 17:00-17:45 on every day.
@@ -134,13 +133,7 @@ test "an unknown name is refused, and so is a timetable with a gap in any week" 
 }
 
 test "a request refuses a timetable that was read in another zone than the family's" {
-  sim.allow_panics(1)
-  paris = WallClock.read("Europe/Paris") else panic("no such zone")
-  family = Household { ..monday_or_tuesday([]), time_zone: paris }
-  in_london = steady_timetable(31)
-  expect tasks.isolated(() => for_person(family, in_london, "Amina").size) fails tasks.StopReport {
-    ..,
-  }
+  expect_panic_in_wrong_zone((abroad, times) => { _ = for_person(abroad, times, "Amina") })
 }
 
 fn Request.note(self, effect: Effect, day: time.Date, month: Month) -> Note? {

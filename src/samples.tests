@@ -1,4 +1,6 @@
 // Short ways for tests to write their values.
+import sim
+import tasks
 import time
 import ./days { Days }
 import ./household { Household, Person, Routine, Shift }
@@ -6,7 +8,7 @@ import ./months { Month }
 import ./schedules { Schedule }
 import ./spans { Span }
 import ./timetable { Fast, Timetable }
-import ./wall_clock { Hours, WallClock, days_after }
+import ./wall_clock { Date, Hours, WallClock, days_after }
 
 pub fn date(text: Str) -> time.Date { time.Date.read(text) else panic("not a date") }
 
@@ -54,8 +56,10 @@ pub fn fast_of(text: Str) -> Fast {
   Fast { previous_sunset: none, dawn: daylight.start, sunset: daylight.end, next_dawn: none }
 }
 
-pub fn family_of(people: [Person]) -> Household {
-  Household { time_zone: london(), first_days: [monday()], people: copy people }
+// `starts` are the possible first days, counted from `monday`.
+pub fn family_of(people: [Person], starts: [Int] = [0]) -> Household {
+  first_days: List<Date> = starts.map(start => days_after(monday(), start))
+  Household { time_zone: london(), first_days, people: copy people }
 }
 
 // Each row is a date with its dawn and sunset, as in 05:30,17:00.
@@ -70,4 +74,13 @@ pub fn timetable_of(rows: [(time.Date, Text)]) -> Timetable {
 // Gives dawn as 05:30 and sunset as 17:00, for this many days from `monday`.
 pub fn steady_timetable(day_count: Int) -> Timetable {
   timetable_of(List.filled_by(day_count, day => (days_after(monday(), day), "05:30,17:00")))
+}
+
+// Expects `call` to panic when it's given Amina's family in Paris, and a timetable read in London.
+pub fn expect_panic_in_wrong_zone<E: Copy>(call: concurrent fn(Household, Timetable) fails E) {
+  sim.allow_panics(1)
+  paris = WallClock.read("Europe/Paris") else panic("no such zone")
+  family = Household { ..family_of([adult()]), time_zone: paris }
+  in_london = steady_timetable(31)
+  expect tasks.isolated(() => call(family, in_london)) fails tasks.StopReport { .. }
 }
