@@ -7,7 +7,7 @@ import ./household { Household, MealLengths, Name }
 import ./meals { Meal }
 import ./months { Month }
 import ./moves { Goal, Move }
-import ./schedules { Schedule, is_entered }
+import ./schedules { Schedule, schedules_around }
 import ./sleep
 import ./spans { Span }
 import ./timetable { Fast, Timetable }
@@ -108,7 +108,9 @@ pub fn advise(
   }
 
   // Nobody is asked to give up minutes, or to work hours that their employer hasn't allowed.
-  claim every advice in result { keeps_terms(advice, household, month, timetable.clock) }
+  claim every advice in result { keeps_terms(advice, household, month, timetable.clock) } by {
+    permitted_advice_keeps_terms(advice, household, date, month, timetable.clock)
+  }
 
   if not month.has(date) { return [] }
   fast = timetable.fast_on(date) else return [:no_times]
@@ -136,27 +138,6 @@ fn warnings(date: time.Date, month: Month, timetable: Timetable) -> List<Advice>
 
 fn lacks_row(date: time.Date, month: Month, timetable: Timetable) -> Bool {
   month.has(date) and timetable.fast_on(date) is none
-}
-
-pub fn schedules_around(
-  household: Household,
-  date: time.Date,
-  month: Month,
-  clock: WallClock,
-) -> List<Schedule> {
-  from household
-  claim result.size == household.people.size
-  claim every at, person in household.people {
-    identical(result[at], Schedule.around(person, date, month, clock))
-  }
-
-  claim every advice: Advice {
-    if is_permitted(advice, result) { keeps_terms(advice, household, month, clock) }
-  } by {
-    permitted_advice_keeps_terms(advice, result, household, month, clock)
-  }
-
-  household.people.map(person => Schedule.around(person, date, month, clock))
 }
 
 fn suhoor_advice(

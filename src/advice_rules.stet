@@ -185,16 +185,12 @@ pub spec fn keeps_terms(
 
 proof fn permitted_advice_keeps_terms(
   advice: Advice,
-  schedules: [Schedule],
   household: Household,
+  date: time.Date,
   month: Month,
   clock: WallClock,
 ) {
-  require is_permitted(advice, schedules), schedules.size == household.people.size
-  require every at, schedule in schedules {
-    identical(schedule.person, household.people[at])
-      and every outing in schedule.outings { is_entered(outing, schedule.person, month, clock) }
+  claim if is_permitted(advice, schedules_around(household, date, month, clock)) {
+    keeps_terms(advice, household, month, clock)
   }
-
-  claim keeps_terms(advice, household, month, clock)
 }

@@ -1,12 +1,12 @@
 // What granting a request costs someone in suhoor and sleep.
 import time
-import ./advice { meal_times, schedules_around }
+import ./advice { meal_times }
 import ./breaks
 import ./household { Household, MealLengths }
 import ./late_days { LateDay, granted }
 import ./meals
 import ./months { Month }
-import ./schedules { Schedule }
+import ./schedules { Schedule, schedules_around }
 import ./sleep
 import ./spans { Span }
 import ./timetable { Timetable }

@@ -1,7 +1,7 @@
 // When each person is away from home, in real time.
 import time
 import ./days { Days }
-import ./household { Minutes, Person, PositiveMinutes, Shift }
+import ./household { Household, Minutes, Person, PositiveMinutes, Shift }
 import ./months { Month }
 import ./spans { Span, are_apart, is_covered }
 import ./wall_clock { WallClock, days_after }
@@ -117,6 +117,22 @@ spec fn has_all_on(
   has_shifts and every run in person.school_runs {
     if is_chosen(day, run.days, run.except) { outings.has(:school_run(clock.span(day, run.hours))) }
   }
+}
+
+// Returns everyone's schedule, in the order of the family's people.
+pub fn schedules_around(
+  household: Household,
+  date: time.Date,
+  month: Month,
+  clock: WallClock,
+) -> List<Schedule> {
+  from household
+  claim result.size == household.people.size
+  claim every at, person in household.people {
+    identical(result[at], Schedule.around(person, date, month, clock))
+  }
+
+  household.people.map(person => Schedule.around(person, date, month, clock))
 }
 
 // Returns the person's outings on the days around `date`, if Ramadan is this month.
