@@ -8,6 +8,7 @@ import ./meals { Meal }
 import ./months { Month }
 import ./moves { Goal, Move }
 import ./schedules { Schedule, schedules_around }
+import ./shortfalls
 import ./sleep
 import ./spans { Span }
 import ./timetable { Fast, Timetable }
@@ -268,7 +269,7 @@ fn sleep_advice(
     advice is :short_sleep(_, minutes, needs_minutes) and minutes < needs_minutes
   }
 
-  eating = meal_times(date, month, timetable, lengths, schedules)
+  eating = shortfalls.waking_meals(date, month, timetable, lengths, schedules)
   var advice = List<Advice>()
   for at, schedule in schedules {
     if shortfall(schedule, date, eating[at], timetable.clock) is some(short) { advice.push(short) }
@@ -288,43 +289,10 @@ fn shortfall(schedule: Schedule, date: time.Date, eating: [Span], clock: WallClo
     }
   }
 
-  minutes = sleep.total(schedule, date, eating, clock)
+  short = shortfalls.minutes_short(schedule, date, eating, clock)
+  if short == 0 { return none }
   needs_minutes = schedule.person.sleep.needs_minutes
-  if minutes >= needs_minutes { return none }
-  :short_sleep(schedule.person.name, minutes, needs_minutes)
-}
-
-// Returns, for each person, the meals that could break their sleep for this date.
-pub fn meal_times(
-  date: time.Date,
-  month: Month,
-  timetable: Timetable,
-  lengths: MealLengths,
-  schedules: [Schedule],
-) -> List<List<Span>> {
-  // A date's sleep can be broken by the meals of other dates too, since each can last a day.
-  windows =
-    schedules.map(schedule => sleep.around_day(schedule.person.sleep, date, timetable.clock))
-  var times = List.filled(schedules.size, List<Span>())
-  for day in days_after(date, -4).through(days_after(date, 4)) {
-    if not month.has(day) { continue }
-    fast = timetable.fast_on(day) else continue
-    iftar = meals.iftar(fast, lengths)
-    both_meals = Span { start: meals.suhoor_window(fast, lengths).start, end: iftar.end }
-    if not windows.any(window => window.overlaps(both_meals)) { continue }
-
-    shared = meals.shared_suhoor(day, fast, lengths, schedules)
-    for at, schedule in schedules {
-      if not schedule.person.fasts_on(day) { continue }
-      if breaks.for_suhoor(schedule, fast, lengths, shared) is :at_home(span) {
-        times[at].push(span)
-      }
-
-      times[at].push(iftar)
-    }
-  }
-
-  times
+  :short_sleep(schedule.person.name, needs_minutes - short, needs_minutes)
 }
 
 fn seat(meal: Meal, span: Span, schedules: [Schedule]) -> Sitting {

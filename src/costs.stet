@@ -1,13 +1,12 @@
 // What granting a request costs someone in suhoor and sleep.
 import time
-import ./advice { meal_times }
 import ./breaks
 import ./household { Household, MealLengths }
 import ./late_days { LateDay, granted }
 import ./meals
 import ./months { Month }
 import ./schedules { Schedule, schedules_around }
-import ./sleep
+import ./shortfalls
 import ./spans { Span }
 import ./timetable { Timetable }
 
@@ -73,8 +72,10 @@ fn on(
   moved[at] = granted(entered[at], days, month, offset)
 
   lengths = household.meals
-  short_now = minutes_short(date, month, timetable, lengths, entered, at)
-  short_then = minutes_short(date, month, timetable, lengths, moved, at)
+  eating_now = shortfalls.waking_meals(date, month, timetable, lengths, entered)
+  eating_then = shortfalls.waking_meals(date, month, timetable, lengths, moved)
+  short_now = shortfalls.minutes_short(entered[at], date, eating_now[at], timetable.clock)
+  short_then = shortfalls.minutes_short(moved[at], date, eating_then[at], timetable.clock)
   Cost {
     month,
     date,
@@ -109,17 +110,4 @@ fn has_suhoor_at_home(
   fast = timetable.fast_on(date) else panic("the timetable has each date of the month")
   shared = meals.shared_suhoor(date, fast, lengths, schedules)
   breaks.for_suhoor(schedules[at], fast, lengths, shared) is :at_home(_)
-}
-
-fn minutes_short(
-  date: time.Date,
-  month: Month,
-  timetable: Timetable,
-  lengths: MealLengths,
-  schedules: [Schedule],
-  at: Int,
-) -> Int {
-  eating = meal_times(date, month, timetable, lengths, schedules)
-  slept = sleep.total(schedules[at], date, eating[at], timetable.clock)
-  max(schedules[at].person.sleep.needs_minutes - slept, 0)
 }
