@@ -119,9 +119,9 @@ pub fn advise(
   iftar = meals.iftar(fast, household.meals)
   shared = meals.shared_suhoor(date, fast, household.meals, schedules)
   warnings(date, month, timetable)
-    + suhoor_advice(date, fast, shared, household.meals, schedules)
-    + iftar_advice(date, fast, iftar, household.meals, schedules)
-    + sleep_advice(date, month, timetable, household.meals, schedules)
+    + family_suhoor_advice(date, fast, shared, household.meals, schedules)
+    + family_iftar_advice(date, fast, iftar, household.meals, schedules)
+    + family_sleep_advice(date, month, timetable, household.meals, schedules)
 }
 
 fn warnings(date: time.Date, month: Month, timetable: Timetable) -> List<Advice> {
@@ -141,7 +141,7 @@ fn lacks_row(date: time.Date, month: Month, timetable: Timetable) -> Bool {
   month.has(date) and timetable.fast_on(date) is none
 }
 
-fn suhoor_advice(
+fn family_suhoor_advice(
   date: time.Date,
   fast: Fast,
   shared: Span,
@@ -172,7 +172,7 @@ fn suhoor_advice(
   advice
 }
 
-fn iftar_advice(
+fn family_iftar_advice(
   date: time.Date,
   fast: Fast,
   iftar: Span,
@@ -196,13 +196,13 @@ fn iftar_advice(
 
   var advice: List<Advice> = [:sitting(seat(:iftar, iftar, schedules))]
   for schedule in schedules {
-    advice += evening_advice(date, fast, iftar, lengths, schedule)
+    advice += person_iftar_advice(date, fast, iftar, lengths, schedule)
   }
 
   advice
 }
 
-fn evening_advice(
+fn person_iftar_advice(
   date: time.Date,
   fast: Fast,
   iftar: Span,
@@ -258,7 +258,7 @@ fn evening_advice(
   advice
 }
 
-fn sleep_advice(
+fn family_sleep_advice(
   date: time.Date,
   month: Month,
   timetable: Timetable,
@@ -272,13 +272,20 @@ fn sleep_advice(
   eating = shortfalls.waking_meals(date, month, timetable, lengths, schedules)
   var advice = List<Advice>()
   for at, schedule in schedules {
-    if shortfall(schedule, date, eating[at], timetable.clock) is some(short) { advice.push(short) }
+    if person_sleep_advice(schedule, date, eating[at], timetable.clock) is some(short) {
+      advice.push(short)
+    }
   }
 
   advice
 }
 
-fn shortfall(schedule: Schedule, date: time.Date, eating: [Span], clock: WallClock) -> Advice? {
+fn person_sleep_advice(
+  schedule: Schedule,
+  date: time.Date,
+  eating: [Span],
+  clock: WallClock,
+) -> Advice? {
   // They're told just if they can't get what they need, and are told the true total.
   claim if sleep.total(schedule, date, eating, clock) returns total {
     needs = schedule.person.sleep.needs_minutes
