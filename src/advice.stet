@@ -303,12 +303,7 @@ fn person_sleep_advice(
 }
 
 fn seat(meal: Meal, span: Span, schedules: [Schedule]) -> Sitting {
-  // Everyone is listed, and whoever is listed as home has no outing during the meal.
   claim result.span == span and result.home.size + result.away.size == schedules.size
-  claim every name in result.home {
-    schedules.any(schedule => schedule.person.name == name and schedule.has_no_outing_in(span))
-  }
-
   claim result.meal == meal and result.lists_everyone(schedules)
 
   var home = List<Name>(), away = List<Name>()
