@@ -3,7 +3,7 @@ import time
 import ./advice { Advice }
 import ./household { Household }
 import ./months { possible_months }
-import ./planner { DayPlan, Note }
+import ./planner { DayPlan, AdviceNote }
 import ./timetable { Timetable }
 
 pub data UnknownName { name: Text }
@@ -100,7 +100,7 @@ fn part_for(name: Str, day: DayPlan) -> DayPlan? {
 
 // Labels are printed in the order of their first notes. Grouping the notes before any are taken out
 // keeps that order, even where a label's first note is someone else's.
-fn by_label(notes: [Note]) -> List<Note> {
+fn by_label(notes: [AdviceNote]) -> List<AdviceNote> {
   claim every note in result { notes.has(note) }
   claim every note in notes { result.has(note) }
 

@@ -5,7 +5,7 @@ import ./household { Household }
 import ./months { Month, possible_months }
 import ./timetable { Fast, Timetable }
 
-pub data Note {
+pub data AdviceNote {
   advice: Advice,
   holds_for: List<Month>,  // The possible months that give this advice.
   is_certain: Bool,
@@ -14,7 +14,7 @@ pub data Note {
 pub data DayPlan {
   date: time.Date,
   fast: Fast?,  // None if the timetable has no row for this date.
-  notes: List<Note>,
+  notes: List<AdviceNote>,
 }
 
 // Plans every date that could be in Ramadan, in order.
@@ -140,7 +140,7 @@ pub fn plan_day(household: Household, timetable: Timetable, date: time.Date) -> 
     }
   }
 
-  DayPlan { date, fast: timetable.fast_on(date), notes: compare(outcomes) }
+  DayPlan { date, fast: timetable.fast_on(date), notes: advice_notes(outcomes) }
 }
 
 // Picks out this one of `advise`'s many claims, which keeps the search in `plan_day` short.
@@ -159,7 +159,8 @@ proof fn given_advice_keeps_terms(
 
 data Outcome { month: Month, advice: List<Advice> }
 
-fn compare(outcomes: [Outcome]) -> List<Note> {
+// Returns one note for each piece of advice, however many months give it.
+fn advice_notes(outcomes: [Outcome]) -> List<AdviceNote> {
   claim every note in result {
     note.is_certain == outcomes.all(outcome => outcome.advice.has(note.advice))
   }
@@ -182,7 +183,7 @@ fn compare(outcomes: [Outcome]) -> List<Note> {
     every advice in outcome.advice { result.any(note => note.advice == advice) }
   }
 
-  Set.of(outcomes.flat_map(outcome => outcome.advice)).keys().map(advice => Note {
+  Set.of(outcomes.flat_map(outcome => outcome.advice)).keys().map(advice => AdviceNote {
     advice,
     holds_for: outcomes.filter(outcome => outcome.advice.has(advice)).map(outcome => outcome.month),
     is_certain: outcomes.all(outcome => outcome.advice.has(advice)),

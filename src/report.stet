@@ -10,7 +10,7 @@ import ./meals { Meal }
 import ./months { Month, possible_months }
 import ./moves { Move }
 import ./planner { DayPlan }
-import ./requests { Effect, Note, Request }
+import ./requests { Effect, EffectNote, Request }
 import ./spans { Span }
 import ./wall_clock { Date, Hours, WallClock }
 

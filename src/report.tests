@@ -97,8 +97,8 @@ test "the name on an empty page can't send control codes to the terminal" {
 }
 
 // There are four possible months, and `day` is counted from `monday`.
-fn note_on(day: Int, effect: Effect, months: [Month], lost_sleep_minutes: Int = 0) -> Note {
-  Note {
+fn note_on(day: Int, effect: Effect, months: [Month], lost_sleep_minutes: Int = 0) -> EffectNote {
+  EffectNote {
     effect,
     date: days_after(monday(), day),
     holds_for: months,
@@ -138,7 +138,7 @@ const day_before = " (starts the day before)"
 
 // Returns the line that's printed for this advice, under this date.
 fn line_for(advice: Advice, date: time.Date, family: Household) -> Text {
-  note = planner.Note { advice, holds_for: possible_months(family), is_certain: true }
+  note = planner.AdviceNote { advice, holds_for: possible_months(family), is_certain: true }
   show([DayPlan { date, fast: none, notes: [note] }], family).lines()[2]
 }
 

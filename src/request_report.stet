@@ -14,7 +14,7 @@ pub fn show_requests(found: [Request], name: Str, household: Household) -> Text 
     .join("\n")
 }
 
-fn earliest_day(notes: [Note]) -> Int {
+fn earliest_day(notes: [EffectNote]) -> Int {
   notes.map(note => note.date.day_number()).min() else panic("a request or a group has a note")
 }
 
@@ -33,7 +33,7 @@ fn request_heading(request: Request, name: Str) -> Text {
 }
 
 // The notes all hold for the same months.
-fn show_group(notes: [Note], months: [Month]) -> Text {
+fn show_group(notes: [EffectNote], months: [Month]) -> Text {
   label = if notes[0].is_certain { "Certain" } else { condition(notes[0].holds_for, months) }
   var text = "  {label}:\n"
   for effect in Effect.all {
@@ -45,7 +45,7 @@ fn show_group(notes: [Note], months: [Month]) -> Text {
   text
 }
 
-fn line_title(effect: Effect, line: [Note]) -> Text {
+fn line_title(effect: Effect, line: [EffectNote]) -> Text {
   match effect {
     :moved => "Days to move, to be home for all of iftar"
     :blocked => "Blocked by another shift or a school run"

@@ -1,7 +1,7 @@
 // The terms in which requests.stet's claims are written.
 part of requests
 
-spec fn says(notes: [Note], effect: Effect, date: time.Date, month: Month) -> Bool {
+spec fn says(notes: [EffectNote], effect: Effect, date: time.Date, month: Month) -> Bool {
   any note in notes {
     note.effect == effect and note.date == date and note.holds_for.has(month)
   }
@@ -30,7 +30,7 @@ spec fn has_effect(day: LateDay, offset: Int?, effect: Effect) -> Bool {
 }
 
 // Each late day is on the one line that's true of it, and no other day is on those three lines.
-spec fn tells_of_days(notes: [Note], days: [LateDay], offset: Int?, months: [Month]) -> Bool {
+spec fn tells_of_days(notes: [EffectNote], days: [LateDay], offset: Int?, months: [Month]) -> Bool {
   opaque
 
   every month in months {
@@ -45,7 +45,7 @@ spec fn tells_of_days(notes: [Note], days: [LateDay], offset: Int?, months: [Mon
 }
 
 // No cost is hidden or made up, and no loss of sleep is understated.
-spec fn tells_of_costs(notes: [Note], all_costs: [Cost], months: [Month]) -> Bool {
+spec fn tells_of_costs(notes: [EffectNote], all_costs: [Cost], months: [Month]) -> Bool {
   opaque
 
   (every month in months {
@@ -67,7 +67,7 @@ spec fn tells_of_costs(notes: [Note], all_costs: [Cost], months: [Month]) -> Boo
     }
 }
 
-spec fn marks_certainty(notes: [Note], months: [Month]) -> Bool {
+spec fn marks_certainty(notes: [EffectNote], months: [Month]) -> Bool {
   every note in notes {
     note.is_certain == months.all(month => note.holds_for.has(month))
   }

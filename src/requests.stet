@@ -15,7 +15,7 @@ import ./timetable { Timetable }
 pub data Request {
   shift: Shift,
   offset: Int?,  // Minutes later, or earlier if it's negative. None if no move would help.
-  notes: List<Note>,
+  notes: List<EffectNote>,
 }
 
 // What a request would mean for a date. These are in the order of the printed lines.
@@ -26,7 +26,7 @@ pub type Effect =
   | loses_suhoor
   | loses_sleep
 
-pub data Note {
+pub data EffectNote {
   effect: Effect,
   date: time.Date,
   holds_for: List<Month>,  // The possible months in which the date has this effect.
@@ -149,7 +149,12 @@ fn distinct_months(household: Household) -> List<Month> {
 // An effect on a date in one possible month.
 data Finding { effect: Effect, date: time.Date, month: Month, lost_sleep_minutes: Int = 0 }
 
-fn notes_for(days: [LateDay], offset: Int?, all_costs: [Cost], months: [Month]) -> List<Note> {
+fn notes_for(
+  days: [LateDay],
+  offset: Int?,
+  all_costs: [Cost],
+  months: [Month],
+) -> List<EffectNote> {
   claim tells_of_days(result, days, offset, months)
   claim tells_of_costs(result, all_costs, months)
   claim marks_certainty(result, months)
@@ -179,7 +184,7 @@ fn notes_for(days: [LateDay], offset: Int?, all_costs: [Cost], months: [Month]) 
     }
   }
 
-  compare(findings, months)
+  effect_notes(findings, months)
 }
 
 fn effect_on(day: LateDay, offset: Int?) -> Effect {
@@ -190,7 +195,8 @@ fn effect_on(day: LateDay, offset: Int?) -> Effect {
   if day.suits_alone(offset) { :blocked } else { :still_late }
 }
 
-fn compare(findings: [Finding], months: [Month]) -> List<Note> {
+// Returns one note for each date and effect, however many months it was found in.
+fn effect_notes(findings: [Finding], months: [Month]) -> List<EffectNote> {
   claim every month in months {
     every date: time.Date, effect: Effect {
       says(result, effect, date, month) == is_found(findings, effect, date, month)
@@ -210,7 +216,7 @@ fn compare(findings: [Finding], months: [Month]) -> List<Note> {
   Set.of(findings.map(finding => (finding.date, finding.effect))).keys().map(((date, effect)) => {
     alike = findings.filter(finding => finding.date == date and finding.effect == effect)
     holds_for = months.filter(month => alike.any(finding => finding.month == month))
-    Note {
+    EffectNote {
       effect,
       date,
       holds_for,

@@ -136,7 +136,7 @@ test "a request refuses a timetable that was read in another zone than the famil
   expect_panic_in_wrong_zone((abroad, times) => { _ = for_person(abroad, times, "Amina") })
 }
 
-fn Request.note(self, effect: Effect, day: time.Date, month: Month) -> Note? {
+fn Request.note(self, effect: Effect, day: time.Date, month: Month) -> EffectNote? {
   @notes.first_where(
     note => note.effect == effect and note.date == day and note.holds_for.has(month)
   )
