@@ -19,6 +19,11 @@ pub fn possible_months(household: Household) -> List<Month> {
   })
 }
 
+// What holds for these months is certain only if Ramadan can't fall in any other way.
+pub fn is_certain(holds_for: [Month], possible: [Month]) -> Bool {
+  possible.all(month => holds_for.has(month))
+}
+
 // Returns 1 for the first day, and none for a date outside the month.
 pub fn Month.day_number(self, date: time.Date) -> Int? {
   claim if result is some(number) {

@@ -2,7 +2,7 @@
 import time
 import ./advice { Advice, advise, keeps_terms }
 import ./household { Household }
-import ./months { Month, possible_months }
+import ./months { Month, is_certain, possible_months }
 import ./timetable { Fast, Timetable }
 
 pub data AdviceNote {
@@ -161,6 +161,13 @@ data Outcome { month: Month, advice: List<Advice> }
 
 // Returns one note for each piece of advice, however many months give it.
 fn advice_notes(outcomes: [Outcome]) -> List<AdviceNote> {
+  // A month that the family lists twice gives the same advice both times.
+  proved require every one in outcomes {
+    every other in outcomes {
+      one.month != other.month or identical(one.advice, other.advice)
+    }
+  }
+
   claim every note in result {
     note.is_certain == outcomes.all(outcome => outcome.advice.has(note.advice))
   }
@@ -183,9 +190,9 @@ fn advice_notes(outcomes: [Outcome]) -> List<AdviceNote> {
     every advice in outcome.advice { result.any(note => note.advice == advice) }
   }
 
-  Set.of(outcomes.flat_map(outcome => outcome.advice)).keys().map(advice => AdviceNote {
-    advice,
-    holds_for: outcomes.filter(outcome => outcome.advice.has(advice)).map(outcome => outcome.month),
-    is_certain: outcomes.all(outcome => outcome.advice.has(advice)),
+  months = outcomes.map(outcome => outcome.month)
+  Set.of(outcomes.flat_map(outcome => outcome.advice)).keys().map(advice => {
+    holds_for = outcomes.filter(outcome => outcome.advice.has(advice)).map(outcome => outcome.month)
+    AdviceNote { advice, holds_for, is_certain: is_certain(holds_for, months) }
   })
 }

@@ -32,8 +32,7 @@ fn show_day(day: DayPlan, months: [Month], clock: WallClock) -> Text {
   var text = "{heading(day, months, clock)}\n"
   groups = day.notes.sorted_by(note => not note.is_certain).group_by(note => note.holds_for)
   for holds_for, notes in groups {
-    label = if notes[0].is_certain { "Certain" } else { condition(holds_for, months) }
-    text.add("  {label}:\n")
+    text.add(label_line(holds_for, notes[0].is_certain, months))
     for note in notes {
       text.add("    {printf.replace_control_chars(sentence(note.advice, day.date, clock))}\n")
     }
@@ -53,6 +52,11 @@ fn heading(day: DayPlan, months: [Month], clock: WallClock) -> Text {
   title = "{show_date("%a %-d %b %Y", day.date)}, {place}"
   fast = day.fast else return title
   "{title}: dawn {clock.show(fast.dawn)}, sunset {clock.show(fast.sunset)}"
+}
+
+// Heads a group of notes that hold for the same months, in a plan, a page or a request.
+fn label_line(holds_for: [Month], is_certain: Bool, months: [Month]) -> Text {
+  if is_certain { "  Certain:\n" } else { "  {condition(holds_for, months)}:\n" }
 }
 
 // One alternative in a condition. It has no length if it holds however long the month is.

@@ -34,8 +34,7 @@ fn request_heading(request: Request, name: Str) -> Text {
 
 // The notes all hold for the same months.
 fn show_group(notes: [EffectNote], months: [Month]) -> Text {
-  label = if notes[0].is_certain { "Certain" } else { condition(notes[0].holds_for, months) }
-  var text = "  {label}:\n"
+  var text = label_line(notes[0].holds_for, notes[0].is_certain, months)
   for effect in Effect.all {
     line = notes.filter(note => note.effect == effect)
     if line.is_empty() { continue }

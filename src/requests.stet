@@ -6,7 +6,7 @@ import time
 import ./costs { Cost }
 import ./household { Household, Shift }
 import ./late_days { LateDay, best_offset, is_best_offset, granted, is_iftar_on }
-import ./months { Month, possible_months }
+import ./months { Month, is_certain, possible_months }
 import ./planner
 import ./schedules { Schedule }
 import ./spans { Span }
@@ -220,7 +220,7 @@ fn effect_notes(findings: [Finding], months: [Month]) -> List<EffectNote> {
       effect,
       date,
       holds_for,
-      is_certain: months.all(month => holds_for.has(month)),
+      is_certain: is_certain(holds_for, months),
       lost_sleep_minutes: alike.map(finding => finding.lost_sleep_minutes).max()
         else panic("one at least is alike"),
     }
