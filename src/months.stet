@@ -19,6 +19,10 @@ pub fn possible_months(household: Household) -> List<Month> {
   })
 }
 
+pub spec fn could_be_in_ramadan(date: time.Date, household: Household) -> Bool {
+  possible_months(household).any(month => month.has(date))
+}
+
 // What holds for these months is certain only if Ramadan can't fall in any other way.
 pub fn is_certain(holds_for: [Month], possible: [Month]) -> Bool {
   possible.all(month => holds_for.has(month))

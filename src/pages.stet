@@ -2,7 +2,7 @@
 import time
 import ./advice { Advice }
 import ./household { Household }
-import ./months { possible_months }
+import ./months { could_be_in_ramadan }
 import ./planner { DayPlan, AdviceNote }
 import ./timetable { Timetable }
 
@@ -124,10 +124,6 @@ spec fn is_asked_for(date: time.Date, only: time.Date?, household: Household) ->
     some(asked) => date == asked
     none => could_be_in_ramadan(date, household)
   }
-}
-
-spec fn could_be_in_ramadan(date: time.Date, household: Household) -> Bool {
-  possible_months(household).any(month => month.has(date))
 }
 
 spec fn reports_no_row(day: DayPlan) -> Bool {

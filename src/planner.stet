@@ -2,7 +2,7 @@
 import time
 import ./advice { Advice, advise, keeps_terms }
 import ./household { Household }
-import ./months { Month, is_certain, possible_months }
+import ./months { Month, could_be_in_ramadan, is_certain, possible_months }
 import ./timetable { Fast, Timetable }
 
 pub data AdviceNote {
@@ -21,7 +21,7 @@ pub data DayPlan {
 pub fn plan(household: Household, timetable: Timetable) -> List<DayPlan> {
   require timetable.clock.is_same_zone(household.time_zone), "the timetable is in another zone"
   claim every date: time.Date {
-    result.any(day => day.date == date) == possible_months(household).any(month => month.has(date))
+    result.any(day => day.date == date) == could_be_in_ramadan(date, household)
   }
 
   claim every at in 1..result.size { result[at - 1].date < result[at].date }
@@ -31,14 +31,12 @@ pub fn plan(household: Household, timetable: Timetable) -> List<DayPlan> {
 }
 
 pub fn possible_dates(household: Household) -> List<time.Date> {
-  claim every date: time.Date {
-    result.has(date) == possible_months(household).any(month => month.has(date))
-  }
+  claim every date: time.Date { result.has(date) == could_be_in_ramadan(date, household) }
 
   claim every at in 1..result.size { result[at - 1] < result[at] }
 
   dates = possible_months(household).flat_map(month => month.dates())
-  prove every date in dates { possible_months(household).any(month => month.has(date)) }
+  prove every date in dates { could_be_in_ramadan(date, household) }
   distinct = Set.of(dates).keys()
   prove every date in distinct { dates.has(date) }
   prove every month in possible_months(household) {
@@ -106,8 +104,7 @@ pub fn plan_day(household: Household, timetable: Timetable, date: time.Date) -> 
 
   // A date that could be in Ramadan and has no row is reported, and gets no other advice.
   claim result.notes.any(note => note.advice is :no_times)
-    == (possible_months(household).any(month => month.has(date))
-      and timetable.fast_on(date) is none)
+    == (could_be_in_ramadan(date, household) and timetable.fast_on(date) is none)
   claim if timetable.fast_on(date) is none {
     every note in result.notes { note.advice is :no_times }
   }

@@ -6,7 +6,7 @@ import time
 import ./costs { Cost }
 import ./household { Household, Shift }
 import ./late_days { LateDay, best_offset, is_best_offset, granted, is_iftar_on }
-import ./months { Month, is_certain, possible_months }
+import ./months { Month, could_be_in_ramadan, is_certain, possible_months }
 import ./planner
 import ./schedules { Schedule }
 import ./spans { Span }
@@ -47,7 +47,7 @@ pub fn for_person(
   require timetable.clock.is_same_zone(household.time_zone), "the timetable is in another zone"
   claim fails
     == (not household.people.any(person => person.name == name) or any date: time.Date {
-      possible_months(household).any(month => month.has(date)) and timetable.fast_on(date) is none
+      could_be_in_ramadan(date, household) and timetable.fast_on(date) is none
     })
 
   // The requests are those of this person's shifts, and none is left out.
