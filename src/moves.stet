@@ -2,7 +2,7 @@
 import time
 import ./household { Person, Shift }
 import ./months { Month }
-import ./schedules { Duty, Limits, Outing, Schedule, is_chosen }
+import ./schedules { Duty, Limits, Schedule, is_chosen }
 import ./spans { Span }
 import ./wall_clock { WallClock }
 
@@ -78,8 +78,6 @@ pub spec fn no_move_helps(schedule: Schedule, iftar: Span, goal: Goal) -> Bool {
 
   every at: Int, offset: Int { not gets_home(schedule, at, offset, iftar, goal) }
 }
-
-spec fn can_move(outing: Outing) -> Bool { outing is :shift(duty) and duty.limits is not none }
 
 // A shift that can move is in the way of iftar. If they're out at sunset, it also takes them out
 // no later than any fixed shift that is.
@@ -158,17 +156,9 @@ pub fn suggest(schedule: Schedule, iftar: Span) -> Suggestion {
     }
   }
 
-  // Whether they're told anything depends on what their shifts are, and not on their order.
+  // Nothing is said unless a shift that can move is in the way. That depends on what their shifts
+  // are, and not on their order.
   claim (result is not :nothing_to_move) == is_owed_an_answer(schedule, iftar)
-
-  // Nothing is said about moves unless a shift that can move is in the way.
-  claim result is :nothing_to_move
-    or schedule.outings.any(
-      outing => can_move(outing) and not outing.misses(iftar.start, iftar.end)
-    )
-
-  // None is offered to someone who is home for all of iftar as it is.
-  claim if schedule.has_no_outing_in(iftar) { result is :nothing_to_move }
 
   goal: Goal = if schedule.is_home_for(Goal.sunset.span(iftar)) { :all_of_iftar } else { :sunset }
 
