@@ -1,4 +1,6 @@
 // The days on which a movable shift keeps someone from iftar, and the one move that suits the most.
+part late_day_rules
+
 import time
 import ./household { Household, Person, Shift }
 import ./meals
@@ -17,68 +19,6 @@ pub data LateDay {
   iftar: Span,
   iftars: List<Span>,  // All of the month's.
   others: List<Span>,  // When their other outings, as entered, take them from home.
-}
-
-// The duty is `shift` on this date, and the iftars are the ones in the plan.
-pub spec fn LateDay.is_as_entered(
-  self,
-  household: Household,
-  timetable: Timetable,
-  shift: Shift,
-) -> Bool {
-  @month.has(@date)
-    and @duty.is_as_entered(shift, @date, @month, timetable.clock)
-    and @duty.limits == @limits
-    and is_iftar_on(@iftar, @date, household, timetable)
-    and are_iftars_of(@iftars, @month, household, timetable)
-}
-
-spec fn are_iftars_of(
-  iftars: [Span],
-  month: Month,
-  household: Household,
-  timetable: Timetable,
-) -> Bool {
-  (every iftar in iftars {
-    any date: time.Date {
-      month.has(date) and is_iftar_on(iftar, date, household, timetable)
-    }
-  })
-    and every date: time.Date {
-      if month.has(date) {
-        any iftar in iftars { is_iftar_on(iftar, date, household, timetable) }
-      }
-    }
-}
-
-pub spec fn is_iftar_on(
-  span: Span,
-  date: time.Date,
-  household: Household,
-  timetable: Timetable,
-) -> Bool {
-  fast = timetable.fast_on(date) else return false
-  usual_end = fast.sunset + household.meals.iftar_minutes
-  span.start == fast.sunset and span.end == min(usual_end, fast.next_dawn else usual_end)
-}
-
-// `others` is for all of these outings but one, which is the duty.
-pub spec fn LateDay.is_among(self, outings: [Outing]) -> Bool {
-  opaque
-
-  any at, outing in outings {
-    outing == :shift(@duty) and @others.size == outings.size - 1 and every i, other in outings {
-      i == at or is_time_away(@others[if i < at { i } else { i - 1 }], other)
-    }
-  }
-}
-
-spec fn is_time_away(span: Span, outing: Outing) -> Bool {
-  match outing {
-    :shift(duty) => span.start == duty.work.start - duty.commute_out
-      and span.end == duty.work.end + duty.commute_home
-    :school_run(run) => span == run
-  }
 }
 
 // Returns the shift's late days in each of these months, or just those in the week of `week_of`.
@@ -200,31 +140,6 @@ fn iftar_on(date: time.Date, household: Household, timetable: Timetable) -> Span
   meals.iftar(fast, household.meals)
 }
 
-// The employer permits the move, and the moved shift, commutes included, is in none of the iftars.
-pub spec fn LateDay.would_suit_alone(self, offset: Int) -> Bool {
-  leaves = @duty.work.start + offset - @duty.commute_out
-  back = @duty.work.end + offset + @duty.commute_home
-  @limits.window.start <= @duty.work.start + offset
-    and @duty.work.end + offset <= @limits.window.end
-    and offset % @limits.step == 0
-    and (back <= @iftar.start or @iftar.end <= leaves)
-    and every iftar in @iftars { min(back, iftar.end) <= max(leaves, iftar.start) }
-}
-
-// None of these outings is in this day's iftar, or in the way of the moved shift.
-spec fn LateDay.is_clear_of(self, others: [Span], offset: Int) -> Bool {
-  leaves = @duty.work.start + offset - @duty.commute_out
-  back = @duty.work.end + offset + @duty.commute_home
-  every other in others {
-    min(other.end, @iftar.end) <= max(other.start, @iftar.start)
-      and min(other.end, back) <= max(other.start, leaves)
-  }
-}
-
-pub spec fn LateDay.would_suit(self, offset: Int) -> Bool {
-  @would_suit_alone(offset) and @is_clear_of(@others, offset)
-}
-
 // The move is permitted, has them home for all of this iftar, and overlaps no other.
 pub fn LateDay.suits(self, offset: Int) -> Bool {
   claim result == @would_suit(offset)
@@ -267,22 +182,6 @@ fn LateDay.suiting_offsets(self) -> List<Int> {
   // This only saves time, for someone who has many shifts in one iftar.
   if @others.any(other => other.overlaps(@iftar)) { return [] }
   @offsets().filter(offset => @suits(offset))
-}
-
-spec fn suited(days: [LateDay], offset: Int) -> Int { days.count(day => day.would_suit(offset)) }
-
-// It suits some day. Any other move suits fewer, or as many and is larger, or as large and later.
-pub spec fn is_best_offset(best: Int?, days: [LateDay]) -> Bool {
-  opaque
-
-  offset = best else return every other: Int {
-    every day in days { not day.would_suit(other) }
-  }
-
-  (any day in days { day.would_suit(offset) }) and every other: Int {
-    suited(days, other) < suited(days, offset)
-      or (suited(days, other) == suited(days, offset) and moves.is_no_worse(offset, other))
-  }
 }
 
 // Returns the move that suits the most days, or none if no move suits any. Of equals, the smaller
