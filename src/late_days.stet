@@ -147,15 +147,17 @@ pub fn LateDay.suits(self, offset: Int) -> Bool {
   @suits_among(@others, offset)
 }
 
-// Says whether this move, or any move if it's none, would suit the day with no other outings.
-pub fn LateDay.suits_alone(self, offset: Int?) -> Bool {
-  claim if offset is some(asked) { result == @would_suit_alone(asked) }
-  claim if offset is none {
-    result == any other: Int { @would_suit_alone(other) }
-  }
+// Says whether this move would suit the day if they had no other outings.
+pub fn LateDay.suits_alone(self, offset: Int) -> Bool {
+  claim result == @would_suit_alone(offset)
 
-  if offset is some(asked) { return @suits_among([], asked) }
-  @offsets().any(other => @suits_among([], other))
+  @suits_among([], offset)
+}
+
+pub fn LateDay.any_move_suits_alone(self) -> Bool {
+  claim result == any offset: Int { @would_suit_alone(offset) }
+
+  @offsets().any(offset => @suits_alone(offset))
 }
 
 fn LateDay.suits_among(self, others: [Span], offset: Int) -> Bool {

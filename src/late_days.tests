@@ -58,7 +58,7 @@ test "another outing blocks a move that runs into it, and any move if it's in if
     late([shift], [daily("17:44-18:00")])[0],
     late([shift, shift])[0],
   ] {
-    expect not day.suits(-30) and day.suits_alone(-30) and day.suits_alone(none)
+    expect not day.suits(-30) and day.suits_alone(-30) and day.any_move_suits_alone()
     expect not day.suits_alone(-29)
   }
 }
@@ -68,5 +68,5 @@ test "a move doesn't suit a day if it would overlap another iftar of the month" 
   long = flexible("18:00-16:16", "18:00-18:00")
   days = late([Shift { ..long, days: [days("tue")] }])
   expect days.map(day => day.suits(15)) == [false, false, false, false, true]
-  expect days.map(day => day.suits_alone(none)) == [false, false, false, false, true]
+  expect days.map(day => day.any_move_suits_alone()) == [false, false, false, false, true]
 }

@@ -191,8 +191,12 @@ fn effect_on(day: LateDay, offset: Int?) -> Effect {
   claim every effect: Effect { (result == effect) == has_effect(day, offset, effect) }
   claim result is :moved | :blocked | :still_late
 
-  if offset is some(asked) and day.suits(asked) { return :moved }
-  if day.suits_alone(offset) { :blocked } else { :still_late }
+  match offset {
+    some(asked) if day.suits(asked) => :moved
+    some(asked) if day.suits_alone(asked) => :blocked
+    none if day.any_move_suits_alone() => :blocked
+    else => :still_late
+  }
 }
 
 // Returns one note for each date and effect, however many months it was found in.
