@@ -1,4 +1,6 @@
 // The mosque's timetable, which is the only source of dawn and sunset.
+part timetable_csv
+
 import csv
 import system
 import time
@@ -10,8 +12,6 @@ import ./wall_clock {
 const noon = 12 * 60
 
 pub data Row { date: Date, dawn: ClockTime, sunset: ClockTime }
-
-Row is csv.Csv
 
 pub table Fault | message: Str {
   repeated      | "it has two rows"
@@ -25,22 +25,6 @@ pub data BadRow { date: time.Date, fault: Fault }
 
 BadRow is Shown {
   fn text(self) -> Text { "{@date}: {@fault.message}" }
-}
-
-// A cell or a heading runs over the end of this line, which is counted from 1.
-pub data BrokenRow { line: Int }
-
-BrokenRow is Shown {
-  fn text(self) -> Text {
-    "a quote isn't closed, on line {@line} (a row has to be one line, so write out any ditto marks)"
-  }
-}
-
-// Two columns have this heading, which is one of those that are read.
-pub data RepeatedColumn { name: Text, line: Int }
-
-RepeatedColumn is Shown {
-  fn text(self) -> Text { "{@name}: two columns have the same name, on line {@line}" }
 }
 
 // One day's fast. The times on either side are from the nearest dates that the timetable has, and
@@ -79,40 +63,6 @@ pub type Timetable { pub readonly clock: WallClock, fasts: Map<time.Date, Fast> 
 // No minute of `span` is between dawn and sunset on any date that the timetable has.
 pub spec fn Timetable.has_no_fast_in(self, span: Span) -> Bool {
   every _, fast in @fasts { min(span.end, fast.sunset) <= max(span.start, fast.dawn) }
-}
-
-// Reads CSV with the columns date, dawn and sunset, and ignores any others.
-pub fn Timetable.read(text: Str, clock: WallClock) -> Timetable {
-  if text.lines().find_where(line => ends_in_quotes(line)) is some(at) {
-    fail BrokenRow { line: at + 1 }
-  }
-
-  refuse_repeated_columns(text)
-  options = csv.Options {
-    header_rules: csv.HeaderRules { duplicate_names: :first },
-    max_row_bytes: system.no_limit,
-  }
-
-  rows = csv.decode_with<Row>(text, options, records: csv.RecordOptions { trim_cells: true })
-  Timetable.new(rows, clock)
-}
-
-// The columns that are ignored may share a heading.
-fn refuse_repeated_columns(text: Str) {
-  var header = csv.reader(text, ',')
-  if not header.next() { return }
-  for name in csv.column_names<Row>() {
-    if header.row.count(heading => heading.trim() == name) > 1 {
-      fail RepeatedColumn { name, line: header.line }
-    }
-  }
-}
-
-// CSV would take all that's between two ditto marks as one cell, and so join two dates' rows. A CR
-// by itself counts as a line break too, since an editor may show it as one.
-fn ends_in_quotes(line: Str) -> Bool {
-  _ = csv.rows(line.cut('\r').0, ',') catch e { return e.kind == :unclosed_quote }
-  false
 }
 
 spec fn is_as_given(minute: Minute, date: time.Date, reading: ClockTime, clock: WallClock) -> Bool {
