@@ -190,7 +190,7 @@ proof fn permitted_advice_keeps_terms(
   month: Month,
   clock: WallClock,
 ) {
-  claim if is_permitted(advice, schedules_around(household, date, month, clock)) {
-    keeps_terms(advice, household, month, clock)
+  claim if schedules_around(household, date, month, clock) returns schedules {
+    if is_permitted(advice, schedules) { keeps_terms(advice, household, month, clock) }
   }
 }

@@ -137,7 +137,13 @@ pub fn plan_day(household: Household, timetable: Timetable, date: time.Date) -> 
     }
   }
 
-  DayPlan { date, fast: timetable.fast_on(date), notes: advice_notes(outcomes) }
+  notes = advice_notes(outcomes)
+
+  // Without this step, the claim about a date with no row needs a long search.
+  prove notes.any(note => note.advice is :no_times)
+    == outcomes.any(outcome => outcome.advice.has(:no_times))
+
+  DayPlan { date, fast: timetable.fast_on(date), notes }
 }
 
 // Picks out this one of `advise`'s many claims, which keeps the search in `plan_day` short.
