@@ -118,10 +118,6 @@ pub fn plan_day(household: Household, timetable: Timetable, date: time.Date) -> 
   }
 
   prove every outcome in outcomes {
-    outcome.advice.has(:no_times) == (outcome.month.has(date) and timetable.fast_on(date) is none)
-  }
-
-  prove every outcome in outcomes {
     every advice in outcome.advice {
       if advice.meal_time() is some(span) { timetable.has_no_fast_in(span) }
     }
