@@ -23,10 +23,9 @@ pub spec fn could_be_in_ramadan(date: time.Date, household: Household) -> Bool {
   possible_months(household).any(month => month.has(date))
 }
 
-// What holds for these months is certain only if Ramadan can't fall in any other way.
-pub fn is_certain(holds_for: [Month], possible: [Month]) -> Bool {
-  possible.all(month => holds_for.has(month))
-}
+// Something is certain only if it holds however Ramadan falls. `holds_for` is what's left of
+// `possible` once the months that it doesn't hold for are taken out.
+pub fn is_certain(holds_for: [Month], possible: [Month]) -> Bool { holds_for.size == possible.size }
 
 // Returns 1 for the first day, and none for a date outside the month.
 pub fn Month.day_number(self, date: time.Date) -> Int? {

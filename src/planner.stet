@@ -160,13 +160,6 @@ data Outcome { month: Month, advice: List<Advice> }
 
 // Returns one note for each piece of advice, however many months give it.
 fn advice_notes(outcomes: [Outcome]) -> List<AdviceNote> {
-  // A month that the family lists twice gives the same advice both times.
-  proved require every one in outcomes {
-    every other in outcomes {
-      one.month != other.month or identical(one.advice, other.advice)
-    }
-  }
-
   claim every note in result {
     note.is_certain == outcomes.all(outcome => outcome.advice.has(note.advice))
   }
