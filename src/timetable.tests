@@ -20,6 +20,11 @@ test "a spreadsheet's export may have other columns" {
   expect shown(Timetable.read(text, london()), "2027-02-08") == "05:38 17:02"
 }
 
+test "a cell that's ignored may be longer than the CSV library's usual limit on a row" {
+  text = "date,dawn,sunset,notes\n2027-02-08,05:38,17:02,{"x".repeat(1024 * 1024)}\n"
+  expect shown(Timetable.read(text, london()), "2027-02-08") == "05:38 17:02"
+}
+
 test "a fast knows the nights on either side, even if the sun sets after midnight" {
   timetable = read("2016-06-20,01:50,24:03\n2016-06-21,01:51,24:04\n")
   first = timetable.fast_on(date("2016-06-20")) else panic("it has a row")

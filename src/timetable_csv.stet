@@ -31,8 +31,8 @@ pub fn Timetable.read(text: Str, clock: WallClock) -> Timetable {
     // prayer. No heading that's read can be repeated by now, so its first column is its only one.
     header_rules: csv.HeaderRules { duplicate_names: :first },
 
-    // An ignored column may hold anything, so a long row is no reason to refuse a timetable. The
-    // usual limit of 1 MiB would save no memory, since the whole text has been read already.
+    // A long cell in an ignored column is no reason to refuse a timetable. The usual limit of 1 MiB
+    // wouldn't protect anything here, since the whole text is in memory already.
     max_row_bytes: system.no_limit,
   }
 
